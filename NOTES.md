@@ -1,0 +1,15 @@
+# Notes
+
+## Open questions about the spec
+- **How does a fire start, if a cell ignites only beside a burning one?** The caller names the cells that are alight at hour 0. Those are the only exception, so there are no later starts and no flying embers.
+- **Does "beside" include corners?** Yes, since the rule on diagonals would otherwise say nothing. A corner is closed only when both of the cells that flank it are firebreaks.
+- **Which spread rates does the caller supply?** For each fuel, its rate in calm air and what each km/h of wind adds. For the terrain, the grade that doubles a rate. The package has no fuels of its own.
+
+## Rules that must always hold
+1. A cell ignites only beside a burning one, unless the caller lit it.
+2. No cell ignites twice: it goes from unburned to burning to burned, and never back.
+3. A firebreak never burns, and fire never slips diagonally between two touching firebreak cells.
+4. The unburned, burning and burned counts always total the burnable cells.
+5. The counts, frames and arrival times match a plain integer version.
+6. Every result is labeled as an illustration.
+7. A wind changes nothing before its own hour, so two stories are the same until their winds differ.
