@@ -1,0 +1,89 @@
+// The made-up land that a fire crosses: a grid of square cells, each with a cover and an elevation.
+
+// In meters an hour. This limit and those on CellMeters and Elevation keep a cell's heat in 32
+// bits.
+pub const max_rate = 30_000
+
+pub type Rate = u16 where 1 <= it <= max_rate
+pub type Minutes = u16 where it >= 1
+
+pub data Fuel {
+  // How fast a straight front crosses level ground in calm air, in meters an hour.
+  calm_rate: Rate,
+  // What each km/h of wind adds to that rate straight downwind, in meters an hour.
+  wind_gain: u16 = 0,
+  // How long a cell burns. If it's left out, that's long enough to always pass the fire on.
+  burn_minutes: Minutes? = none,
+}
+
+// A firebreak is any ground that can't burn, such as a cleared line, a road or a lake.
+pub type Cover = fuel(Fuel) | firebreak
+
+// In centimeters, since whole meters would turn a gentle slope into steps.
+pub type Elevation = i32 where -1_000_000 <= it <= 1_000_000
+
+pub data Ground { cover: Cover, elevation_cm: Elevation = 0 }
+
+// A cell's position. x counts east and y counts south, from 0 at the northwest corner.
+pub data Spot { x: Int, y: Int }
+
+pub type Side = Int where 1 <= it <= 65_535
+pub type CellMeters = Int where 1 <= it <= 1_000
+
+// In percent: meters of rise in 100 meters.
+pub type Grade = Int where 1 <= it <= 1_000
+
+pub type Terrain {
+  pub readonly width: Side,
+  pub readonly height: Side,
+  pub readonly cell_meters: CellMeters,
+  // The uphill grade on which fire spreads twice as fast as on level ground.
+  pub readonly doubling_grade: Grade,
+  // Row by row, from the north.
+  pub readonly cells: List<Ground>,
+} where cells.size == width * height
+
+pub data OffTheGrid { spot: Spot }
+
+OffTheGrid is Shown {
+  fn text(self) -> Text { "({@spot.x}, {@spot.y}) is off the grid" }
+}
+
+// Makes a terrain by asking `ground_at` for each cell.
+pub fn Terrain.new(
+  width: Side,
+  height: Side,
+  cell_meters: CellMeters,
+  ground_at: fn(Spot) -> Ground,
+  doubling_grade: Grade = 20,
+) -> Terrain {
+  cells = List.filled_by(width * height, i => ground_at(Spot { x: i % width, y: i / width }))
+  Terrain { width, height, cell_meters, doubling_grade, cells }
+}
+
+pub fn Terrain.has(self, spot: Spot) -> Bool { 0 <= spot.x < @width and 0 <= spot.y < @height }
+
+// Returns none if the spot is off the grid.
+pub fn Terrain.get(self, spot: Spot) -> Ground? {
+  if @has(spot) { @cells[spot.y * @width + spot.x] } else { none }
+}
+
+// Clears a straight line of cells, including both ends. Each cell touches the next at a side or a
+// corner, so fire can't cross the line. If an end is off the grid, nothing is cleared.
+pub fn Terrain.cut_firebreak(edit self, from: Spot, to: Spot) fails OffTheGrid {
+  if not @has(from) { fail OffTheGrid { spot: from } }
+  if not @has(to) { fail OffTheGrid { spot: to } }
+
+  span = max((to.x - from.x).abs(), (to.y - from.y).abs())
+  steps = max(span, 1)
+  for step in 0..=steps {
+    x = nearest_between(from.x, to.x, step, steps)
+    y = nearest_between(from.y, to.y, step, steps)
+    @cells[y * @width + x].cover = :firebreak
+  }
+}
+
+// The whole number that's nearest to `step / steps` of the way from `from` to `to`.
+fn nearest_between(from: Int, to: Int, step: Int, steps: Int) -> Int {
+  (2 * (from * (steps - step) + to * step) + steps) / (2 * steps)
+}
