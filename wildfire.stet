@@ -4,6 +4,7 @@
 pub module
 
 import ./core/terrain
+import ./core/wind
 
 pub type Grade = terrain.Grade
 
@@ -23,3 +24,6 @@ pub type Ground = terrain.Ground
 pub type Spot = terrain.Spot
 pub type Terrain = terrain.Terrain
 pub type OffTheGrid = terrain.OffTheGrid
+
+pub type Compass = wind.Compass
+pub type Wind = wind.Wind
