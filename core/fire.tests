@@ -1,0 +1,65 @@
+import ./terrain { Fuel, Ground }
+import ./wind { Compass }
+
+// A calm front crosses one of these 10-meter cells in 100 seconds.
+const grass = Fuel { calm_rate: 360, wind_gain: 36 }
+const calm = Wind { from: :n, kmh: 0 }
+
+fn burned(land: Terrain, ignitions: [Spot], wind: Wind) -> Fire {
+  var fire = Fire(land, ignitions)
+  fire.burn_for_an_hour(wind)
+  fire
+}
+
+// The seconds that a front takes over its first cell, as it runs east up a slope.
+fn seconds_to_cross(wind: Wind, rise_cm: i32) -> u32? {
+  land =
+    Terrain(2, 3, 10, spot => Ground { cover: :fuel(grass), elevation_cm: i32(spot.x) * rise_cm })
+  burned(land, List.filled_by(3, y => Spot { x: 0, y }), wind).arrival(1, 1)
+}
+
+test "a straight front moves at the rate that the caller gave" {
+  expect seconds_to_cross(calm, 0) == 100
+  expect seconds_to_cross(Wind { from: :w, kmh: 30 }, 0) == 25
+  expect seconds_to_cross(Wind { from: :e, kmh: 30 }, 0) == 100
+  expect seconds_to_cross(calm, 200) == 50
+  expect seconds_to_cross(Wind { from: :w, kmh: 40 }, 200) == 10
+}
+
+test "a wind drives the fire away from the point that it's named for" {
+  land = Terrain(3, 3, 10, _ => Ground { cover: :fuel(grass) })
+  upwind = each(Neighbor.all)
+  fire = burned(land, [Spot { x: 1, y: 1 }], Wind { from: upwind.point, kmh: 40 })
+  first =
+    Neighbor.all.min_by(neighbor => fire.arrival(1 + neighbor.dx, 1 + neighbor.dy) else not_yet)
+  expect first?.dx == -upwind.dx and first?.dy == -upwind.dy
+}
+
+test "fire passes a corner unless both of the cells that flank it are firebreaks" {
+  start = Spot { x: each(0, 1), y: each(0, 1) }
+  breaks = each(0..4)
+  land = Terrain(2, 2, 10, spot => {
+    flank = Int(spot.x != start.x) + 2 * Int(spot.y != start.y)
+    Ground {
+      cover: if flank is 1 | 2 and (breaks & flank) != 0 { :firebreak } else { :fuel(grass) },
+    }
+  })
+
+  fire = burned(land, [start], Wind { from: each(Compass.ne, Compass.sw), kmh: 50 })
+  expect (fire.arrival(1 - start.x, 1 - start.y) is none) == (breaks == 3)
+}
+
+test "a cell that uses up its fuel too soon passes nothing on" {
+  // Alone, it has to burn for 242 seconds.
+  minutes: u16 = each(4, 5)
+  land = Terrain(2, 1, 10, _ => Ground { cover: :fuel(Fuel { ..grass, burn_minutes: minutes }) })
+  expect burned(land, [Spot { x: 0, y: 0 }], calm).arrival(1, 0)
+    == if minutes == 5 { 242 } else { none }
+}
+
+test "fire crosses from one vector to the next, and doesn't wrap around a row" {
+  land = Terrain(32, 2, 10, _ => Ground { cover: :fuel(grass) })
+  fire = burned(land, [Spot { x: 15, y: 0 }, Spot { x: 31, y: 0 }], calm)
+  expect fire.arrival(14, 0) == 242 and fire.arrival(16, 0) == 242
+  expect (fire.arrival(0, 1) else not_yet) > 1500
+}
