@@ -3,27 +3,38 @@
 
 pub module
 
+import ./core/illustration
 import ./core/terrain
 import ./core/wind
 
-pub type Grade = terrain.Grade
-
-pub type CellMeters = terrain.CellMeters
-
-pub type Side = terrain.Side
-
-pub type Elevation = terrain.Elevation
-
-pub type Minutes = terrain.Minutes
-
-pub type Rate = terrain.Rate
-
-pub type Fuel = terrain.Fuel
-pub type Cover = terrain.Cover
-pub type Ground = terrain.Ground
-pub type Spot = terrain.Spot
+// What goes in.
 pub type Terrain = terrain.Terrain
+pub type Ground = terrain.Ground
+pub type Cover = terrain.Cover
+pub type Fuel = terrain.Fuel
+pub type Spot = terrain.Spot
+pub type Wind = wind.Wind
+pub type Compass = wind.Compass
+
+// The ranges of its numbers.
+pub type Side = terrain.Side
+pub type CellMeters = terrain.CellMeters
+pub type Elevation = terrain.Elevation
+pub type Grade = terrain.Grade
+pub type Rate = terrain.Rate
+pub type Minutes = terrain.Minutes
+pub type Hour = illustration.Hour
+
+// What comes out.
+pub type Illustration = illustration.Illustration
+pub type Arrivals = illustration.Arrivals
+
+// What's refused.
+pub type Problem = illustration.Problem
+pub type TooFast = illustration.TooFast
 pub type OffTheGrid = terrain.OffTheGrid
 
-pub type Compass = wind.Compass
-pub type Wind = wind.Wind
+// Lights the cells at `ignitions`, and lets the fire run for an hour under each of `winds` in turn.
+pub fn illustrate(land: Terrain, ignitions: [Spot], winds: [Wind]) -> Illustration fails Problem {
+  illustration.illustrate(land, ignitions, winds)
+}

@@ -27,6 +27,10 @@ pub data Ground { cover: Cover, elevation_cm: Elevation = 0 }
 // A cell's position. x counts east and y counts south, from 0 at the northwest corner.
 pub data Spot { x: Int, y: Int }
 
+Spot is Shown {
+  fn text(self) -> Text { "({@x}, {@y})" }
+}
+
 pub type Side = Int where 1 <= it <= 65_535
 pub type CellMeters = Int where 1 <= it <= 1_000
 
@@ -46,7 +50,7 @@ pub type Terrain {
 pub data OffTheGrid { spot: Spot }
 
 OffTheGrid is Shown {
-  fn text(self) -> Text { "({@spot.x}, {@spot.y}) is off the grid" }
+  fn text(self) -> Text { "{@spot} is off the grid" }
 }
 
 // Makes a terrain by asking `ground_at` for each cell.
