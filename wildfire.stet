@@ -3,6 +3,7 @@
 
 pub module
 
+import ./core/frame
 import ./core/illustration
 import ./core/terrain
 import ./core/wind
@@ -28,6 +29,10 @@ pub type Hour = illustration.Hour
 // What comes out.
 pub type Illustration = illustration.Illustration
 pub type Arrivals = illustration.Arrivals
+pub type Frame = frame.Frame
+pub type State = frame.State
+pub type Counts = frame.Counts
+pub type BurnedArea = frame.BurnedArea
 
 // What's refused.
 pub type Problem = illustration.Problem

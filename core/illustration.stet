@@ -1,12 +1,11 @@
 // Checks a caller's story, runs its fire, and holds what happened.
 
 import ./fire { Fire }
+import ./frame { BurnedArea, Frame, burned_area_of, frame_of, state_at }
 import ./heat { seconds_per_hour }
+import ./label { notice }
 import ./terrain { CellMeters, Side, Spot, Terrain, max_rate }
 import ./wind { Wind }
-
-// In English and French, as a Canadian page needs.
-pub const label = "Illustration, not a forecast / Illustration, pas une prévision"
 
 // Times are seconds in 32 bits.
 const max_hours = 1_000_000
@@ -44,7 +43,7 @@ pub type Arrivals {
   // cell that the fire didn't reach, or that can't burn.
   pub readonly seconds: List<u32?>,
 } where seconds.size == width * height
-  claim @label == label
+  claim @label == notice
 
 // How long the fire took to reach a spot. Returns none if it never did, as for one off the grid.
 pub fn Arrivals.at(self, spot: Spot) -> Duration? {
@@ -52,13 +51,18 @@ pub fn Arrivals.at(self, spot: Spot) -> Duration? {
   Duration.from_seconds(try @seconds[spot.y * @width + spot.x])
 }
 
+// It keeps two numbers for each cell, and draws a frame from them when it's asked for one.
 pub type Illustration {
   pub readonly label: Text,
   pub readonly hours: Hour,
   pub readonly cell_meters: CellMeters,
+  // The number of cells that aren't firebreaks.
+  pub readonly burnable: Size,
   pub readonly arrivals: Arrivals,
-}
-  claim @label == label
+  // How long each cell burns once it's lit, or 0 for a firebreak.
+  burn_seconds: List<u32>,
+} where burn_seconds.size == arrivals.seconds.size
+  claim @label == notice
 
 pub type Hour = Int where 0 <= it <= max_hours
 
@@ -75,8 +79,21 @@ pub fn illustrate(land: Terrain, ignitions: [Spot], winds: [Wind]) -> Illustrati
     for x in 0..land.width { seconds.push(blaze.arrival(x, y)) }
   }
 
-  arrivals = Arrivals { label, width: land.width, height: land.height, seconds }
-  Illustration { label, hours, cell_meters: land.cell_meters, arrivals }
+  arrivals = Arrivals { label: notice, width: land.width, height: land.height, seconds }
+  burn_seconds = land.cells.map(ground => match ground.cover {
+    :fuel(fuel) => heat.burn_seconds(fuel, land.cell_meters)
+    :firebreak => 0
+  })
+
+  burnable = land.cells.count(ground => ground.cover is :fuel(_))
+  Illustration {
+    label: notice,
+    hours,
+    cell_meters: land.cell_meters,
+    burnable,
+    arrivals,
+    burn_seconds,
+  }
 }
 
 fn check_ignitions(land: Terrain, ignitions: [Spot]) fails Problem {
@@ -95,4 +112,22 @@ fn check_rates(land: Terrain, strongest_kmh: u8) fails Problem {
       fail :too_fast(TooFast { spot: Spot { x: i % land.width, y: i / land.width }, rate, limit })
     }
   }
+}
+
+// The grid after `hour` hours, from 0 to `hours`.
+pub fn Illustration.frame(self, hour: Hour) -> Frame {
+  require hour <= @hours
+
+  now = hour * seconds_per_hour
+  cells =
+    List.filled_by(@burn_seconds.size, i => state_at(now, @arrivals.seconds[i], @burn_seconds[i]))
+  frame_of(hour, @arrivals.width, @arrivals.height, cells)
+}
+
+// A frame for the start, and one for the end of each hour.
+pub fn Illustration.frames(self) -> List<Frame> { List.filled_by(@hours + 1, hour => @frame(hour)) }
+
+// The area that goes with each frame.
+pub fn Illustration.burned_areas(self) -> List<BurnedArea> {
+  List.filled_by(@hours + 1, hour => burned_area_of(@frame(hour), @cell_meters))
 }

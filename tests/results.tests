@@ -1,0 +1,42 @@
+// The frames and areas of stories that are small enough to work out by hand.
+
+import wildfire { Counts, Fuel, Ground, Illustration, Spot, Terrain, Wind, illustrate }
+
+const label = "Illustration, not a forecast / Illustration, pas une prévision"
+
+// A single row of 30-meter cells, where each takes 40 minutes to light the next.
+fn fuse(burn_minutes: u16) -> Illustration {
+  var land = Terrain(6, 1, 30, _ => Ground { cover: :fuel(Fuel { calm_rate: 109, burn_minutes }) })
+  land.cut_firebreak(Spot { x: 4, y: 0 }, Spot { x: 4, y: 0 })
+  illustrate(land, [Spot { x: 0, y: 0 }], List.filled(4, Wind { from: :n, kmh: 0 }))
+}
+
+test "there's a frame for the start and for the end of each hour" {
+  frames = fuse(70).frames()
+  expect frames.map(frame => frame.hour) == [0, 1, 2, 3, 4]
+  expect frames.flat_map(frame => frame.rows())
+    == ["*...#.", "**..#.", "xx**#.", "xxx*#.", "xxxx#."]
+  expect frames[2].counts == Counts { unburned: 1, burning: 2, burned: 2 }
+  expect frames[1].at(Spot { x: 1, y: 0 }) == :burning
+  expect frames[1].at(Spot { x: 6, y: 0 }) is none
+}
+
+test "a cell is burned from the second that its fuel runs out" {
+  expect fuse(60).frame(1).rows() == ["x*..#."]
+  expect fuse(61).frame(1).rows() == ["**..#."]
+}
+
+test "the burned area includes what's still burning" {
+  areas = fuse(70).burned_areas()
+  expect areas.map(area => area.square_meters) == [900, 1800, 3600, 3600, 3600]
+  expect areas.map(area => area.still_burning_square_meters) == [900, 1800, 1800, 900, 0]
+  expect areas[2].hour == 2 and areas[2].hectares() == 0.36
+}
+
+test "every result is labeled, even when it's printed" {
+  story = fuse(70)
+  expect story.label == label and story.arrivals.label == label
+  expect story.frames().all(frame => frame.label == label)
+  expect story.burned_areas().all(area => area.label == label)
+  expect "{story.frame(2)}" == "{label}\nHour 2\nxx**#."
+}
