@@ -1,0 +1,57 @@
+// Makes up stories for other tests.
+
+import random
+import wildfire { Compass, Fuel, Ground, Illustration, Spot, Terrain, Wind, illustrate }
+
+pub data Story { land: Terrain, ignitions: List<Spot>, winds: List<Wind> }
+
+pub fn Story.run(self) -> Illustration { illustrate(@land, @ignitions, @winds) }
+
+// Its rows end on either side of a vector's edge, and its fuels run from a crawl up to the limit.
+pub fn any_story(seed: u32) -> Story {
+  var rng = random.new(seed)
+  width = pick(edit rng, [1, 2, 7, 15, 16, 17, 31, 32, 33, 40])
+  height = 1 + rng.below(min(200 / width, 14))
+  cell_meters = pick(edit rng, [1, 5, 10, 30, 100, 1000])
+  gale = pick(edit rng, [0, 10, 60, 255])
+  fuels = List.filled_by(3, _ => any_fuel(edit rng, cell_meters, gale))
+  percent_firebreak = pick(edit rng, [0, 10, 30, 50])
+  relief_cm = pick(edit rng, [0, 10 * cell_meters, 200 * cell_meters, 1_000_000])
+
+  land = Terrain(
+    width,
+    height,
+    cell_meters,
+    _ => Ground {
+      cover: if rng.below(100) < percent_firebreak {
+        :firebreak
+      } else {
+        :fuel(pick(edit rng, fuels))
+      },
+      elevation_cm: i32(rng.below(2 * relief_cm + 1) - relief_cm),
+    },
+    doubling_grade: 1 + Int(seed % 50),
+  )
+
+  spots = List.filled_by(1 + rng.below(3), _ => Spot { x: rng.below(width), y: rng.below(height) })
+  winds = List.filled_by(1 + rng.below(3), _ => Wind {
+    from: pick(edit rng, Compass.all),
+    kmh: u8(pick(edit rng, [gale, gale / 2, gale / 5, 0])),
+  })
+
+  Story { land, ignitions: spots.filter(spot => land.get(spot)?.cover != :firebreak), winds }
+}
+
+fn any_fuel(edit rng: random.Rng, cell_meters: Int, gale: Int) -> Fuel {
+  top_rate = min(720 * cell_meters, 30_000) / pick(edit rng, [1, 4, 20, 100])
+  calm_rate = 1 + rng.below(top_rate)
+  Fuel {
+    calm_rate: u16(calm_rate),
+    wind_gain: u16(if gale == 0 { 65_535 } else { (top_rate - calm_rate) / gale }),
+    burn_minutes: pick<u16?>(edit rng, [none, none, 1, 7, 60, 65_535]),
+  }
+}
+
+fn pick<T: Owned + Copy>(edit rng: random.Rng, choices: [T]) -> T {
+  choices[rng.below(choices.size)]
+}
