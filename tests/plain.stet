@@ -1,7 +1,7 @@
 // The plain integer version: every cell, every second, one at a time. It takes the package's inputs
 // but calls none of its rules, so that one slip can't be in both.
 
-import wildfire { Counts, Fuel, Spot, State, Terrain, Wind }
+import wildfire { Counts, Fuel, Illustration, Spot, State, Terrain, Wind }
 
 pub data Outcome {
   arrivals: List<u32?>,
@@ -94,4 +94,11 @@ fn Outcome.record(edit self, cells: [Cell]) {
     burning: cells.count(cell => cell.state is :burning),
     burned: cells.count(cell => cell.state is :burned),
   })
+}
+
+pub fn Outcome.matches(self, story: Illustration) -> Bool {
+  drawn = story.frames()
+  story.arrivals.seconds == @arrivals
+    and drawn.map(frame => frame.cells) == @frames
+    and drawn.map(frame => frame.counts) == @counts
 }
