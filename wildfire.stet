@@ -5,6 +5,7 @@ pub module
 
 import ./core/frame
 import ./core/illustration
+import ./core/page_data
 import ./core/terrain
 import ./core/wind
 
@@ -43,3 +44,6 @@ pub type OffTheGrid = terrain.OffTheGrid
 pub fn illustrate(land: Terrain, ignitions: [Spot], winds: [Wind]) -> Illustration fails Problem {
   illustration.illustrate(land, ignitions, winds)
 }
+
+// The frames, arrival times and burned areas, for a page's scripts. README.md shows the shape.
+pub fn to_json(story: Illustration) -> Text { page_data.to_json(story) }

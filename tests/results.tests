@@ -1,6 +1,6 @@
 // The frames and areas of stories that are small enough to work out by hand.
 
-import wildfire { Counts, Fuel, Ground, Illustration, Spot, Terrain, Wind, illustrate }
+import wildfire { Counts, Fuel, Ground, Illustration, Spot, Terrain, Wind, illustrate, to_json }
 
 const label = "Illustration, not a forecast / Illustration, pas une prévision"
 
@@ -39,4 +39,20 @@ test "every result is labeled, even when it's printed" {
   expect story.frames().all(frame => frame.label == label)
   expect story.burned_areas().all(area => area.label == label)
   expect "{story.frame(2)}" == "{label}\nHour 2\nxx**#."
+}
+
+test "the JSON has every result, each with its label" {
+  grass = Ground { cover: :fuel(Fuel { calm_rate: 109, burn_minutes: 50 }) }
+  var land = Terrain(3, 2, 30, _ => grass)
+  land.cut_firebreak(Spot { x: 0, y: 1 }, Spot { x: 2, y: 1 })
+  story = illustrate(land, [Spot { x: 0, y: 0 }], [Wind { from: :n, kmh: 0 }])
+  expect to_json(story).replace("\"{label}\"", "L")
+    == [
+      `{"label":L,"width":3,"height":2,"cell_meters":30,"burnable":3,"frames":[`,
+      `{"label":L,"hour":0,"counts":{"unburned":2,"burning":1,"burned":0},"rows":["*..","###"]},`,
+      `{"label":L,"hour":1,"counts":{"unburned":1,"burning":1,"burned":1},"rows":["x*.","###"]}],`,
+      `"arrivals":{"label":L,"seconds":[0,2393,null,null,null,null]},"burned_areas":[`,
+      `{"label":L,"hour":0,"square_meters":900,"still_burning_square_meters":900},`,
+      `{"label":L,"hour":1,"square_meters":1800,"still_burning_square_meters":900}]}`,
+    ].join("")
 }
