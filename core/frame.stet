@@ -20,6 +20,12 @@ pub fn state_at(now: Size, arrival: u32?, burn_seconds: u32) -> State {
 // Numbers of cells. A firebreak is in none of them.
 pub data Counts { unburned: Size, burning: Size, burned: Size }
 
+pub spec fn Counts.are_of(self, cells: [State]) -> Bool {
+  @unburned == cells.count(state => state is :unburned)
+    and @burning == cells.count(state => state is :burning)
+    and @burned == cells.count(state => state is :burned)
+}
+
 pub type Frame {
   pub readonly label: Text,
   // The number of hours since the start.
@@ -31,13 +37,20 @@ pub type Frame {
   pub readonly counts: Counts,
 } where cells.size == width * height
   claim @label == notice
+  claim @counts.are_of(@cells)
 
 pub fn frame_of(hour: Size, width: Side, height: Side, take cells: List<State>) -> Frame {
+  claim result.hour == hour and result.cells == old cells
+
   counts = count_states(cells)
   Frame { label: notice, hour, width, height, cells, counts }
 }
 
 simd fn count_states(cells: [State]) -> Counts {
+  claim result.are_of(cells)
+  claim result.unburned + result.burning + result.burned
+    == cells.count(state => state is not :firebreak)
+
   var unburned = 0, burning = 0, burned = 0
   for state in cells {
     unburned += Int(state is :unburned)
@@ -81,6 +94,9 @@ pub type BurnedArea {
   claim @label == notice
 
 pub fn burned_area_of(frame: Frame, cell_meters: CellMeters) -> BurnedArea {
+  claim result.square_meters
+    == frame.cells.count(state => state is :burning | :burned) * cell_meters * cell_meters
+
   cell_area = cell_meters * cell_meters
   BurnedArea {
     label: notice,

@@ -63,10 +63,20 @@ pub type Illustration {
   burn_seconds: List<u32>,
 } where burn_seconds.size == arrivals.seconds.size
   claim @label == notice
+  claim @burnable == @burn_seconds.count(seconds => seconds > 0)
+
+// Whether the cell at this index has fuel.
+pub spec fn Illustration.can_burn(self, i: Int) -> Bool { (@burn_seconds.get(i) else 0) > 0 }
 
 pub type Hour = Int where 0 <= it <= max_hours
 
 pub fn illustrate(land: Terrain, ignitions: [Spot], winds: [Wind]) -> Illustration fails Problem {
+  claim if succeeds {
+    result.hours == winds.size
+      and result.burnable == land.cells.count(ground => ground.cover is :fuel(_))
+      and every i, ground in land.cells { result.can_burn(i) == (ground.cover is :fuel(_)) }
+  }
+
   hours = Hour.of(winds.size) else fail :too_many_hours
   check_ignitions(land, ignitions)
   check_rates(land, winds.max_by(wind => wind.kmh)?.kmh else 0)
@@ -117,6 +127,8 @@ fn check_rates(land: Terrain, strongest_kmh: u8) fails Problem {
 // The grid after `hour` hours, from 0 to `hours`.
 pub fn Illustration.frame(self, hour: Hour) -> Frame {
   require hour <= @hours
+  claim result.counts.unburned + result.counts.burning + result.counts.burned == @burnable
+  claim every i, state in result.cells { (state is :firebreak) == (not @can_burn(i)) }
 
   now = hour * seconds_per_hour
   cells =
@@ -130,4 +142,15 @@ pub fn Illustration.frames(self) -> List<Frame> { List.filled_by(@hours + 1, hou
 // The area that goes with each frame.
 pub fn Illustration.burned_areas(self) -> List<BurnedArea> {
   List.filled_by(@hours + 1, hour => burned_area_of(@frame(hour), @cell_meters))
+}
+
+// No cell ignites twice, since from one frame to any later one, none goes back.
+pub proof fn cells_never_go_back(story: Illustration, earlier: Hour, later: Hour, i: Size) {
+  require earlier <= later <= story.hours, i < story.arrivals.seconds.size
+
+  spec before = story.frame(earlier).cells[i]
+  spec after = story.frame(later).cells[i]
+
+  claim if before is :burning { after is :burning | :burned }
+  claim if before is :burned { after is :burned }
 }
