@@ -14,3 +14,13 @@
 5. The counts, frames and arrival times match a plain integer version.
 6. Every result is labeled as an illustration.
 7. A wind changes nothing before its own hour, so two stories are the same until their winds differ.
+
+## Other rules
+- Heat comes at the burning cell's rate, so a change of fuel is felt one cell late.
+- A cell keeps the heat that it has gathered, and never cools.
+- Wind doesn't slow a fire that's backing into it, which moves at the calm rate.
+- Crossing a cell takes a whole number of seconds, rounded up, and at least one however steep it is.
+- A cell that ignites or burns out exactly on the hour has already done so in that hour's frame.
+- The edge of the grid acts as a firebreak.
+- The limit on rates applies to all of the terrain's fuel, even where the fire never goes.
+- With no ignitions nothing burns, and with no winds there's only the frame for hour 0. An ignition may be listed twice.

@@ -12,7 +12,8 @@ pub data Fuel {
   calm_rate: Rate,
   // What each km/h of wind adds to that rate straight downwind, in meters an hour.
   wind_gain: u16 = 0,
-  // How long a cell burns. If it's left out, that's long enough to always pass the fire on.
+  // How long a cell burns. If it's left out, that's always long enough to light the cells at its
+  // sides.
   burn_minutes: Minutes? = none,
 }
 
