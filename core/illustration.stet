@@ -73,6 +73,8 @@ pub type Hour = Int where 0 <= it <= max_hours
 pub fn illustrate(land: Terrain, ignitions: [Spot], winds: [Wind]) -> Illustration fails Problem {
   claim if succeeds {
     result.hours == winds.size
+      and result.arrivals.width == land.width
+      and result.arrivals.height == land.height
       and result.burnable == land.cells.count(ground => ground.cover is :fuel(_))
       and every i, ground in land.cells { result.can_burn(i) == (ground.cover is :fuel(_)) }
   }
@@ -127,6 +129,9 @@ fn check_rates(land: Terrain, strongest_kmh: u8) fails Problem {
 // The grid after `hour` hours, from 0 to `hours`.
 pub fn Illustration.frame(self, hour: Hour) -> Frame {
   require hour <= @hours
+  claim result.hour == hour
+    and result.width == @arrivals.width
+    and result.height == @arrivals.height
   claim result.counts.unburned + result.counts.burning + result.counts.burned == @burnable
   claim every i, state in result.cells { (state is :firebreak) == (not @can_burn(i)) }
 
@@ -137,7 +142,12 @@ pub fn Illustration.frame(self, hour: Hour) -> Frame {
 }
 
 // A frame for the start, and one for the end of each hour.
-pub fn Illustration.frames(self) -> List<Frame> { List.filled_by(@hours + 1, hour => @frame(hour)) }
+pub fn Illustration.frames(self) -> List<Frame> {
+  claim result.size == @hours + 1
+  claim every hour, drawn in result { identical(drawn, @frame(hour)) }
+
+  List.filled_by(@hours + 1, hour => @frame(hour))
+}
 
 // The area that goes with each frame.
 pub fn Illustration.burned_areas(self) -> List<BurnedArea> {
