@@ -1,14 +1,45 @@
 // Tries grids that are too large for the ordinary tests.
 
-import wildfire { Fuel, Ground, Spot, Terrain, Wind, illustrate }
+import crc
+import random
+import wildfire { Fuel, Ground, Hour, Side, Spot, Terrain, Wind, illustrate, to_json }
+import ../tests/explainer
 import ../tests/hills
 import ../tests/plain
+import ../tests/plain_json
+import ../tests/stories
 
 data Mismatch { what: Text }
 
 fn check_against_plain(land: Terrain, ignitions: [Spot], winds: [Wind]) {
-  if not plain.run(land, ignitions, winds).matches(illustrate(land, ignitions, winds)) {
+  story = illustrate(land, ignitions, winds)
+  if not plain.run(land, ignitions, winds).matches(story) {
     fail Mismatch { what: "the plain version, on {land.width} by {land.height} cells" }
+  }
+
+  if to_json(story) != plain_json.to_json(story) {
+    fail Mismatch { what: "the plain JSON, on {land.width} by {land.height} cells" }
+  }
+}
+
+fn check_generated(count: Size, width: Side, height: Side, hours: Hour) {
+  for seed in 0..count {
+    var rng = random.new(u32(seed))
+    story = stories.story_of_size(edit rng, width, height, hours)
+    check_against_plain(story.land, story.ignitions, story.winds)
+  }
+}
+
+// The plain version would take most of an hour over these, so they're checked against the JSON of
+// an earlier design, which stepped from one second to the next.
+fn check_the_explainer() {
+  land = explainer.landscape()
+  checksums = explainer.shift_hours.map(shift_hour => {
+    crc.crc32(0, to_json(illustrate(land, explainer.ignitions, explainer.winds(shift_hour))))
+  })
+
+  if checksums != [3748257056, 2567479642, 1075859177, 2358634749] {
+    fail Mismatch { what: "the explainer's JSON, whose checksums are {checksums}" }
   }
 }
 
@@ -38,5 +69,9 @@ fn main() {
   check_against_plain(Terrain(600, 3, 10, _ => grass), [Spot { x: 250, y: 0 }], gale)
   check_against_plain(Terrain(3, 600, 10, _ => grass), [Spot { x: 0, y: 250 }], gale)
 
+  check_generated(12, 140, 70, 2)
+  for hours in [253, 254, 255, 256, 300] { check_generated(6, 9, 2, hours) }
+
   check_a_million_cells()
+  check_the_explainer()
 }

@@ -96,9 +96,17 @@ fn Outcome.record(edit self, cells: [Cell]) {
   })
 }
 
+// For each frame, the square meters that the fire has reached and those that are still burning.
+pub fn Outcome.areas(self, cell_meters: Int) -> List<(Int, Int)> {
+  cell = cell_meters * cell_meters
+  @counts.map(counts => ((counts.burning + counts.burned) * cell, counts.burning * cell))
+}
+
 pub fn Outcome.matches(self, story: Illustration) -> Bool {
   drawn = story.frames()
   story.arrivals.seconds == @arrivals
     and drawn.map(frame => frame.cells) == @frames
     and drawn.map(frame => frame.counts) == @counts
+    and story.burned_areas().map(area => (area.square_meters, area.still_burning_square_meters))
+      == @areas(story.cell_meters)
 }

@@ -1,17 +1,37 @@
 // Makes up stories for other tests.
 
 import random
-import wildfire { Compass, Fuel, Ground, Illustration, Spot, Terrain, Wind, illustrate }
+import wildfire { Compass, Fuel, Ground, Hour, Illustration, Side, Spot, Terrain, Wind, illustrate }
 
 pub data Story { land: Terrain, ignitions: List<Spot>, winds: List<Wind> }
 
 pub fn Story.run(self) -> Illustration { illustrate(@land, @ignitions, @winds) }
 
-// Its rows end on either side of a vector's edge, and its fuels run from a crawl up to the limit.
+// The same story, with firebreak added to its north and west until its corner is at `corner`.
+pub fn Story.moved_to(self, corner: Spot) -> Story {
+  land = Terrain(
+    corner.x + @land.width,
+    corner.y + @land.height,
+    @land.cell_meters,
+    spot => @land.get(Spot { x: spot.x - corner.x, y: spot.y - corner.y })
+      else Ground { cover: :firebreak },
+    doubling_grade: @land.doubling_grade,
+  )
+
+  ignitions = @ignitions.map(spot => Spot { x: spot.x + corner.x, y: spot.y + corner.y })
+  Story { land, ignitions, winds: @winds }
+}
+
+// A small story, whose rows end on either side of a vector's edge.
 pub fn any_story(seed: u32) -> Story {
   var rng = random.new(seed)
   width = pick(edit rng, [1, 2, 7, 15, 16, 17, 31, 32, 33, 40])
   height = 1 + rng.below(min(200 / width, 14))
+  story_of_size(edit rng, width, height, 1 + rng.below(3))
+}
+
+// Its fuels run from a crawl up to the limit.
+pub fn story_of_size(edit rng: random.Rng, width: Side, height: Side, hours: Hour) -> Story {
   cell_meters = pick(edit rng, [1, 5, 10, 30, 100, 1000])
   gale = pick(edit rng, [0, 10, 60, 255])
   fuels = List.filled_by(3, _ => any_fuel(edit rng, cell_meters, gale))
@@ -30,11 +50,11 @@ pub fn any_story(seed: u32) -> Story {
       },
       elevation_cm: i32(rng.below(2 * relief_cm + 1) - relief_cm),
     },
-    doubling_grade: 1 + Int(seed % 50),
+    doubling_grade: 1 + rng.below(50),
   )
 
   spots = List.filled_by(1 + rng.below(3), _ => Spot { x: rng.below(width), y: rng.below(height) })
-  winds = List.filled_by(1 + rng.below(3), _ => Wind {
+  winds = List.filled_by(hours, _ => Wind {
     from: pick(edit rng, Compass.all),
     kmh: u8(pick(edit rng, [gale, gale / 2, gale / 5, 0])),
   })
