@@ -1,273 +1,176 @@
-// Moves a fire forward in steps of a second, with each row updated in vectors of 16 cells.
+// Moves a fire across the grid, which is cut into tiles that are set up as the fire reaches them.
 //
-// The heat that a cell gathers each second only changes when the wind does, or when a neighbor
-// ignites or burns out. So each vector works out when its next cell will change, and is passed over
-// until then. It catches up with one multiplication, which gives exactly what every step would.
+// A spell is worked out in rounds. In each, the tiles that have something to do settle on all the
+// cores, and leave news of their edges for the next. The spell is over when there's no news.
 
-import masks
-import ./heat { Flame, Level, Neighbor, Shares, seconds_per_hour }
-import ./schedule { Schedule }
+import parallel
+import ./heat { Neighbor, Shares, seconds_per_hour }
+import ./strip { Spell, index, not_yet, tile_height, tile_width }
+import ./survey { Survey }
 import ./terrain { Spot, Terrain }
+import ./tile { News, Tile }
 import ./wind { Wind }
 
-const lanes = 16
+// The further a fire runs in a spell, the more often its early guesses have to be corrected. So an
+// hour in which a front could cross more cells than this is cut into several spells.
+const cells_per_spell = 80
 
-// The arrival time of a cell that hasn't ignited.
-const not_yet: u32 = 0xffff_ffff
-
-// What 16 cells of a row keep to themselves. A cell is unburned while it needs heat, and then burns
-// while it has fuel. A firebreak starts with neither, as do the lanes past the end of a row.
-type Strip {
-  heat_needed: [u32; lanes] = [0; lanes],
-  // In seconds of burning.
-  fuel_left: [u32; lanes] = [0; lanes],
-  // The heat that the cell gathers in a second.
-  inflow: [u32; lanes] = [0; lanes],
-  arrival: [u32; lanes] = [not_yet; lanes],
-  wind_gain: [u16; lanes] = [0; lanes],
-  // The second that heat_needed and fuel_left are for.
-  as_of: u32 = 0,
-}
-
-// What cells show their neighbors. Each list is a grid with a border of firebreak, so the neighbors
-// of a strip are eight plain loads, even at an edge.
-type Surface {
-  stride: Size,
-  // This is 0 exactly at a firebreak.
-  calm_rates: List<Flame>,
-  levels: List<Level>,
-  calm_flames: List<Flame>,
-  wind_flames: List<Flame>,
-}
-
-fn Surface.index(self, x: Int, y: Int) -> Size { (y + 1) * @stride + x + 1 }
-
-// On a large grid, most of the time goes to waiting for memory.
-inline fn Surface.prefetch(self, at: Size) {
-  @calm_rates.prefetch(at)
-  @levels.prefetch(at)
-  @levels.prefetch(at + lanes)
-  @calm_flames.prefetch(at)
-  @wind_flames.prefetch(at)
-}
+// A round with no more tiles than this isn't worth sharing out.
+const tiles_for_one_core = 2
 
 pub type Fire {
-  height: Size,
-  strips_per_row: Size,
-  strips: List<Strip>,
-  // For each strip, a bit for each unburned cell.
-  unburned: List<u16>,
-  // For each strip, the second at which it next needs an update.
-  due: Schedule,
-  // For each row, the earliest of its strips' seconds.
-  row_due: Schedule,
-  surface: Surface,
+  survey: Survey,
+  tiles_per_row: Size,
+  // Row by row. A tile is taken out of here while it has a job.
+  tiles: List<Box<Tile>?>,
+  // The next round's jobs, and for each place in `tiles`, which is its job.
+  jobs: List<Job> = [],
+  job_numbers: List<u32?>,
+  // What each job of the last round had to tell, and room for what those of the next will.
+  news: List<News> = [],
+  next_news: List<News> = [],
   // In seconds since the start.
   now: u32 = 0,
-  hour_ends: u32 = 0,
-  wind_kmh: u8 = 0,
-  // For each Neighbor, under this hour's wind.
-  shares: [Shares; 8] = [Shares { calm: 0, wind: 0 }; 8],
+}
+
+type Job {
+  // Where the tile belongs in the fire's tiles.
+  place: Size,
+  tile: Box<Tile>?,
+  // For each Neighbor that has news for it, which of the last round's jobs that was.
+  sources: [u32?; 8] = [none; 8],
 }
 
 // Starts a fire at spots that have fuel.
-pub fn Fire.new(land: Terrain, ignitions: [Spot]) -> Fire {
-  strips_per_row = land.width.ceil_div(lanes)
-  stride = strips_per_row * lanes + 2
-  size = stride * (land.height + 2)
-  var strips = List.filled(strips_per_row * land.height, Strip {})
-  var surface = Surface {
-    stride,
-    calm_rates: List.filled(size, 0),
-    levels: List.filled(size, 0),
-    calm_flames: List.filled(size, 0),
-    wind_flames: List.filled(size, 0),
+pub fn Fire.new(land: Terrain, survey: Survey, ignitions: [Spot]) -> Fire {
+  tiles_per_row = land.width.ceil_div(tile_width)
+  count = tiles_per_row * land.height.ceil_div(tile_height)
+  var fire = Fire {
+    survey,
+    tiles_per_row,
+    tiles: List.filled_by(count, _ => none),
+    job_numbers: List.filled(count, none),
   }
 
-  for y in 0..land.height {
-    for x in 0..land.width {
-      ground = land.cells[y * land.width + x]
-      :fuel(fuel) = ground.cover else continue
-      at = surface.index(x, y)
-      surface.calm_rates[at] = fuel.calm_rate
-      surface.levels[at] = heat.level_of(ground.elevation_cm, land.cell_meters, land.doubling_grade)
-
-      edit strip = strips[y * strips_per_row + x / lanes]
-      strip.heat_needed[x % lanes] = heat.ignition_heat(land.cell_meters)
-      strip.fuel_left[x % lanes] = heat.burn_seconds(fuel, land.cell_meters)
-      strip.wind_gain[x % lanes] = fuel.wind_gain
+  // A spot at the edge of a tile is in the borders of others.
+  for spot in ignitions {
+    for row in max(spot.y - 1, 0) / tile_height..=min(spot.y + 1, land.height - 1) / tile_height {
+      for column in max(spot.x - 1, 0) / tile_width..=min(spot.x + 1, land.width - 1) / tile_width {
+        edit tile = fire.job_at(row * tiles_per_row + column).tile_on(land)
+        tile.light(spot.x - column * tile_width, spot.y - row * tile_height)
+      }
     }
   }
 
-  for spot in ignitions {
-    edit strip = strips[spot.y * strips_per_row + spot.x / lanes]
-    strip.heat_needed[spot.x % lanes] = 0
-    strip.arrival[spot.x % lanes] = 0
-  }
+  fire
+}
 
-  Fire {
-    height: land.height,
-    strips_per_row,
-    unburned: List.filled(strips.size, 0),
-    due: Schedule(strips.size),
-    row_due: Schedule(land.height),
-    strips,
-    surface,
-  }
+// The tile at a place, if the fire has reached it.
+pub fn Fire.tile(self, row: Size, column: Size) -> read Tile? {
+  place = row * @tiles_per_row + column
+  if @job_numbers[place] is some(number) { return (try @jobs[number].tile).value }
+  (try @tiles[place]).value
 }
 
 // The second at which a cell ignited, if it has.
 pub fn Fire.arrival(self, x: Size, y: Size) -> u32? {
-  second = @strips[y * @strips_per_row + x / lanes].arrival[x % lanes]
-  if second == not_yet { none } else { second }
+  tile = try @tile(y / tile_height, x / tile_width)
+  at = index(x % tile_width, y % tile_height)
+  second = tile.times.arrivals[at]
+  if second == not_yet or tile.times.burn_seconds[at] == 0 { none } else { second }
 }
 
-// No fuel's rate in this wind may be over terrain.max_rate.
-pub simd fn Fire.burn_for_an_hour(edit self, wind: Wind) {
-  @hour_ends = @now + seconds_per_hour
-  @wind_kmh = wind.kmh
-  for neighbor in Neighbor.all { @shares[Int(neighbor)] = heat.shares(neighbor, wind.from) }
+// `land` is the one that the fire started on. No fuel's rate in this wind may be over
+// terrain.max_rate.
+pub fn Fire.burn_for_an_hour(edit self, land: Terrain, wind: Wind) {
+  var shares = [Shares { calm: 0, wind: 0 }; 8]
+  for neighbor in Neighbor.all { shares[Int(neighbor)] = heat.shares(neighbor, wind.from) }
 
-  // No strip is due later than the end of an hour, so each hour starts by updating every row in
-  // full.
-  var rows = List<Size>(), columns = List<Size>()
-  loop {
-    decreases @hour_ends - @now
-
-    // Every row burns before any gathers, so that the order of the rows makes no difference.
-    @row_due.find_due(@now, 0, @height, edit rows)
-    for y in rows { @burn_row(y, edit columns) }
-    if @now == @hour_ends { return }
-
-    @row_due.find_due(@now, 0, @height, edit rows)
-    for y in rows { @gather_row(y, edit columns) }
-
-    next = @row_due.earliest(0, @height)
-    if not (@now < next <= @hour_ends) { panic("a strip is due outside of the rest of the hour") }
-    @now = next
+  spells = max(@survey.top_rate(wind.kmh).ceil_div(land.cell_meters * cells_per_spell), 1)
+  for spell in 0..spells {
+    start = @now + u32(spell * seconds_per_hour / spells)
+    end = @now + u32((spell + 1) * seconds_per_hour / spells)
+    @burn(land, Spell { start, end, wind_kmh: wind.kmh, shares })
   }
+
+  @now += seconds_per_hour
 }
 
-// Brings a row up to date, and tells the neighbors of the cells that ignite or burn out.
-inline fn Fire.burn_row(edit self, y: Size, edit columns: List<Size>) {
-  first = y * @strips_per_row
-  @due.find_due(@now, first, first + @strips_per_row, edit columns)
-  for column in columns {
-    for row in y - 1..=y + 1 { @surface.prefetch(@surface.index(column * lanes, row)) }
-    edit strip = @strips[first + column]
-    was_burning = strip.burning()
-    strip.burn_until(@now)
-    strip.show_flames(edit @surface, @surface.index(column * lanes, y), @wind_kmh)
-    @unburned[first + column] = masks.bitmask_x16(k => strip.heat_needed[k] > 0)
-    changed = was_burning ^ strip.burning()
-    if changed != 0 { @wake_neighbors(column, y, changed) }
-  }
-}
+// Runs a spell's rounds, and leaves a job for each tile that was heated, to start the next spell.
+fn Fire.burn(edit self, land: Terrain, spell: Spell) {
+  var warm = List<Size>(), round = List<Job>()
+  while not @jobs.is_empty() {
+    swap(edit round, edit @jobs)
+    @next_news.grow_to(round.size, News())
+    run_round(edit round, @news, edit @next_news, land, spell)
+    swap(edit @news, edit @next_news)
 
-// Makes a strip due now if it has an unburned cell next to one of the `changed` cells.
-inline fn Fire.wake_neighbors(edit self, column: Size, y: Size, changed: u16) {
-  for row in max(y - 1, 0)..min(y + 2, @height) {
-    @wake(column, row, changed | (changed <<% 1) | (changed >> 1))
-    if column > 0 { @wake(column - 1, row, changed <<% (lanes - 1)) }
-    if column + 1 < @strips_per_row { @wake(column + 1, row, changed >> (lanes - 1)) }
-  }
-}
-
-inline fn Fire.wake(edit self, column: Size, y: Size, cells: u16) {
-  index = y * @strips_per_row + column
-  if (@unburned[index] & cells) != 0 {
-    @due.set(index, @now)
-    @row_due.set(y, @now)
-    @strips.prefetch(index)
-  }
-}
-
-// Works out the heat that a row's cells gather from now on, and when each strip will next change.
-inline fn Fire.gather_row(edit self, y: Size, edit columns: List<Size>) {
-  first = y * @strips_per_row
-  @due.find_due(@now, first, first + @strips_per_row, edit columns)
-  for column in columns {
-    edit strip = @strips[first + column]
-    strip.burn_until(@now)  // A strip may be woken after its row's turn to burn.
-    if @unburned[first + column] == 0 {
-      strip.inflow = [0; lanes]
-    } else {
-      strip.gather(@surface, @surface.index(column * lanes, y), @shares)
+    for number, edit job in round {
+      @tiles[job.place] = job.tile.take()
+      @job_numbers[job.place] = none
+      if @news[number].has_warmed { warm.push(job.place) }
     }
 
-    @due.set(first + column, @now + strip.seconds_to_change(@hour_ends - @now))
+    for number, job in round { @pass_on_news(u32(number), job.place) }
+    round.clear()
   }
 
-  @row_due.set(y, @due.earliest(first, first + @strips_per_row))
+  for place in warm { _ = @job_at(place) }
 }
 
-// Works out each cell's inflow from its neighbors. `at` is the strip's index in the surface.
-inline fn Strip.gather(edit self, surface: Surface, at: Size, shares: [Shares; 8]) {
-  var inflow = [u32(0); lanes]
-  levels = surface.levels[at..at + lanes]
-  for index, neighbor in Neighbor.all {
-    from = at + neighbor.dy * surface.stride + neighbor.dx
-    calm = surface.calm_flames[from..from + lanes]
-    wind = surface.wind_flames[from..from + lanes]
-    from_levels = surface.levels[from..from + lanes]
+fn run_round(edit jobs: [Job], heard: [News], edit told: [News], land: Terrain, spell: Spell) {
+  if jobs.size <= tiles_for_one_core {
+    for k in 0..jobs.size { jobs[k].run(heard, edit told[k], land, spell) }
+  } else {
+    parallel.each_index(jobs.size, k => jobs[k].run(heard, edit told[k], land, spell))
+  }
+}
 
-    // The two cells that flank a corner. For a side, they're the cell and the neighbor themselves.
-    across = surface.calm_rates[at + neighbor.dx..][..lanes]
-    along = surface.calm_rates[from - neighbor.dx..][..lanes]
-    for k in 0..lanes {
-      passed = heat.heat_passed(calm[k], wind[k], shares[index], from_levels[k], levels[k])
-      inflow[k] += if (across[k] | along[k]) == 0 { 0 } else { passed }
+// Gives a job to each tile that the job with this number has news for.
+fn Fire.pass_on_news(edit self, number: u32, place: Size) {
+  for neighbor in Neighbor.all {
+    if not @news[number].is_for(neighbor) { continue }
+    column = place % @tiles_per_row + neighbor.dx
+    target = place + neighbor.dy * @tiles_per_row + neighbor.dx
+    if 0 <= column < @tiles_per_row and 0 <= target < @tiles.size {
+      @job_at(target).sources[Int(neighbor.opposite())] = number
     }
   }
-
-  for k in 0..lanes {
-    @inflow[k] = if @heat_needed[k] > 0 { inflow[k] } else { 0 }
-  }
 }
 
-// Heats the unburned cells and uses up the burning ones' fuel. No cell may be due to change before
-// `now`.
-inline fn Strip.burn_until(edit self, now: u32) {
-  seconds = now - @as_of
-  @as_of = now
-  for k in 0..lanes {
-    needed = @heat_needed[k]
-    gathered = @inflow[k] * seconds
-    @fuel_left[k] = @fuel_left[k].saturating_sub(if needed == 0 { seconds } else { 0 })
-    @heat_needed[k] = needed.saturating_sub(gathered)
-    @arrival[k] = if needed > 0 and gathered >= needed { now } else { @arrival[k] }
-  }
-}
-
-// The seconds until a cell ignites or burns out, or `limit` if that's sooner.
-inline fn Strip.seconds_to_change(self, limit: u32) -> u32 {
-  var soonest = limit
-  for k in 0..lanes {
-    // Vectors can't divide integers, but an F64 holds this quotient closely enough to round it up.
-    quotient = (F64(@heat_needed[k]) / F64(@inflow[k])).ceil()
-    to_ignite = u32(quotient.to_int_clamped(1, seconds_per_hour))
-    to_burn_out = if @fuel_left[k] > 0 { @fuel_left[k] } else { limit }
-    soonest = min(soonest, if @heat_needed[k] > 0 { to_ignite } else { to_burn_out })
+// The next round's job for a place, which is added if it has none.
+fn Fire.job_at(edit self, place: Size) -> edit Job {
+  number = @job_numbers[place] else u32(@jobs.size)
+  if number == @jobs.size {
+    @job_numbers[place] = number
+    @jobs.push(Job { place, tile: @tiles[place].take() })
   }
 
-  soonest
+  @jobs[number]
 }
 
-// A bit for each burning cell.
-inline fn Strip.burning(self) -> u16 {
-  masks.bitmask_x16(k => (@heat_needed[k] == 0) & (@fuel_left[k] > 0))
-}
-
-inline fn Strip.show_flames(self, edit surface: Surface, at: Size, wind_kmh: u8) {
-  burning = @burning()
-  rates = surface.calm_rates[at..at + lanes]
-  var calm = [Flame(0); lanes], gain = [u16(0); lanes]
-  for k in 0..lanes {
-    is_burning = (burning & (u16(1) << k)) != 0
-    calm[k] = if is_burning { rates[k] } else { 0 }
-    gain[k] = if is_burning { @wind_gain[k] } else { 0 }
+fn Job.run(edit self, heard: [News], edit told: News, land: Terrain, spell: Spell) {
+  sources = @sources
+  edit tile = @tile_on(land)
+  for n, neighbor in Neighbor.all {
+    if sources[n] is some(number) { tile.hear(neighbor, heard[number]) }
   }
 
-  for k in 0..lanes { surface.calm_flames[at + k] = calm[k] }
-  for k in 0..lanes { surface.wind_flames[at + k] = gain[k] * wind_kmh }
+  tile.settle(spell, edit told)
+}
+
+// Its tile, which is set up if the fire has only now reached it.
+fn Job.tile_on(edit self, land: Terrain) -> edit Tile {
+  if @tile is none {
+    tiles_per_row = land.width.ceil_div(tile_width)
+    corner = Spot {
+      x: @place % tiles_per_row * tile_width,
+      y: @place / tiles_per_row * tile_height,
+    }
+
+    @tile = Box.of(Tile(land, corner))
+  }
+
+  edit tile = @tile else panic("the tile was just set up")
+  tile.value
 }

@@ -1,3 +1,4 @@
+import ./survey
 import ./terrain { Fuel, Ground }
 import ./wind { Compass }
 
@@ -6,8 +7,8 @@ const grass = Fuel { calm_rate: 360, wind_gain: 36 }
 const calm = Wind { from: :n, kmh: 0 }
 
 fn burned(land: Terrain, ignitions: [Spot], wind: Wind) -> Fire {
-  var fire = Fire(land, ignitions)
-  fire.burn_for_an_hour(wind)
+  var fire = Fire(land, survey.survey_of(land), ignitions)
+  fire.burn_for_an_hour(land, wind)
   fire
 }
 
@@ -62,4 +63,27 @@ test "fire crosses from one vector to the next, and doesn't wrap around a row" {
   fire = burned(land, [Spot { x: 15, y: 0 }, Spot { x: 31, y: 0 }], calm)
   expect fire.arrival(14, 0) == 242 and fire.arrival(16, 0) == 242
   expect (fire.arrival(0, 1) else not_yet) > 1500
+}
+
+test "fire crosses from a tile to each one around it" {
+  // The fuel is two cells that touch where four tiles meet.
+  block = [(0, 0), (1, 0), (0, 1), (1, 1)].map(((x, y)) => {
+    Spot { x: tile_width - 1 + x, y: tile_height - 1 + y }
+  })
+
+  (start, end) = (each(block), each(block))
+  land = Terrain(tile_width + 1, tile_height + 1, 10, spot => {
+    Ground { cover: if spot == start or spot == end { :fuel(grass) } else { :firebreak } }
+  })
+
+  steps = (start.x - end.x).abs() + (start.y - end.y).abs()
+  expected: [u32?; 3] = [0, 242, none]
+  expect burned(land, [start], calm).arrival(end.x, end.y) == expected[steps]
+}
+
+test "a cell ignites on time when an hour's heat wouldn't fit in 32 bits" {
+  // At eight times 30 km/h, the front takes 15 seconds over a kilometer.
+  fastest = Ground { cover: :fuel(Fuel { calm_rate: 30_000, burn_minutes: 600 }) }
+  land = Terrain(2, 3, 1000, spot => Ground { ..fastest, elevation_cm: i32(spot.x) * 500_000 })
+  expect burned(land, List.filled_by(3, y => Spot { x: 0, y }), calm).arrival(1, 1) == 15
 }

@@ -28,6 +28,8 @@ pub table Neighbor | dx: Int | dy: Int | point: Compass {
 
 pub fn Neighbor.is_corner(self) -> Bool { @dx != 0 and @dy != 0 }
 
+pub fn Neighbor.opposite(self) -> Neighbor { Neighbor.all[(Int(self) + 4) % 8] }
+
 // What a cell gathers of one neighbor's calm rate, and of the rate that the wind adds to it.
 pub data Shares { calm: CalmShare, wind: WindShare }
 
@@ -57,23 +59,32 @@ table wind_share(is_corner: Bool, steps_off_wind: Int) -> WindShare {
   _     | _ => 0
 }
 
-// One part of a cell's spread rate, in meters an hour. It's 0 in a cell that isn't burning.
-pub type Flame = u16 where it <= max_rate
+// One part of a cell's spread rate, in meters an hour.
+pub type Flame = u32 where it <= max_rate
+
+// The heat that passes from one cell to another in a second.
+pub type Flow = u32 where it < 1 << 26
 
 // An elevation, scaled so that each unit of rise from one cell to the next adds a 64th to the rate.
 pub type Level = i32 where -64_000_000 <= it <= 64_000_000
 
-pub fn level_of(elevation_cm: Elevation, cell_meters: CellMeters, doubling_grade: Grade) -> Level {
-  i32((Int(elevation_cm) * level_factor).floor_div(cell_meters * doubling_grade))
+// An F64 holds this quotient closely enough to round it down, and divides faster than an Int.
+pub inline fn level_of(
+  elevation: Elevation,
+  cell_meters: CellMeters,
+  doubling_grade: Grade,
+) -> Level {
+  level = F64(elevation * level_factor) / F64(cell_meters * doubling_grade)
+  i32(level.floor().to_int_clamped(-64_000_000, 64_000_000))
 }
 
 // The heat that passes in one second from a cell at the level `from` to its neighbor at `to`.
-pub inline fn heat_passed(calm: Flame, wind: Flame, share: Shares, from: Level, to: Level) -> u32 {
+pub inline fn heat_passed(calm: Flame, wind: Flame, share: Shares, from: Level, to: Level) -> Flow {
   // A cell that isn't burning passes no heat.
   claim if calm == 0 and wind == 0 { result == 0 }
 
   slope = u32((level_factor + to - from).clamp(least_factor, greatest_factor))
-  (u32(calm) * share.calm + u32(wind) * share.wind) * slope / level_factor
+  (calm * share.calm + wind * share.wind) * slope / level_factor
 }
 
 // The heat that ignites a cell, which is what a straight front passes in the time that it takes to
@@ -84,7 +95,8 @@ pub fn ignition_heat(cell_meters: CellMeters) -> u32 {
 
 // By default a cell burns for as long as a calm front takes to cross five. A lone cell needs 4.83
 // of those to ignite the neighbor at its side, if that's far below it and there's no wind.
-pub fn burn_seconds(fuel: Fuel, cell_meters: CellMeters) -> u32 {
+pub inline fn burn_seconds(fuel: Fuel, cell_meters: CellMeters) -> u32 {
+  by_default = (F64(5 * cell_meters * seconds_per_hour) / F64(fuel.calm_rate)).ceil()
   if fuel.burn_minutes is some(minutes) { return u32(minutes) * 60 }
-  u32((5 * cell_meters * seconds_per_hour).ceil_div(fuel.calm_rate))
+  u32(by_default.to_int_clamped(1, 5 * 1000 * seconds_per_hour))
 }

@@ -4,6 +4,7 @@ import ./fire { Fire }
 import ./frame { BurnedArea, Frame, burned_area_of, frame_of, state_at }
 import ./heat { seconds_per_hour }
 import ./label { notice }
+import ./survey { Survey, survey_of }
 import ./terrain { CellMeters, Side, Spot, Terrain, max_rate }
 import ./wind { Wind }
 
@@ -63,7 +64,7 @@ pub type Illustration {
   burn_seconds: List<u32>,
 } where burn_seconds.size == arrivals.seconds.size
   claim @label == notice
-  claim @burnable == @burn_seconds.count(seconds => seconds > 0)
+  tested claim @burnable == @burn_seconds.count(seconds => seconds > 0)
 
 // Whether the cell at this index has fuel.
 pub spec fn Illustration.can_burn(self, i: Int) -> Bool { (@burn_seconds.get(i) else 0) > 0 }
@@ -71,7 +72,7 @@ pub spec fn Illustration.can_burn(self, i: Int) -> Bool { (@burn_seconds.get(i) 
 pub type Hour = Int where 0 <= it <= max_hours
 
 pub fn illustrate(land: Terrain, ignitions: [Spot], winds: [Wind]) -> Illustration fails Problem {
-  claim if succeeds {
+  tested claim if succeeds {
     result.hours == winds.size
       and result.arrivals.width == land.width
       and result.arrivals.height == land.height
@@ -81,10 +82,11 @@ pub fn illustrate(land: Terrain, ignitions: [Spot], winds: [Wind]) -> Illustrati
 
   hours = Hour.of(winds.size) else fail :too_many_hours
   check_ignitions(land, ignitions)
-  check_rates(land, winds.max_by(wind => wind.kmh)?.kmh else 0)
+  surveyed = survey_of(land)
+  check_rates(land, surveyed, winds.max_by(wind => wind.kmh)?.kmh else 0)
 
-  var blaze = Fire(land, ignitions)
-  for wind in winds { blaze.burn_for_an_hour(wind) }
+  var blaze = Fire(land, surveyed, ignitions)
+  for wind in winds { blaze.burn_for_an_hour(land, wind) }
 
   var seconds = List<u32?>()
   for y in 0..land.height {
@@ -97,12 +99,11 @@ pub fn illustrate(land: Terrain, ignitions: [Spot], winds: [Wind]) -> Illustrati
     :firebreak => 0
   })
 
-  burnable = land.cells.count(ground => ground.cover is :fuel(_))
   Illustration {
     label: notice,
     hours,
     cell_meters: land.cell_meters,
-    burnable,
+    burnable: surveyed.burnable,
     arrivals,
     burn_seconds,
   }
@@ -115,8 +116,11 @@ fn check_ignitions(land: Terrain, ignitions: [Spot]) fails Problem {
   }
 }
 
-fn check_rates(land: Terrain, strongest_kmh: u8) fails Problem {
+fn check_rates(land: Terrain, surveyed: Survey, strongest_kmh: u8) fails Problem {
   limit = min(land.cell_meters * seconds_per_hour / least_seconds_per_cell, max_rate)
+  if surveyed.top_rate(strongest_kmh) <= limit { return }
+
+  // That's only a bound, so it may be that no fuel is over the limit.
   for i, ground in land.cells {
     :fuel(fuel) = ground.cover else continue
     rate = Int(fuel.calm_rate) + Int(fuel.wind_gain) * strongest_kmh
@@ -132,7 +136,7 @@ pub fn Illustration.frame(self, hour: Hour) -> Frame {
   claim result.hour == hour
     and result.width == @arrivals.width
     and result.height == @arrivals.height
-  claim result.counts.unburned + result.counts.burning + result.counts.burned == @burnable
+  tested claim result.counts.unburned + result.counts.burning + result.counts.burned == @burnable
   claim every i, state in result.cells { (state is :firebreak) == (not @can_burn(i)) }
 
   now = hour * seconds_per_hour

@@ -59,6 +59,17 @@ fn check_a_million_cells() {
   }
 }
 
+// A fire that creeps along a row for the longest story that's allowed. Each cell takes 8,694,340
+// seconds to light the next.
+fn check_a_million_hours() {
+  land = Terrain(420, 1, 1000, _ => Ground { cover: :fuel(Fuel { calm_rate: 1 }) })
+  story = illustrate(land, [Spot { x: 0, y: 0 }], List.filled(1_000_000, Wind { from: :n, kmh: 0 }))
+  expected: List<u32?> = List.filled_by(420, x => if x <= 414 { u32(x * 8_694_340) } else { none })
+  if story.arrivals.seconds != expected or story.frame(1_000_000).counts.burning != 3 {
+    fail Mismatch { what: "a steady pace for a million hours" }
+  }
+}
+
 fn main() {
   square = hills.terrain(100)
   check_against_plain(square, hills.ignitions(square), hills.winds(3))
@@ -73,5 +84,6 @@ fn main() {
   for hours in [253, 254, 255, 256, 300] { check_generated(6, 9, 2, hours) }
 
   check_a_million_cells()
+  check_a_million_hours()
   check_the_explainer()
 }

@@ -26,8 +26,8 @@ test "a fire is the same wherever it lies on the grid" (seed: u32, back_x: u8, b
   story = any_story(seed)
   (width, height) = (story.land.width, story.land.height)
 
-  // It lies across or against the lines where blocks of 64 cells meet.
-  corner = Spot { x: 64 - Int(back_x) % (width + 1), y: 64 - Int(back_y) % (height + 1) }
+  // It lies across or against the lines where four tiles meet.
+  corner = Spot { x: 128 - Int(back_x) % (width + 1), y: 64 - Int(back_y) % (height + 1) }
   here = story.run().arrivals
   there = story.moved_to(corner).run().arrivals
   for y in 0..height {
