@@ -5,7 +5,7 @@
 
 import parallel
 import ./heat { Neighbor, Shares, seconds_per_hour }
-import ./strip { Spell, index, not_yet, tile_height, tile_width }
+import ./strip { Spell, tile_height, tile_width }
 import ./survey { Survey }
 import ./terrain { Spot, Terrain }
 import ./tile { News, Tile }
@@ -70,14 +70,6 @@ pub fn Fire.tile(self, row: Size, column: Size) -> read Tile? {
   place = row * @tiles_per_row + column
   if @job_numbers[place] is some(number) { return (try @jobs[number].tile).value }
   (try @tiles[place]).value
-}
-
-// The second at which a cell ignited, if it has.
-pub fn Fire.arrival(self, x: Size, y: Size) -> u32? {
-  tile = try @tile(y / tile_height, x / tile_width)
-  at = index(x % tile_width, y % tile_height)
-  second = tile.times.arrivals[at]
-  if second == not_yet or tile.times.burn_seconds[at] == 0 { none } else { second }
 }
 
 // `land` is the one that the fire started on. No fuel's rate in this wind may be over

@@ -1,3 +1,4 @@
+import ./strip { index, not_yet }
 import ./survey
 import ./terrain { Fuel, Ground }
 import ./wind { Compass }
@@ -5,6 +6,14 @@ import ./wind { Compass }
 // A calm front crosses one of these 10-meter cells in 100 seconds.
 const grass = Fuel { calm_rate: 360, wind_gain: 36 }
 const calm = Wind { from: :n, kmh: 0 }
+
+// The second at which a cell ignited, if it has.
+fn Fire.arrival(self, x: Size, y: Size) -> u32? {
+  tile = try @tile(y / tile_height, x / tile_width)
+  at = index(x % tile_width, y % tile_height)
+  second = tile.times.arrivals[at]
+  if second == not_yet or tile.times.burn_seconds[at] == 0 { none } else { second }
+}
 
 fn burned(land: Terrain, ignitions: [Spot], wind: Wind) -> Fire {
   var fire = Fire(land, survey.survey_of(land), ignitions)

@@ -93,16 +93,13 @@ pub type BurnedArea {
 }
   claim @label == notice
 
-pub fn burned_area_of(frame: Frame, cell_meters: CellMeters) -> BurnedArea {
-  claim result.square_meters
-    == frame.cells.count(state => state is :burning | :burned) * cell_meters * cell_meters
-
+pub fn burned_area_of(hour: Size, counts: Counts, cell_meters: CellMeters) -> BurnedArea {
   cell_area = cell_meters * cell_meters
   BurnedArea {
     label: notice,
-    hour: frame.hour,
-    square_meters: (frame.counts.burning + frame.counts.burned) * cell_area,
-    still_burning_square_meters: frame.counts.burning * cell_area,
+    hour,
+    square_meters: (counts.burning + counts.burned) * cell_area,
+    still_burning_square_meters: counts.burning * cell_area,
   }
 }
 

@@ -1,11 +1,13 @@
 // Checks a caller's story, runs its fire, and holds what happened.
 
+import parallel
 import ./fire { Fire }
-import ./frame { BurnedArea, Frame, burned_area_of, frame_of, state_at }
+import ./frame { BurnedArea, Frame, burned_area_of, frame_of }
 import ./heat { seconds_per_hour }
 import ./label { notice }
-import ./survey { Survey, survey_of }
+import ./survey { Survey, cells_per_job, survey_of }
 import ./terrain { CellMeters, Side, Spot, Terrain, max_rate }
+import ./timeline { Timeline, record }
 import ./wind { Wind }
 
 // Times are seconds in 32 bits.
@@ -52,7 +54,7 @@ pub fn Arrivals.at(self, spot: Spot) -> Duration? {
   Duration.from_seconds(try @seconds[spot.y * @width + spot.x])
 }
 
-// It keeps two numbers for each cell, and draws a frame from them when it's asked for one.
+// It keeps a few numbers for each cell, and draws a frame from them when it's asked for one.
 pub type Illustration {
   pub readonly label: Text,
   pub readonly hours: Hour,
@@ -60,14 +62,12 @@ pub type Illustration {
   // The number of cells that aren't firebreaks.
   pub readonly burnable: Size,
   pub readonly arrivals: Arrivals,
-  // How long each cell burns once it's lit, or 0 for a firebreak.
-  burn_seconds: List<u32>,
-} where burn_seconds.size == arrivals.seconds.size
+  timeline: Timeline,
+} where timeline.cell_count() == arrivals.seconds.size and timeline.counts.size == hours + 1
   claim @label == notice
-  tested claim @burnable == @burn_seconds.count(seconds => seconds > 0)
 
 // Whether the cell at this index has fuel.
-pub spec fn Illustration.can_burn(self, i: Int) -> Bool { (@burn_seconds.get(i) else 0) > 0 }
+pub spec fn Illustration.can_burn(self, i: Int) -> Bool { @timeline.can_burn(i) }
 
 pub type Hour = Int where 0 <= it <= max_hours
 
@@ -88,24 +88,15 @@ pub fn illustrate(land: Terrain, ignitions: [Spot], winds: [Wind]) -> Illustrati
   var blaze = Fire(land, surveyed, ignitions)
   for wind in winds { blaze.burn_for_an_hour(land, wind) }
 
-  var seconds = List<u32?>()
-  for y in 0..land.height {
-    for x in 0..land.width { seconds.push(blaze.arrival(x, y)) }
-  }
-
+  (seconds, timeline) = record(blaze, land, surveyed.burnable, hours)
   arrivals = Arrivals { label: notice, width: land.width, height: land.height, seconds }
-  burn_seconds = land.cells.map(ground => match ground.cover {
-    :fuel(fuel) => heat.burn_seconds(fuel, land.cell_meters)
-    :firebreak => 0
-  })
-
   Illustration {
     label: notice,
     hours,
     cell_meters: land.cell_meters,
     burnable: surveyed.burnable,
     arrivals,
-    burn_seconds,
+    timeline,
   }
 }
 
@@ -139,10 +130,7 @@ pub fn Illustration.frame(self, hour: Hour) -> Frame {
   tested claim result.counts.unburned + result.counts.burning + result.counts.burned == @burnable
   claim every i, state in result.cells { (state is :firebreak) == (not @can_burn(i)) }
 
-  now = hour * seconds_per_hour
-  cells =
-    List.filled_by(@burn_seconds.size, i => state_at(now, @arrivals.seconds[i], @burn_seconds[i]))
-  frame_of(hour, @arrivals.width, @arrivals.height, cells)
+  frame_of(hour, @arrivals.width, @arrivals.height, @timeline.states(@arrivals.seconds, hour))
 }
 
 // A frame for the start, and one for the end of each hour.
@@ -150,12 +138,24 @@ pub fn Illustration.frames(self) -> List<Frame> {
   claim result.size == @hours + 1
   claim every hour, drawn in result { identical(drawn, @frame(hour)) }
 
-  List.filled_by(@hours + 1, hour => @frame(hour))
+  if @is_small() { return List.filled_by(@hours + 1, hour => @frame(hour)) }
+  parallel.filled_by(@hours + 1, hour => @frame(hour))
+}
+
+// Whether drawing all its frames is too little work to share among the cores.
+fn Illustration.is_small(self) -> Bool {
+  @arrivals.seconds.size * (@hours + 1) <= 64 * cells_per_job
 }
 
 // The area that goes with each frame.
 pub fn Illustration.burned_areas(self) -> List<BurnedArea> {
-  List.filled_by(@hours + 1, hour => burned_area_of(@frame(hour), @cell_meters))
+  tested claim every hour, area in result {
+    area.square_meters
+      == @frame(hour).cells.count(state => state is :burning | :burned) * @cell_meters
+        * @cell_meters
+  }
+
+  List.filled_by(@hours + 1, hour => burned_area_of(hour, @timeline.counts[hour], @cell_meters))
 }
 
 // No cell ignites twice, since from one frame to any later one, none goes back.
