@@ -10,6 +10,18 @@ pub table State | mark: Str {
   burned        | "x"
 }
 
+// A state's mark as a byte, which a vector loop can choose.
+pub inline fn mark_of(state: State) -> Ascii {
+  match state {
+    :firebreak => '#'
+    :unburned => '.'
+    :burning => '*'
+    :burned => 'x'
+  }
+}
+
+expect State.all.all(state => state.mark == Text.of([mark_of(state)]))
+
 // What a cell is at the second `now`. It burns for `burn_seconds`, which is 0 for a firebreak.
 pub fn state_at(now: Size, arrival: u32?, burn_seconds: u32) -> State {
   if burn_seconds == 0 { return :firebreak }
@@ -72,11 +84,7 @@ pub fn Frame.at(self, spot: Spot) -> State? {
 
 // A string for each row, with each cell as its state's mark.
 pub fn Frame.rows(self) -> List<Text> {
-  @cells.chunks(@width).map(row => {
-    var marks = ""
-    for state in row { marks.add(state.mark) }
-    marks
-  })
+  @cells.chunks(@width).map(row => Text.of(row.map(mark_of)))
 }
 
 Frame is Shown {

@@ -62,7 +62,7 @@ pub type Illustration {
   // The number of cells that aren't firebreaks.
   pub readonly burnable: Size,
   pub readonly arrivals: Arrivals,
-  timeline: Timeline,
+  internal readonly timeline: Timeline,
 } where timeline.cell_count() == arrivals.seconds.size and timeline.counts.size == hours + 1
   claim @label == notice
 
@@ -143,7 +143,7 @@ pub fn Illustration.frames(self) -> List<Frame> {
 }
 
 // Whether drawing all its frames is too little work to share among the cores.
-fn Illustration.is_small(self) -> Bool {
+internal fn Illustration.is_small(self) -> Bool {
   @arrivals.seconds.size * (@hours + 1) <= 64 * cells_per_job
 }
 

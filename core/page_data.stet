@@ -1,46 +1,178 @@
 // Writes an illustration as JSON for a page's scripts. Each part has its own label, since a page
 // may pass one on without the rest.
+//
+// Nearly all of it is the frames' rows and the arrival times. So an outline of the rest is written
+// first, which gives every piece its place, and then all the cores write into the one text.
 
-import json { Json }
-import ./frame { Counts }
+import json
+import parallel
+import cpu/simd512
 import ./illustration { Illustration }
+import ./survey { cells_per_job }
 
-data Document is Json {
-  label: Text,
-  width: Int,
-  height: Int,
-  cell_meters: Int,
-  burnable: Int,
-  frames: List<FrameJson>,
-  arrivals: ArrivalsJson,
-  burned_areas: List<AreaJson>,
+// A piece is some of the outline, and then what goes in the gap after that.
+type Filling = rows(Size) | arrivals(Size) | nothing
+type Piece { outline_ends: Size, filling: Filling }
+
+type Layout {
+  outline: Text = "",
+  pieces: List<Piece> = [],
+  // Where each piece starts in the JSON, and where the last one ends.
+  bounds: List<Int> = [0],
 }
 
-data FrameJson { label: Text, hour: Int, counts: Counts, rows: List<Text> }
-data ArrivalsJson { label: Text, seconds: List<u32?> }
-data AreaJson { label: Text, hour: Int, square_meters: Int, still_burning_square_meters: Int }
-
 pub fn to_json(story: Illustration) -> Text {
-  frames = List.filled_by(story.hours + 1, hour => {
-    drawn = story.frame(hour)
-    FrameJson { label: drawn.label, hour, counts: drawn.counts, rows: drawn.rows() }
+  layout = layout_of(story)
+  var bytes = List<Ascii>.filled(layout.bounds[layout.pieces.size], 0)
+  if story.is_small() {
+    for k in 0..layout.pieces.size {
+      layout.fill(k, story, edit bytes[layout.bounds[k]..layout.bounds[k + 1]])
+    }
+  } else {
+    parallel.parts(edit bytes, layout.bounds, (k, edit piece) => layout.fill(k, story, edit piece))
+  }
+
+  // The label isn't ASCII, so the outline goes in last, over the room that was left for it.
+  var text = Text.of(bytes)
+  for k in 0..layout.pieces.size {
+    words = layout.outline_of(k)
+    text.replace_range(layout.bounds[k], layout.bounds[k] + words.size, words)
+  }
+
+  text
+}
+
+fn layout_of(story: Illustration) -> Layout {
+  (width, height) = (story.arrivals.width, story.arrivals.height)
+  labeled = "\{\"label\":{json.encode(story.label)}"
+  var layout = Layout {}
+  layout.add("{labeled},\"width\":{width},\"height\":{height},\"cell_meters\":{story.cell_meters},")
+  layout.add("\"burnable\":{story.burnable},\"frames\":[")
+  for hour, counts in story.timeline.counts {
+    if hour > 0 { layout.add(",") }
+    layout.add("{labeled},\"hour\":{hour},\"counts\":\{\"unburned\":{counts.unburned},")
+    layout.add("\"burning\":{counts.burning},\"burned\":{counts.burned}},\"rows\":[")
+    layout.leave_gap(:rows(hour), height * (width + 3) - 1)
+    layout.add("]}")
+  }
+
+  layout.add("],\"arrivals\":{labeled},\"seconds\":[")
+  seconds = story.arrivals.seconds[..]
+  sizes = parallel.filled_by(seconds.size.ceil_div(cells_per_job), job => {
+    size_of_arrivals(seconds.chunk_up_to(job, cells_per_job))
   })
 
-  burned_areas = story.burned_areas().map(area => AreaJson {
-    label: area.label,
-    hour: area.hour,
-    square_meters: area.square_meters,
-    still_burning_square_meters: area.still_burning_square_meters,
-  })
+  for job, size in sizes {
+    if job > 0 { layout.add(",") }
+    layout.leave_gap(:arrivals(job), size)
+  }
 
-  json.encode(Document {
-    label: story.label,
-    width: story.arrivals.width,
-    height: story.arrivals.height,
-    cell_meters: story.cell_meters,
-    burnable: story.burnable,
-    frames,
-    arrivals: ArrivalsJson { label: story.arrivals.label, seconds: story.arrivals.seconds },
-    burned_areas,
-  })
+  layout.add("]},\"burned_areas\":[")
+  for area in story.burned_areas() {
+    if area.hour > 0 { layout.add(",") }
+    layout.add("{labeled},\"hour\":{area.hour},\"square_meters\":{area.square_meters},")
+    layout.add("\"still_burning_square_meters\":{area.still_burning_square_meters}}")
+  }
+
+  layout.add("]}")
+  layout.leave_gap(:nothing, 0)
+  layout
+}
+
+fn Layout.add(edit self, words: Str) { @outline.add(words) }
+
+// Ends a piece, with a gap of `size` bytes.
+fn Layout.leave_gap(edit self, filling: Filling, size: Size) {
+  k = @pieces.size
+  @pieces.push(Piece { outline_ends: @outline.size, filling })
+  @bounds.push(@bounds[k] + @outline_of(k).size + size)
+}
+
+fn Layout.outline_of(self, k: Size) -> Str {
+  @outline[(if k == 0 { 0 } else { @pieces[k - 1].outline_ends })..@pieces[k].outline_ends]
+}
+
+fn Layout.fill(self, k: Size, story: Illustration, edit piece: [Ascii]) {
+  edit gap = piece[@outline_of(k).size..]
+  match @pieces[k].filling {
+    :rows(hour) => write_rows(story, hour, edit gap)
+    :arrivals(job) =>
+      write_arrivals(story.arrivals.seconds.chunk_up_to(job, cells_per_job), edit gap)
+    :nothing => {}
+  }
+}
+
+// Writes a frame's rows as strings, with commas between them.
+simd fn write_rows(story: Illustration, hour: Size, edit out: [Ascii]) {
+  simd512.enable()
+  width = story.arrivals.width
+  for y in 0..story.arrivals.height {
+    at = y * (width + 3)
+    if y > 0 { out[at - 1] = ',' }
+    out[at] = '"'
+    story.timeline.write_marks(story.arrivals.seconds, hour, y * width, edit out[at + 1..][..width])
+    out[at + 1 + width] = '"'
+  }
+}
+
+// A u32 has up to ten digits, and each is followed by a comma.
+const longest_arrival = 11
+
+// Each number under 1,000 as three digits and a comma.
+const triples: List<[Ascii; 4]> = List.filled_by(1000, n => {
+  [Ascii('0' + u8(n / 100)), Ascii('0' + u8(n / 10 % 10)), Ascii('0' + u8(n % 10)), Ascii(',')]
+})
+
+// For each number of bits, how many digits the least number of that many has, and the least number
+// that has more.
+const digits_by_bits: List<(Size, Int)> = List.filled_by(33, bits => {
+  digits = "{(1 << bits) / 2}".size
+  (digits, 10.pow(digits))
+})
+
+inline fn digit_count(n: u32) -> Size {
+  (digits, next) = digits_by_bits[n.bit_width()]
+  digits + Int(n >= next)
+}
+
+// The number of bytes that write_arrivals writes.
+simd fn size_of_arrivals(seconds: [u32?]) -> Size {
+  require seconds.size > 0
+
+  var size = seconds.size - 1
+  for second in seconds {
+    size += if second is some(n) { digit_count(n) } else { "null".size }
+  }
+
+  size
+}
+
+// Writes numbers and nulls, with commas between them. Each block of them is written backward, in
+// whole triples, so that one number's leading zeros are covered by the one before it.
+simd fn write_arrivals(seconds: [u32?], edit out: [Ascii]) {
+  var scratch = [Ascii(0); 256 * longest_arrival + 2], written = 0
+  for block in seconds.chunks(256) {
+    var at = scratch.size
+    for second in reverse block {
+      edit room = scratch[at - 13..at]
+      if second is some(n) {
+        if n >= 1_000_000 {
+          room[0..4].copy_from(triples[n / 1_000_000_000])
+          room[3..7].copy_from(triples[n / 1_000_000 % 1000])
+        }
+
+        room[6..10].copy_from(triples[n / 1000 % 1000])
+        room[9..13].copy_from(triples[n % 1000])
+        at -= digit_count(n) + 1
+      } else {
+        room[8..13].copy_from(['n', 'u', 'l', 'l', ','])
+        at -= 5
+      }
+    }
+
+    // The very last comma is left out.
+    size = min(scratch.size - at, out.size - written)
+    out[written..written + size].copy_from(scratch[at..at + size])
+    written += size
+  }
 }

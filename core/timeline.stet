@@ -3,7 +3,7 @@
 import parallel
 import cpu/simd512
 import ./fire { Fire }
-import ./frame { Counts, State, state_at }
+import ./frame { Counts, State, mark_of, state_at }
 import ./heat { seconds_per_hour }
 import ./strip { Row, Times, index, not_yet, tile_height, tile_width }
 import ./survey { cells_per_job }
@@ -55,6 +55,29 @@ pub simd fn Timeline.states(self, arrivals: [u32?], hour: Size) -> List<State> {
     :long(burn_seconds) => {
       now = hour * seconds_per_hour
       List.filled_by(burn_seconds.size, i => state_at(now, arrivals[i], burn_seconds[i]))
+    }
+  }
+}
+
+// Writes the marks of those states, for the cells from the one at `first`.
+pub inline fn Timeline.write_marks(
+  self,
+  arrivals: [u32?],
+  hour: Size,
+  first: Size,
+  edit marks: [Ascii],
+) {
+  match @cells {
+    :brief(hours) => {
+      now = u8(hour)
+      (lit, out) = (hours.lit[first..][..marks.size], hours.out[first..][..marks.size])
+      for i in 0..marks.size { marks[i] = mark_of(state_in_hour(now, lit[i], out[i])) }
+    }
+    :long(burn_seconds) => {
+      now = hour * seconds_per_hour
+      for i in 0..marks.size {
+        marks[i] = mark_of(state_at(now, arrivals[first + i], burn_seconds[first + i]))
+      }
     }
   }
 }
