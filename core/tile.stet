@@ -56,7 +56,8 @@ pub simd fn Tile.new(land: Terrain, corner: Spot) -> Tile {
   west = max(-corner.x, -1)
   count = min(land.width - corner.x, tile_width + 1) - west
   for y in max(-corner.y, -1)..min(land.height - corner.y, tile_height + 1) {
-    row = land.cells[(corner.y + y) * land.width + corner.x + west..][..count]
+    first = (corner.y + y) * land.width + corner.x + west
+    row = land.cells[first..first + count]
     at = index(west, y)
     edit arrivals = times.arrivals[at..at + count]
     edit burn_seconds = times.burn_seconds[at..at + count]
@@ -64,6 +65,8 @@ pub simd fn Tile.new(land: Terrain, corner: Spot) -> Tile {
     edit calm_rates = bed.calm_rates[at..at + count]
     edit wind_gains = bed.wind_gains[at..at + count]
     for x, ground in row {
+      // The processor can't guess where the rows below are.
+      land.cells.prefetch(first + x + 2 * land.width)
       levels[x] = heat.level_of(ground.elevation_cm, land.cell_meters, land.doubling_grade)
       :fuel(fuel) = ground.cover else continue
       arrivals[x] = not_yet
