@@ -18,6 +18,10 @@ const cells_per_spell = 80
 // A round with no more tiles than this isn't worth sharing out.
 const tiles_for_one_core = 2
 
+// In a round with more tiles than this, what they keep for their next passes wouldn't stay in the
+// processor's cache, so it's no slower to work that out again.
+const tiles_in_cache = 256
+
 pub type Fire {
   survey: Survey,
   tiles_per_row: Size,
@@ -114,7 +118,11 @@ fn run_round(edit jobs: [Job], heard: [News], edit told: [News], land: Terrain, 
   if jobs.size <= tiles_for_one_core {
     for k in 0..jobs.size { jobs[k].run(heard, edit told[k], land, spell) }
   } else {
-    parallel.each_index(jobs.size, k => jobs[k].run(heard, edit told[k], land, spell))
+    is_crowded = jobs.size > tiles_in_cache
+    parallel.each_index(jobs.size, k => {
+      jobs[k].run(heard, edit told[k], land, spell)
+      if is_crowded { jobs[k].tile_on(land).save_memory() }
+    })
   }
 }
 

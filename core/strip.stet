@@ -44,9 +44,12 @@ pub data Bed {
   levels: [Level; size] = [0; size],
   calm_rates: [CalmRate; size] = [0; size],
   wind_gains: [u16; size] = [0; size],
-  // As of the start of the spell.
-  heat_needed: [[[u32; lanes]; tile_height]; columns] = [[[0; lanes]; tile_height]; columns],
+  heat: [[Heat; tile_height]; columns] = [[Heat {}; tile_height]; columns],
 }
+
+// What each cell of a strip needed when the spell started, and for one that's still unlit, what the
+// last pass found that it gathers in the whole spell.
+pub data Heat { needed: [u32; lanes] = [0; lanes], gathered: [u32; lanes] = [0; lanes] }
 
 type CalmRate = u16 where it <= max_rate
 
@@ -67,8 +70,6 @@ pub type Exposure {
   // A pass counts each flow from when its neighbor ignited, which may be long ago. This is the part
   // from before the spell. Both sums are modulo 2^32, and their difference is exact.
   heat_before: [u32; lanes] = [0; lanes],
-  // What the last pass found that each unlit cell gathers in the whole spell.
-  gathered: [u32; lanes] = [0; lanes],
 }
 
 // A cell that gathers less than this in a second can't gather 2^32 in an hour.
@@ -76,7 +77,7 @@ const fierce_inflow = (1 << 32) / seconds_per_hour
 
 pub fn Exposure.new() -> Exposure { Exposure {} }
 
-// Prepares for the strip's first pass of a spell. Returns whether the strip is fierce, so that its
+// Prepares for the strip's passes. Returns whether the strip is fierce, so that its
 // passes have to allow for more heat than fits in 32 bits.
 pub inline fn Exposure.start(
   edit self,
@@ -99,7 +100,7 @@ pub inline fn Exposure.start(
       // Heat can't pass a corner if both of the cells that flank it are firebreaks.
       flanks = times.burn_seconds[at + neighbor.dx + k] | times.burn_seconds[from - neighbor.dx + k]
       is_pinched = neighbor.is_corner() & (flanks == 0)
-      flows[k] = if is_pinched | (times.arrivals[at + k] != not_yet) { 0 } else { passed }
+      flows[k] = if is_pinched | (times.arrivals[at + k] <= spell.start) { 0 } else { passed }
 
       age = spell.start.saturating_sub(times.arrivals[from + k])
       heat_before[k] = heat_before[k] +% flows[k] *% min(age, times.burn_seconds[from + k])
@@ -124,9 +125,9 @@ pub data Changes { any: Bool, north: Bool, east: Bool, south: Bool, west: Bool }
 // Moves a lit cell's arrival earlier if it had enough heat a second before, and lights an unlit one
 // if it has enough by the end of the spell.
 pub inline fn Exposure.pass(
-  edit self,
+  self,
   edit times: Times,
-  bed: Bed,
+  edit bed: Bed,
   column: Column,
   y: Row,
   spell: Spell,
@@ -159,7 +160,7 @@ pub inline fn Exposure.pass(
 
   // Back to that burnout, the heat came no faster than it does now. So the cell still had enough as
   // many seconds earlier as its spare heat would take to come in.
-  needed = bed.heat_needed[column][y]
+  needed = bed.heat[column][y].needed
   var half_spare = [F32(0); lanes]
   for k in 0..lanes {
     half_spare[k] = F32(i32(gathered[k].saturating_sub(needed[k]) >> 1))
@@ -184,7 +185,7 @@ pub inline fn Exposure.pass(
     arrivals[k] = min(arrivals[k], moved_to[k])
   }
 
-  @gathered = gathered
+  bed.heat[column][y].gathered = gathered
   for k in 0..lanes { times.arrivals[at + k] = arrivals[k] }
   Changes {
     any: masks.bitmask_x16(k => gathered[k] >= needed[k]) != 0,
@@ -241,10 +242,8 @@ inline fn later_on_side(around: [[u32; lanes]; 8], side: Neighbor, seconds: [u32
 }
 
 // Keeps the heat from a spell that has ended.
-pub inline fn Exposure.finish(self, edit bed: Bed, column: Column, y: Row) {
-  var needed = bed.heat_needed[column][y]
-  for k in 0..lanes { needed[k] -= @gathered[k] }
-  bed.heat_needed[column][y] = needed
+pub inline fn Heat.end_spell(edit self) {
+  for k in 0..lanes { @needed[k] -= @gathered[k] }
 }
 
 // A bit for each of a strip's cells that hasn't ignited.

@@ -20,7 +20,9 @@ pub type Tile {
   awake: [Rows; columns + 2] = [0; columns + 2],
   // The strips with fuel that wasn't lit when the spell started.
   unlit: [Rows; columns],
-  // The strips that have had a pass in this spell, and where each is in `exposures`.
+  // The strips that have had a pass in this spell.
+  heated: [Rows; columns] = [0; columns],
+  // Those of them that have an exposure, and where each is in `exposures`.
   exposed: [Rows; columns] = [0; columns],
   slots: [[u16; tile_height]; columns] = [[0; tile_height]; columns],
   // Those past `exposure_count` are left over from other spells.
@@ -80,7 +82,7 @@ pub simd fn Tile.new(land: Terrain, corner: Spot) -> Tile {
   needed = heat.ignition_heat(land.cell_meters)
   for y in 0..tile_height {
     for column in 0..columns {
-      bed.heat_needed[column][y] = [needed; lanes]
+      bed.heat[column][y].needed = [needed; lanes]
       unlit[column] |= Rows(times.unlit(column, y) != 0) << y
     }
   }
@@ -125,7 +127,7 @@ pub inline fn Tile.hear(edit self, from: Neighbor, news: News) {
 pub simd fn Tile.settle(edit self, spell: Spell, edit news: News) {
   simd512.enable()
   if @spell_start != spell.start { @start_spell(spell.start) }
-  was_cold = @exposure_count == 0
+  was_cold = @heated.all(rows => rows == 0)
 
   // These have a bit for each of the columns in `awake`.
   own_columns: u64 = ((1 << columns) - 1) << 1
@@ -147,7 +149,7 @@ data Beyond { north: u64 = 0, south: u64 = 0 }
 // Makes a pass over each of a column's strips that's awake. Returns three bits, for whether that
 // woke any in the column to its west, in itself and in the one to its east.
 inline fn Tile.sweep(edit self, column: Column, spell: Spell, edit beyond: Beyond) -> u64 {
-  edit bed = @bed else return 0
+  bed = @bed else return 0
   due = @awake[column + 1]
   for_each_bit(due & ~@exposed[column], y => {
     if @exposure_count == @exposures.size { @exposures.push(Exposure()) }
@@ -158,6 +160,7 @@ inline fn Tile.sweep(edit self, column: Column, spell: Spell, edit beyond: Beyon
   })
 
   @exposed[column] |= due
+  @heated[column] |= due
 
   // Each call is compiled for its own case, so the usual one pays nothing for the other.
   Stirred { changed, north, east, south, west } = if @is_fierce {
@@ -189,14 +192,14 @@ inline fn Tile.pass_over(
   spell: Spell,
   is_fierce: Bool,
 ) -> Stirred {
-  bed = @bed else return Stirred {}
+  edit bed = @bed else return Stirred {}
   var evens = rows & even_rows, left = rows, stirred = Stirred {}
   while left != 0 {
     y: Row = masks.first_set_bit(if evens != 0 { evens } else { left })
     evens = masks.clear_first_set_bit(evens)
     left &= ~(Rows(1) << y)
-    edit exposure = @exposures[Int(@slots[column][y])]
-    changes = exposure.pass(edit @times.value, bed.value, column, y, spell, is_fierce)
+    exposure = @exposures[Int(@slots[column][y])]
+    changes = exposure.pass(edit @times.value, edit bed.value, column, y, spell, is_fierce)
     stirred.changed |= Rows(changes.any) << y
     stirred.north |= Rows(changes.north) << y
     stirred.east |= Rows(changes.east) << y
@@ -238,13 +241,12 @@ inline fn Tile.tell(edit self, beyond: Beyond, edit news: News) {
 // last spell, since that cell was either burning when it started or woke the strip by igniting.
 inline fn Tile.start_spell(edit self, start: u32) {
   @spell_start = start
-  @exposure_count = 0
-  @is_fierce = false
+  @forget_exposures()
   edit bed = @bed else return
   var column = 0
   while column < columns {
-    for_each_bit(replace(edit @exposed[column], 0), y => {
-      @exposures[Int(@slots[column][y])].finish(edit bed.value, column, y)
+    for_each_bit(replace(edit @heated[column], 0), y => {
+      bed.heat[column][y].end_spell()
       unlit = @times.unlit(column, y)
       @unlit[column] &= ~(Rows(unlit == 0) << y)
       @awake[column + 1] |= Rows((unlit & @times.beside_flames(column, y, start)) != 0) << y
@@ -257,6 +259,18 @@ inline fn Tile.start_spell(edit self, start: u32) {
     @bed = none
     @exposures = []
   }
+}
+
+inline fn Tile.forget_exposures(edit self) {
+  @exposed = [0; columns]
+  @exposure_count = 0
+  @is_fierce = false
+}
+
+// Frees the exposures, which are worked out again if they're needed.
+pub fn Tile.save_memory(edit self) {
+  @forget_exposures()
+  @exposures = []
 }
 
 // These rows, and those next to them.

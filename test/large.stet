@@ -30,6 +30,16 @@ fn check_generated(count: Size, width: Side, height: Side, hours: Hour) {
   }
 }
 
+// Hundreds of tiles burn at once, so they don't keep their exposures from one round to the next.
+fn check_a_crowd_of_tiles() {
+  land = Terrain(2, 20_000, 10, spot => Ground {
+    cover: :fuel(Fuel { calm_rate: u16(100 + spot.y * 7 % 200), wind_gain: 20 }),
+  })
+
+  ignitions = List.filled_by(400, i => Spot { x: i % 2, y: i * 50 })
+  check_against_plain(land, ignitions, [Wind { from: :nnw, kmh: 20 }])
+}
+
 // The plain version would take most of an hour over these, so they're checked against the JSON of
 // an earlier design, which stepped from one second to the next.
 fn check_the_explainer() {
@@ -83,6 +93,7 @@ fn main() {
   check_generated(12, 140, 70, 2)
   for hours in [253, 254, 255, 256, 300] { check_generated(6, 9, 2, hours) }
 
+  check_a_crowd_of_tiles()
   check_a_million_cells()
   check_a_million_hours()
   check_the_explainer()
