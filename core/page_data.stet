@@ -115,6 +115,9 @@ simd fn write_rows(story: Illustration, hour: Size, edit out: [Ascii]) {
   }
 }
 
+// The arrival times that are written at a time.
+const block_size = 256
+
 // A u32 has up to ten digits, and each is followed by a comma.
 const longest_arrival = 11
 
@@ -150,10 +153,12 @@ simd fn size_of_arrivals(seconds: [u32?]) -> Size {
 // Writes numbers and nulls, with commas between them. Each block of them is written backward, in
 // whole triples, so that one number's leading zeros are covered by the one before it.
 simd fn write_arrivals(seconds: [u32?], edit out: [Ascii]) {
-  var scratch = [Ascii(0); 256 * longest_arrival + 2], written = 0
-  for block in seconds.chunks(256) {
+  var scratch = [Ascii(0); block_size * longest_arrival + 2], written = 0
+  for first in 0..seconds.size by block_size {
     var at = scratch.size
-    for second in reverse block {
+    for i, second in reverse seconds[first..min(first + block_size, seconds.size)] {
+      // The processor can't guess an order that goes backward and forward.
+      seconds.prefetch(first + i + 2 * block_size)
       edit room = scratch[at - 13..at]
       if second is some(n) {
         if n >= 1_000_000 {
