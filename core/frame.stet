@@ -49,28 +49,17 @@ pub type Frame {
   pub readonly counts: Counts,
 } where cells.size == width * height
   claim @label == notice
-  claim @counts.are_of(@cells)
 
-pub fn frame_of(hour: Size, width: Side, height: Side, take cells: List<State>) -> Frame {
-  claim result.hour == hour and result.cells == old cells
+pub fn frame_of(
+  hour: Size,
+  width: Side,
+  height: Side,
+  take cells: List<State>,
+  counts: Counts,
+) -> Frame {
+  claim result.hour == hour and result.cells == old cells and result.counts == counts
 
-  counts = count_states(cells)
   Frame { label: notice, hour, width, height, cells, counts }
-}
-
-simd fn count_states(cells: [State]) -> Counts {
-  claim result.are_of(cells)
-  claim result.unburned + result.burning + result.burned
-    == cells.count(state => state is not :firebreak)
-
-  var unburned = 0, burning = 0, burned = 0
-  for state in cells {
-    unburned += Int(state is :unburned)
-    burning += Int(state is :burning)
-    burned += Int(state is :burned)
-  }
-
-  Counts { unburned, burning, burned }
 }
 
 // Returns none if the spot is off the grid.

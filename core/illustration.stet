@@ -127,10 +127,12 @@ pub fn Illustration.frame(self, hour: Hour) -> Frame {
   claim result.hour == hour
     and result.width == @arrivals.width
     and result.height == @arrivals.height
+  tested claim result.counts.are_of(result.cells)
   tested claim result.counts.unburned + result.counts.burning + result.counts.burned == @burnable
   claim every i, state in result.cells { (state is :firebreak) == (not @can_burn(i)) }
 
-  frame_of(hour, @arrivals.width, @arrivals.height, @timeline.states(@arrivals.seconds, hour))
+  cells = @timeline.states(@arrivals.seconds, hour)
+  frame_of(hour, @arrivals.width, @arrivals.height, cells, @timeline.counts[hour])
 }
 
 // A frame for the start, and one for the end of each hour.
