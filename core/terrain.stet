@@ -54,15 +54,21 @@ OffTheGrid is Shown {
   fn text(self) -> Text { "{@spot} is off the grid" }
 }
 
-// Makes a terrain by asking `ground_at` for each cell.
-pub fn Terrain.new(
+// Makes a terrain by asking `ground_at` for each cell, row by row. It's `simd` so that the caller's
+// function is compiled for newer processors too.
+pub simd fn Terrain.new(
   width: Side,
   height: Side,
   cell_meters: CellMeters,
   ground_at: fn(Spot) -> Ground,
   doubling_grade: Grade = 20,
 ) -> Terrain {
-  cells = List.filled_by(width * height, i => ground_at(Spot { x: i % width, y: i / width }))
+  var cells = List<Ground>()
+  cells.reserve_exact(width * height)
+  for y in 0..height {
+    for x in 0..width { cells.push(ground_at(Spot { x, y })) }
+  }
+
   Terrain { width, height, cell_meters, doubling_grade, cells }
 }
 
