@@ -72,11 +72,14 @@ pub spec fn Illustration.can_burn(self, i: Int) -> Bool { @timeline.can_burn(i) 
 pub type Hour = Int where 0 <= it <= max_hours
 
 pub fn illustrate(land: Terrain, ignitions: [Spot], winds: [Wind]) -> Illustration fails Problem {
-  tested claim if succeeds {
+  claim if succeeds {
     result.hours == winds.size
       and result.arrivals.width == land.width
       and result.arrivals.height == land.height
-      and result.burnable == land.cells.count(ground => ground.cover is :fuel(_))
+  }
+
+  tested claim if succeeds {
+    result.burnable == land.cells.count(ground => ground.cover is :fuel(_))
       and every i, ground in land.cells { result.can_burn(i) == (ground.cover is :fuel(_)) }
   }
 

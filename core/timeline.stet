@@ -25,7 +25,7 @@ pub type Timeline {
   cells: Cells,
   // For the start, and for the end of each hour.
   pub readonly counts: List<Counts>,
-}
+} where cells is :long(_) or counts.size <= brief_hours + 1
 
 pub fn Timeline.cell_count(self) -> Size {
   match @cells {
@@ -44,7 +44,8 @@ pub spec fn Timeline.can_burn(self, i: Int) -> Bool {
 
 // Each cell's state after `hour` hours. `arrivals` are those that were recorded with the timeline.
 pub simd fn Timeline.states(self, arrivals: [u32?], hour: Size) -> List<State> {
-  require arrivals.size == @cell_count()
+  require arrivals.size == @cell_count(), hour < @counts.size
+  claim result.size == arrivals.size
 
   simd512.enable()
   match @cells {
