@@ -4,7 +4,7 @@
 - **How does a fire start, if a cell ignites only beside a burning one?** The caller names the cells that are alight at hour 0. Those are the only exception, so there are no later starts and no flying embers.
 - **Does "beside" include corners?** Yes, since the rule on diagonals would otherwise say nothing. A corner is closed only when both of the cells that flank it are firebreaks.
 - **Which spread rates does the caller supply?** For each fuel, its rate in calm air and what each km/h of wind adds. For the terrain, the grade that doubles a rate. The package has no fuels of its own.
-- **Must every cell of a row be computed in every step?** Each row is updated in vectors of 16 cells, and in full every hour. In between, a vector in which nothing can change is passed over. That gives the same answers, over 100 times as fast.
+- **Must every cell of a row be computed in every step?** No. Rows are updated in vectors of 16 cells, but a vector in which nothing can change is passed over, and ground that the fire doesn't reach is never updated. Nor is there a step for each second: a vector's update works out when in the hour its cells ignite, and is repeated until that settles. The answers are those of updating every cell every second.
 
 ## Rules that must always hold
 1. A cell ignites only beside a burning one, unless the caller lit it.

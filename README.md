@@ -71,24 +71,36 @@ Each second, a cell gathers heat from those of its eight neighbors that are burn
 There are no flying embers, no moisture and no suppression.
 
 ## Speed
-Rows are updated by SIMD, in vectors of 16 cells, and a vector is passed over while nothing in it can change. These times are for one core of a Xeon with AVX-512, from `stet build bench/main.stet -o tmp/bench && tmp/bench 1000 24`. A run needs about 50 bytes for each cell, and a frame needs one.
+Rows are updated by SIMD, in vectors of 16 cells, and a vector is passed over while nothing in it can change. An hour is worked out as a whole, and gives exactly what stepping through its seconds would. Large grids are shared among all the cores, with the same answers on any number. Set `STET_CORES` to use fewer.
 
-| Cells | Hours | Time |
-|-|-|-|
-| 200 by 200 | 6 | 20 ms, where the plain version takes 5 s |
-| 1,000 by 1,000 | 24 | 1 s |
-| 5,000 by 5,000 | 24 | 50 s |
+These times are for an EPYC with AVX-512. Without that, spreading takes about 40% longer.
+
+| Work | Four cores | One core | Memory |
+|-|-|-|-|
+| Spreading over 200 by 200 cells for 6 hours, where the plain version takes 3 s | 2 ms | 2 ms | 4 MB |
+| 1,000 by 1,000 for 24 hours | 40 ms | 110 ms | 67 MB |
+| 5,000 by 5,000 for 24 hours | 0.9 s | 3.2 s | 1.1 GB |
+| A wind-shift explainer: making a terrain of 1,000 by 1,000, and four stories of 48 hours with all their frames and JSON | 0.1 s | 0.2 s | 137 MB |
+
+The first three are from `stet build bench/main.stet -o tmp/bench && tmp/bench 1000 24`, and their memory includes the terrain and every frame. The last is a round of `stet build bench/explainer.stet -o tmp/explainer && tmp/explainer 40`.
+
+For each cell, a terrain takes 12 bytes and a story 10, or 12 if it's over 253 hours. Each frame takes one more, and so does each frame in the JSON. While it runs, `illustrate` needs about 30 bytes for each cell of the area that the fire reaches.
 
 ## What's proved, and what's tested
 Proved:
-- In every frame, the unburned, burning and burned counts are those of its cells, and they total the terrain's burnable cells.
-- A frame shows a firebreak exactly where the terrain has one, so none is ever shown burning.
 - No cell is shown igniting twice. From one frame to any later one, a burning cell is burning or burned, and a burned one stays burned.
+- A cell that's a firebreak in one frame is a firebreak in all of them.
+- `frames()` has the frame for each hour, at the terrain's size.
 - Every illustration, frame, set of arrival times and burned area has the label.
 
+These are claims that are only tested for now:
+- In every frame, the unburned, burning and burned counts are those of its cells, and they total the terrain's burnable cells.
+- A frame's firebreaks are exactly the terrain's.
+- Each burned area is that of its frame's burning and burned cells.
+
 The vector code that decides when each cell ignites is only tested, on generated stories and by hand-made cases:
-- Its arrival times, frames and counts match a plain integer version, tests/plain.stet.
+- Its arrival times, frames, counts and areas match a plain integer version, tests/plain.stet.
 - A cell ignites only beside a burning one, and never by a diagonal between two touching firebreak cells.
 - A front moves at the rate that was given, and a wind changes nothing before its own hour.
 
-What's refused, firebreak lines, the list of burned areas and the JSON are only tested too. Indexes and sums that aren't proved safe are checked at run time.
+What's refused and firebreak lines are only tested too, and so is the JSON, against the standard encoder. Indexes and sums that aren't proved safe are checked at run time, apart from the sums of heat and the ages in core/strip.stet, which are meant to wrap around.

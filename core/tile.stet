@@ -6,7 +6,7 @@ import cpu/simd512
 import ./heat { Neighbor }
 import ./strip { Bed, BorderedX, BorderedY, Column, Exposure, Row, Spell, Times }
 import ./strip { columns, index, lanes, not_yet, tile_height, tile_width }
-import ./terrain { Fuel, Spot, Terrain }
+import ./terrain { Spot, Terrain }
 
 // A bit for each row of a tile.
 type Rows = u64
@@ -28,7 +28,7 @@ pub type Tile {
   // Those past `exposure_count` are left over from other spells.
   exposures: List<Exposure> = [],
   exposure_count: Size = 0,
-  // Whether any of those strips is.
+  // Whether any of the exposed strips is fierce.
   is_fierce: Bool = false,
   spell_start: u32 = 0,
 }
@@ -116,7 +116,7 @@ pub inline fn Tile.hear(edit self, from: Neighbor, news: News) {
   edge = if from.dy < 0 { news.south[..] } else { news.north[..] }
   if from.dx == 0 {
     arrivals[index(0, border_y)..][..tile_width].copy_from(edge)
-    for below in 0..columns { @awake[below + 1] |= (wakes >> below & 1) << y }
+    for beside in 0..columns { @awake[beside + 1] |= (wakes >> beside & 1) << y }
   } else {
     arrivals[index(border_x, border_y)] = edge[if from.dx < 0 { tile_width - 1 } else { 0 }]
     @awake[column + 1] |= Rows(1) << y
@@ -210,6 +210,7 @@ inline fn Tile.pass_over(
   stirred
 }
 
+// Fills in the news for the tiles around it.
 inline fn Tile.tell(edit self, beyond: Beyond, edit news: News) {
   west = replace(edit @awake[0], 0)
   east = replace(edit @awake[columns + 1], 0)
@@ -243,6 +244,8 @@ inline fn Tile.start_spell(edit self, start: u32) {
   @spell_start = start
   @forget_exposures()
   edit bed = @bed else return
+
+  // A `for` would be unrolled, with a copy of all this for each column.
   var column = 0
   while column < columns {
     for_each_bit(replace(edit @heated[column], 0), y => {
