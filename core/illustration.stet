@@ -65,6 +65,11 @@ pub type Illustration {
   internal readonly timeline: Timeline,
 } where timeline.cell_count() == arrivals.seconds.size and timeline.counts.size == hours + 1
   claim @label == notice
+  // The counts were tallied apart from the cells, and have to agree with them.
+  tested claim every hour, counts in @timeline.counts {
+    counts.are_of(@timeline.states(@arrivals.seconds, hour))
+      and counts.unburned + counts.burning + counts.burned == @burnable
+  }
 
 // Whether the cell at this index has fuel.
 pub spec fn Illustration.can_burn(self, i: Int) -> Bool { @timeline.can_burn(i) }
