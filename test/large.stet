@@ -7,6 +7,7 @@ import ../tests/explainer
 import ../tests/hills
 import ../tests/plain
 import ../tests/plain_json
+import ../tests/rules
 import ../tests/stories
 
 data Mismatch { what: Text }
@@ -27,6 +28,17 @@ fn check_generated(count: Size, width: Side, height: Side, hours: Hour) {
     var rng = random.new(u32(seed))
     story = stories.story_of_size(edit rng, width, height, hours)
     check_against_plain(story.land, story.ignitions, story.winds)
+  }
+}
+
+// The plain version would be too slow for these, which have up to 25 tiles and last for days.
+fn check_the_rules(count: Size, width: Side, height: Side, hours: Hour) {
+  for seed in 0..count {
+    var rng = random.new(u32(seed))
+    story = stories.story_of_size(edit rng, width, height, hours)
+    if rules.wrongly_lit(story, story.run().arrivals) is some(spot) {
+      fail Mismatch { what: "the rules on igniting, at {spot} in story {seed} of {hours} hours" }
+    }
   }
 }
 
@@ -92,6 +104,9 @@ fn main() {
 
   check_generated(12, 140, 70, 2)
   for hours in [253, 254, 255, 256, 300] { check_generated(6, 9, 2, hours) }
+
+  check_the_rules(30, 530, 270, 48)
+  check_the_rules(15, 270, 140, 300)
 
   check_a_crowd_of_tiles()
   check_a_million_cells()

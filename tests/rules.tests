@@ -1,49 +1,25 @@
-// The rules in NOTES.md, checked on the results alone, with no model of heat.
-
-import wildfire { Compass, Fuel, Ground, Spot, State, Terrain, Wind, illustrate }
-import ./stories { Story, any_story }
-
-fn Story.spots(self) -> List<Spot> {
-  List.filled_by(@land.cells.size, i => Spot { x: i % @land.width, y: i / @land.width })
-}
-
-fn Story.fuel_at(self, spot: Spot) -> Fuel? {
-  if @land.get(spot)?.cover is some(:fuel(fuel)) { fuel } else { none }
-}
-
-fn Story.burn_time(self, fuel: Fuel) -> Duration {
-  if fuel.burn_minutes is some(minutes) { return 1m * Int(minutes) }
-  1s * (5 * 3600 * @land.cell_meters).ceil_div(fuel.calm_rate)
-}
-
-const around = [(-1, -1), (0, -1), (1, -1), (-1, 0), (1, 0), (-1, 1), (0, 1), (1, 1)]
+import wildfire { Compass, Ground, State, Terrain, Wind, illustrate }
+import ./stories { any_long_story, any_story }
 
 test "a cell ignites only beside a burning one, and not between two firebreaks" (seed: u32) {
   story = any_story(seed)
-  arrivals = story.run().arrivals
-  for spot in story.spots() {
-    expect (arrivals.at(spot) == 0s) == story.ignitions.has(spot)
-    ignited = arrivals.at(spot) else continue
-    expect story.fuel_at(spot) is not none
-    expect ignited == 0s or around.any(((dx, dy)) => {
-      source = Spot { x: spot.x + dx, y: spot.y + dy }
-      fuel = story.fuel_at(source) else return false
-      lit = arrivals.at(source) else return false
-      flanks = [Spot { x: source.x, y: spot.y }, Spot { x: spot.x, y: source.y }]
-      lit < ignited <= lit + story.burn_time(fuel)
-        and flanks.any(flank => story.fuel_at(flank) is not none)
-    })
-  }
+  expect wrongly_lit(story, story.run().arrivals) is none
+}
+
+test "nor does it in a longer story, where four tiles meet" (seed: u32) {
+  set_time_limit(120s)
+  story = any_long_story(seed)
+  expect wrongly_lit(story, story.run().arrivals) is none
 }
 
 test "no cell goes back, and the counts total the burnable cells" (seed: u32) {
   story = any_story(seed)
   frames = story.run().frames()
-  burnable = story.spots().count(spot => story.fuel_at(spot) is not none)
+  burnable = spots_of(story).count(spot => fuel_at(story, spot) is not none)
   for hour, frame in frames {
     expect frame.counts.unburned + frame.counts.burning + frame.counts.burned == burnable
-    for spot in story.spots() {
-      expect (frame.at(spot) == :firebreak) == (story.fuel_at(spot) is none)
+    for spot in spots_of(story) {
+      expect (frame.at(spot) == :firebreak) == (fuel_at(story, spot) is none)
       before = frames[max(hour - 1, 0)].at(spot)
       if before == :burning { expect frame.at(spot) != :unburned }
       if before == :burned { expect frame.at(spot) == :burned }
@@ -57,6 +33,16 @@ test "a wind changes nothing before its own hour" (seed: u32, from: Compass) {
   var shifted = copy story
   shifted.winds[last] = Wind { from, kmh: story.winds[last].kmh / 2 }
   expect shifted.run().frames()[..=last] == story.run().frames()[..=last]
+}
+
+test "a story's later hours leave its earlier arrivals alone" (seed: u32, cut: u8) {
+  set_time_limit(120s)
+  story = any_long_story(seed)
+  hours = Int(cut) % story.winds.size
+  shorter = Story { ..story, winds: copy story.winds[..hours] }
+  expect shorter.run().arrivals.seconds == story.run().arrivals.seconds.map(second => {
+    if second is some(at) and at <= hours * 3600 { second } else { none }
+  })
 }
 
 const grass = Ground { cover: :fuel(Fuel { calm_rate: 1500, wind_gain: 50 }) }

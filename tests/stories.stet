@@ -30,6 +30,13 @@ pub fn any_story(seed: u32) -> Story {
   story_of_size(edit rng, width, height, 1 + rng.below(3))
 }
 
+// A story of up to a day, on ground that lies across the lines where four tiles meet.
+pub fn any_long_story(seed: u32) -> Story {
+  var rng = random.new(seed)
+  story = story_of_size(edit rng, 36, 20, 4 + rng.below(21))
+  story.moved_to(Spot { x: 127 - rng.below(35), y: 63 - rng.below(19) })
+}
+
 // Its fuels run from a crawl up to the limit.
 pub fn story_of_size(edit rng: random.Rng, width: Side, height: Side, hours: Hour) -> Story {
   cell_meters = pick(edit rng, [1, 5, 10, 30, 100, 1000])
