@@ -3,7 +3,8 @@
 // Each second, a burning cell passes each neighbor a share of its spread rate, which a slope then
 // scales. The shares are chosen so that a straight front on level ground moves at the fuel's rate.
 
-import ./terrain { CellMeters, Elevation, Fuel, Grade, max_rate }
+import ./model
+import ./terrain { CellMeters, Elevation, Fuel, Grade, Ground, max_rate }
 import ./wind { Compass }
 
 pub const seconds_per_hour = 3600
@@ -68,14 +69,23 @@ pub type Flow = u32 where it < 1 << 26
 // An elevation, scaled so that each unit of rise from one cell to the next adds a 64th to the rate.
 pub type Level = i32 where -64_000_000 <= it <= 64_000_000
 
-// An F64 holds this quotient closely enough to round it down, and divides faster than an Int.
+// An F64 divides faster than an Int. The half keeps the quotient away from any whole number, so
+// that rounding can't carry it past one.
+inline fn rounded_down(dividend: Int, divisor: Int) -> Int {
+  require -64_000_000 <= dividend <= 64_000_000, 1 <= divisor <= 1_000_000
+  claim result * divisor <= dividend < (result + 1) * divisor
+
+  ((F64(dividend) + 0.5) / F64(divisor)).floor().to_int_clamped(-64_000_000, 64_000_000)
+}
+
 pub inline fn level_of(
   elevation: Elevation,
   cell_meters: CellMeters,
   doubling_grade: Grade,
 ) -> Level {
-  level = F64(elevation * level_factor) / F64(cell_meters * doubling_grade)
-  i32(level.floor().to_int_clamped(-64_000_000, 64_000_000))
+  claim result == (64 * Int(elevation)).floor_div(cell_meters * doubling_grade)
+
+  i32(rounded_down(elevation * level_factor, cell_meters * doubling_grade))
 }
 
 // The heat that passes in one second from a cell at the level `from` to its neighbor at `to`.
@@ -96,7 +106,9 @@ pub fn ignition_heat(cell_meters: CellMeters) -> u32 {
 // By default a cell burns for as long as a calm front takes to cross five. A lone cell needs 4.83
 // of those to ignite the neighbor at its side, if that's far below it and there's no wind.
 pub inline fn burn_seconds(fuel: Fuel, cell_meters: CellMeters) -> u32 {
-  by_default = (F64(5 * cell_meters * seconds_per_hour) / F64(fuel.calm_rate)).ceil()
+  claim result == model.burn_time(Ground { cover: :fuel(fuel) }, cell_meters)
+
+  by_default = rounded_down(5 * cell_meters * seconds_per_hour - 1, fuel.calm_rate) + 1
   if fuel.burn_minutes is some(minutes) { return u32(minutes) * 60 }
-  u32(by_default.to_int_clamped(1, 5 * 1000 * seconds_per_hour))
+  u32(by_default)
 }

@@ -83,9 +83,12 @@ pub fn illustrate(land: Terrain, ignitions: [Spot], winds: [Wind]) -> Illustrati
       and result.arrivals.height == land.height
   }
 
-  tested claim if succeeds {
+  claim if succeeds {
     result.burnable == land.cells.count(ground => ground.cover is :fuel(_))
-      and every i, ground in land.cells { result.can_burn(i) == (ground.cover is :fuel(_)) }
+  }
+
+  tested claim if succeeds {
+    every i, ground in land.cells { result.can_burn(i) == (ground.cover is :fuel(_)) }
   }
 
   hours = Hour.of(winds.size) else fail :too_many_hours

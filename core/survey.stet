@@ -10,12 +10,18 @@ pub data Survey { burnable: Size = 0, greatest_calm_rate: u16 = 0, greatest_wind
 pub const cells_per_job = 32_768
 
 pub fn survey_of(land: Terrain) -> Survey {
+  claim result.burnable == land.cells.count(ground => ground.cover is :fuel(_))
+
   parts = parallel.filled_by(land.cells.size.ceil_div(cells_per_job), job => {
     survey_part(land.cells.chunk_up_to(job, cells_per_job))
   })
 
   var all = Survey {}
-  for part in parts {
+  for job, part in parts {
+    spec done = land.cells[..min(job * cells_per_job, land.cells.size)]
+
+    invariant all.burnable == done.count(ground => ground.cover is :fuel(_))
+
     all.burnable += part.burnable
     all.greatest_calm_rate = max(all.greatest_calm_rate, part.greatest_calm_rate)
     all.greatest_wind_gain = max(all.greatest_wind_gain, part.greatest_wind_gain)
@@ -25,6 +31,8 @@ pub fn survey_of(land: Terrain) -> Survey {
 }
 
 fn survey_part(cells: [Ground]) -> Survey {
+  claim result.burnable == cells.count(ground => ground.cover is :fuel(_))
+
   var part = Survey {}
   for ground in cells {
     :fuel(fuel) = ground.cover else continue
