@@ -16,7 +16,12 @@ fn Fire.arrival(self, x: Size, y: Size) -> u32? {
 }
 
 fn burned(land: Terrain, ignitions: [Spot], wind: Wind) -> Fire {
-  var fire = Fire(land, survey.survey_of(land), ignitions)
+  var fire = Fire(
+    land,
+    survey.survey_of(land),
+    ignitions,
+    proof_only(Story { land, ignitions, winds: [wind] }),
+  )
   fire.burn_for_an_hour(land, wind)
   fire
 }

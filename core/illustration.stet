@@ -5,6 +5,7 @@ import ./fire { Fire }
 import ./frame { BurnedArea, Frame, burned_area_of, frame_of }
 import ./heat { seconds_per_hour }
 import ./label { notice }
+import ./model { Life, Story }
 import ./survey { Survey, cells_per_job, survey_of }
 import ./terrain { CellMeters, Side, Spot, Terrain, max_rate }
 import ./timeline { Timeline, record }
@@ -63,16 +64,18 @@ pub type Illustration {
   pub readonly burnable: Size,
   pub readonly arrivals: Arrivals,
   internal readonly timeline: Timeline,
+  // What happened to each cell, for claims.
+  internal readonly lives: ProofOnly<List<Life>>,
 } where timeline.cell_count() == arrivals.seconds.size and timeline.counts.size == hours + 1
   claim @label == notice
-  // The counts were tallied apart from the cells, and have to agree with them.
-  tested claim every hour, counts in @timeline.counts {
-    counts.are_of(@timeline.states(@arrivals.seconds, hour))
-      and counts.unburned + counts.burning + counts.burned == @burnable
-  }
+  // The arrival times, the cells and the counts are kept apart, and all tell of the same lives.
+  claim @timeline.is_of(@arrivals.seconds, @lives)
+  claim @burnable == @lives.count(life => life.burn_time > 0)
 
 // Whether the cell at this index has fuel.
-pub spec fn Illustration.can_burn(self, i: Int) -> Bool { @timeline.can_burn(i) }
+pub spec fn Illustration.can_burn(self, i: Int) -> Bool {
+  @lives.get(i) is some(life) and life.burn_time > 0
+}
 
 pub type Hour = Int where 0 <= it <= max_hours
 
@@ -87,7 +90,7 @@ pub fn illustrate(land: Terrain, ignitions: [Spot], winds: [Wind]) -> Illustrati
     result.burnable == land.cells.count(ground => ground.cover is :fuel(_))
   }
 
-  tested claim if succeeds {
+  claim if succeeds {
     every i, ground in land.cells { result.can_burn(i) == (ground.cover is :fuel(_)) }
   }
 
@@ -96,10 +99,12 @@ pub fn illustrate(land: Terrain, ignitions: [Spot], winds: [Wind]) -> Illustrati
   surveyed = survey_of(land)
   check_rates(land, surveyed, winds.max_by(wind => wind.kmh)?.kmh else 0)
 
-  var blaze = Fire(land, surveyed, ignitions)
+  var blaze = Fire(land, surveyed, ignitions, proof_only(Story { land, ignitions, winds }))
   for wind in winds { blaze.burn_for_an_hour(land, wind) }
 
-  (seconds, timeline) = record(blaze, land, surveyed.burnable, hours)
+  proof fire.lives_are_true(blaze)
+  lives: ProofOnly<List<Life>> = proof_only(blaze.lives())
+  (seconds, timeline) = record(blaze, land, surveyed.burnable, hours, lives)
   arrivals = Arrivals { label: notice, width: land.width, height: land.height, seconds }
   Illustration {
     label: notice,
@@ -108,6 +113,7 @@ pub fn illustrate(land: Terrain, ignitions: [Spot], winds: [Wind]) -> Illustrati
     burnable: surveyed.burnable,
     arrivals,
     timeline,
+    lives,
   }
 }
 
@@ -138,11 +144,18 @@ pub fn Illustration.frame(self, hour: Hour) -> Frame {
   claim result.hour == hour
     and result.width == @arrivals.width
     and result.height == @arrivals.height
-  tested claim result.counts.are_of(result.cells)
-  tested claim result.counts.unburned + result.counts.burning + result.counts.burned == @burnable
+  claim result.counts.are_of(result.cells)
+  claim result.counts.unburned + result.counts.burning + result.counts.burned == @burnable
   claim every i, state in result.cells { (state is :firebreak) == (not @can_burn(i)) }
 
+  // Each cell is shown as its arrival time says.
+  claim every i, state in result.cells {
+    state == Life { arrival: @arrivals.seconds[i], burn_time: @lives[i].burn_time }.state(hour)
+  }
+
+  proof timeline.states_are_true(@timeline, @arrivals.seconds, @lives, hour)
   cells = @timeline.states(@arrivals.seconds, hour)
+  proof model.counts_of_states(@timeline.counts[hour], @lives, hour, cells)
   frame_of(hour, @arrivals.width, @arrivals.height, cells, @timeline.counts[hour])
 }
 
@@ -162,7 +175,7 @@ internal fn Illustration.is_small(self) -> Bool {
 
 // The area that goes with each frame.
 pub fn Illustration.burned_areas(self) -> List<BurnedArea> {
-  tested claim every hour, area in result {
+  claim every hour, area in result {
     area.square_meters
       == @frame(hour).cells.count(state => state is :burning | :burned) * @cell_meters
         * @cell_meters

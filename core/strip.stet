@@ -9,6 +9,7 @@
 
 import masks
 import ./heat { Flame, Flow, Level, Neighbor, Shares, seconds_per_hour }
+import ./model { Life }
 import ./terrain { max_rate }
 
 pub const lanes = 16
@@ -38,6 +39,11 @@ pub const not_yet: u32 = 0xf000_0000
 // When each cell of a tile burns. Both are 0 at a firebreak, which so acts as a cell that burned
 // out at the start. The cells past the edge of the grid are firebreaks.
 pub data Times { arrivals: [u32; size] = [0; size], burn_seconds: [u32; size] = [0; size] }
+
+pub spec fn Times.life(self, x: BorderedX, y: BorderedY) -> Life {
+  (arrival, burn_time) = (@arrivals[index(x, y)], @burn_seconds[index(x, y)])
+  Life { arrival: if arrival == not_yet or burn_time == 0 { none } else { arrival }, burn_time }
+}
 
 // What a tile needs only while it has fuel left to light.
 pub data Bed {

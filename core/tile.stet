@@ -1,9 +1,13 @@
 // One rectangle of the grid. It passes over its rows until their arrivals have settled, and skips
 // each strip that's asleep, because nothing around it has changed since its last pass.
 
+part proofs/tile
+
 import masks
 import cpu/simd512
 import ./heat { Neighbor }
+import ./model
+import ./plot { Plot }
 import ./strip { Bed, BorderedX, BorderedY, Column, Exposure, Row, Spell, Times }
 import ./strip { columns, index, lanes, not_yet, tile_height, tile_width }
 import ./terrain { Spot, Terrain }
@@ -31,6 +35,7 @@ pub type Tile {
   // Whether any of the exposed strips is fierce.
   is_fierce: Bool = false,
   spell_start: u32 = 0,
+  pub readonly plot: ProofOnly<Plot>,
 }
 
 // What a tile has to tell the tiles around it, once it has settled.
@@ -52,30 +57,19 @@ pub fn News.new() -> News { News {} }
 pub fn News.is_for(self, neighbor: Neighbor) -> Bool { @wakes[Int(neighbor)] != 0 }
 
 // Sets up the tile whose first cell is at `corner`, with nothing lit.
-pub simd fn Tile.new(land: Terrain, corner: Spot) -> Tile {
+pub simd fn Tile.new(land: Terrain, corner: Spot, plot: ProofOnly<Plot>) -> Tile {
+  proved require plot.story.land == land, plot.x == corner.x, plot.y == corner.y
+  proved require 0 <= corner.x < land.width, 0 <= corner.y < land.height
+  claim result.is_of(plot)
+
   simd512.enable()
   var times = Box.of(Times {}), bed = Box.of(Bed {})
-  west = max(-corner.x, -1)
-  count = min(land.width - corner.x, tile_width + 1) - west
   for y in max(-corner.y, -1)..min(land.height - corner.y, tile_height + 1) {
-    first = (corner.y + y) * land.width + corner.x + west
-    row = land.cells[first..first + count]
-    at = index(west, y)
-    edit arrivals = times.arrivals[at..at + count]
-    edit burn_seconds = times.burn_seconds[at..at + count]
-    edit levels = bed.levels[at..at + count]
-    edit calm_rates = bed.calm_rates[at..at + count]
-    edit wind_gains = bed.wind_gains[at..at + count]
-    for x, ground in row {
-      // The processor can't guess where the rows below are.
-      land.cells.prefetch(first + x + 2 * land.width)
-      levels[x] = heat.level_of(ground.elevation_cm, land.cell_meters, land.doubling_grade)
-      :fuel(fuel) = ground.cover else continue
-      arrivals[x] = not_yet
-      burn_seconds[x] = heat.burn_seconds(fuel, land.cell_meters)
-      calm_rates[x] = fuel.calm_rate
-      wind_gains[x] = fuel.wind_gain
+    invariant every row in -1..tile_height + 1 {
+      every x in -1..tile_width + 1 { is_laid_if(row < y, times.value, bed.value, plot, x, row) }
     }
+
+    lay_row(edit times.value, edit bed.value, land, corner, y, plot)
   }
 
   var unlit = [Rows(0); columns]
@@ -87,11 +81,54 @@ pub simd fn Tile.new(land: Terrain, corner: Spot) -> Tile {
     }
   }
 
-  Tile { times, bed, unlit }
+  Tile { times, bed, unlit, plot }
+}
+
+// Copies in the ground of a row that's on the grid.
+inline fn lay_row(
+  edit times: Times,
+  edit bed: Bed,
+  land: Terrain,
+  corner: Spot,
+  y: BorderedY,
+  plot: ProofOnly<Plot>,
+) {
+  proved require plot.story.land == land, plot.x == corner.x, plot.y == corner.y
+  proved require 0 <= corner.x < land.width, 0 <= corner.y + y < land.height
+  proved require every row in -1..tile_height + 1 {
+    every x in -1..tile_width + 1 { is_laid_if(row < y, times, bed, plot, x, row) }
+  }
+
+  claim every row in -1..tile_height + 1 {
+    every x in -1..tile_width + 1 { is_laid_if(row <= y, times, bed, plot, x, row) }
+  }
+
+  west = max(-corner.x, -1)
+  count = min(land.width - corner.x, tile_width + 1) - west
+  first = (corner.y + y) * land.width + corner.x + west
+  row = land.cells[first..first + count]
+  at = index(west, y)
+  edit arrivals = times.arrivals[at..at + count]
+  edit burn_seconds = times.burn_seconds[at..at + count]
+  edit levels = bed.levels[at..at + count]
+  edit calm_rates = bed.calm_rates[at..at + count]
+  edit wind_gains = bed.wind_gains[at..at + count]
+  for x, ground in row {
+    // The processor can't guess where the rows below are.
+    land.cells.prefetch(first + x + 2 * land.width)
+    levels[x] = heat.level_of(ground.elevation_cm, land.cell_meters, land.doubling_grade)
+    :fuel(fuel) = ground.cover else continue
+    arrivals[x] = not_yet
+    burn_seconds[x] = heat.burn_seconds(fuel, land.cell_meters)
+    calm_rates[x] = fuel.calm_rate
+    wind_gains[x] = fuel.wind_gain
+  }
 }
 
 // Lights a cell at the start of the story.
 pub fn Tile.light(edit self, x: BorderedX, y: BorderedY) {
+  claim if (old self).is_of(old @plot) { @is_of(old @plot) }
+
   @times.arrivals[index(x, y)] = 0
   for row in max(y - 1, 0)..min(y + 2, tile_height) {
     for beside in max(x - 1, 0)..min(x + 2, tile_width) {
@@ -102,6 +139,8 @@ pub fn Tile.light(edit self, x: BorderedX, y: BorderedY) {
 
 // Takes in the news from the tile that's its `from` neighbor.
 pub inline fn Tile.hear(edit self, from: Neighbor, news: News) {
+  claim if (old self).is_of(old @plot) { @is_of(old @plot) }
+
   wakes = news.wakes[Int(from.opposite())]
   (border_x, column) = if from.dx < 0 { (-1, 0) } else { (tile_width, columns - 1) }
   (border_y, y) = if from.dy < 0 { (-1, 0) } else { (tile_height, tile_height - 1) }
@@ -125,6 +164,8 @@ pub inline fn Tile.hear(edit self, from: Neighbor, news: News) {
 
 // Makes passes until none of its strips is awake.
 pub simd fn Tile.settle(edit self, spell: Spell, edit news: News) {
+  claim if (old self).is_of(old @plot) { @is_of(old @plot) }
+
   simd512.enable()
   if @spell_start != spell.start { @start_spell(spell.start) }
   was_cold = @heated.all(rows => rows == 0)
