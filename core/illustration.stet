@@ -82,6 +82,7 @@ pub type Hour = Int where 0 <= it <= max_hours
 pub fn illustrate(land: Terrain, ignitions: [Spot], winds: [Wind]) -> Illustration fails Problem {
   claim if succeeds {
     result.hours == winds.size
+      and result.cell_meters == land.cell_meters
       and result.arrivals.width == land.width
       and result.arrivals.height == land.height
   }
@@ -175,10 +176,15 @@ internal fn Illustration.is_small(self) -> Bool {
 
 // The area that goes with each frame.
 pub fn Illustration.burned_areas(self) -> List<BurnedArea> {
+  spec cell_area = @cell_meters * @cell_meters
+  claim result.size == @hours + 1, every hour, area in result { area.hour == hour }
   claim every hour, area in result {
-    area.square_meters
-      == @frame(hour).cells.count(state => state is :burning | :burned) * @cell_meters
-        * @cell_meters
+    area.square_meters == @frame(hour).cells.count(state => state is :burning | :burned) * cell_area
+  }
+
+  claim every hour, area in result {
+    area.still_burning_square_meters
+      == @frame(hour).cells.count(state => state is :burning) * cell_area
   }
 
   List.filled_by(@hours + 1, hour => burned_area_of(hour, @timeline.counts[hour], @cell_meters))

@@ -7,8 +7,10 @@
 import json
 import parallel
 import cpu/simd512
+import ./frame { State, mark_of }
 import ./illustration { Illustration }
 import ./survey { cells_per_job }
+import ./timeline
 
 // A piece is some of the outline, and then what goes in the gap after that.
 type Filling = rows(Size) | arrivals(Size) | nothing
@@ -104,15 +106,38 @@ fn Layout.fill(self, k: Size, story: Illustration, edit piece: [Ascii]) {
 
 // Writes a frame's rows as strings, with commas between them.
 simd fn write_rows(story: Illustration, hour: Size, edit out: [Ascii]) {
+  spec height = story.arrivals.height
+  require hour <= story.hours, out.size == story.arrivals.height * (story.arrivals.width + 3) - 1
+  claim every y in 0..height {
+    has_row(out, story.frame(hour).cells, story.arrivals.width, y)
+  }
+
   simd512.enable()
   width = story.arrivals.width
+  spec cells = story.lives.map(life => life.state(hour))
+  proof timeline.states_are_true(story.timeline, story.arrivals.seconds, story.lives, hour)
+  prove story.frame(hour).cells == cells
   for y in 0..story.arrivals.height {
+    invariant every done in 0..y { has_row(out, cells, width, done) }
+
     at = y * (width + 3)
     if y > 0 { out[at - 1] = ',' }
     out[at] = '"'
     story.timeline.write_marks(story.arrivals.seconds, hour, y * width, edit out[at + 1..][..width])
     out[at + 1 + width] = '"'
   }
+}
+
+// Whether a row of `cells` is in its place in `out`, in quotes, and after a comma unless it's
+// first.
+spec fn has_row(out: [Ascii], cells: [State], width: Size, y: Size) -> Bool {
+  at = y * (width + 3)
+  at + width + 2 <= out.size
+    and (y + 1) * width <= cells.size
+    and (y == 0 or out[at - 1] == ',')
+    and out[at] == '"'
+    and (every x in 0..width { out[at + 1 + x] == mark_of(cells[y * width + x]) })
+    and out[at + 1 + width] == '"'
 }
 
 // The arrival times that are written at a time.
