@@ -1,6 +1,9 @@
 // What the rules say a fire does, in words that only claims use. None of this is ever run.
 
+part proofs/model
+
 import ./frame { Counts, State }
+import ./heat { Neighbor }
 import ./terrain { CellMeters, Ground, Spot, Terrain }
 import ./wind { Wind }
 
@@ -26,6 +29,94 @@ pub spec fn burn_time(ground: Ground, cell_meters: CellMeters) -> Int {
 pub spec fn level(ground: Ground, land: Terrain) -> Int {
   (64 * Int(ground.elevation_cm)).floor_div(land.cell_meters * land.doubling_grade)
 }
+
+pub spec fn Story.burn_time(self, x: Int, y: Int) -> Int {
+  burn_time(@ground(x, y), @land.cell_meters)
+}
+
+pub spec fn Story.is_firebreak(self, x: Int, y: Int) -> Bool { @ground(x, y).cover is :firebreak }
+
+pub spec fn Story.is_ignition(self, x: Int, y: Int) -> Bool {
+  @ignitions.any(spot => spot.x == x and spot.y == y)
+}
+
+// Whether a neighbor is at a corner, and both of the cells that flank that are firebreaks.
+pub spec fn Story.is_pinched(self, x: Int, y: Int, from: Neighbor) -> Bool {
+  from.dx != 0 and from.dy != 0 and @is_firebreak(x + from.dx, y) and @is_firebreak(x, y + from.dy)
+}
+
+// How many 256ths of a neighbor's calm rate reach a cell, and of the rate that the wind adds.
+pub spec fn calm_share(from: Neighbor) -> Int {
+  if from.dx != 0 and from.dy != 0 { 75 } else { 106 }
+}
+
+pub spec fn wind_share(from: Neighbor, wind: Wind) -> Int {
+  is_corner = from.dx != 0 and from.dy != 0
+  match (2 * Int(from) + 16 - Int(wind.from)) % 16 {
+    0 => if is_corner { 121 } else { 170 }
+    1 | 15 => if is_corner { 95 } else { 135 }
+    2 | 14 => if is_corner { 43 } else { 60 }
+    3 | 13 => if is_corner { 7 } else { 10 }
+    else => 0
+  }
+}
+
+// The heat that a cell gathers from a neighbor, in each second that the neighbor burns.
+pub spec fn Story.flow(self, x: Int, y: Int, from: Neighbor, wind: Wind) -> Int {
+  opaque
+
+  claim result >= 0, if @is_pinched(x, y, from) { result == 0 }
+
+  source = @ground(x + from.dx, y + from.dy)
+  :fuel(fuel) = source.cover else return 0
+  if @is_pinched(x, y, from) { return 0 }
+  rate = Int(fuel.calm_rate) * calm_share(from)
+    + Int(fuel.wind_gain) * Int(wind.kmh) * wind_share(from, wind)
+  slope = min(max(64 + level(@ground(x, y), @land) - level(source, @land), 32), 512)
+  rate * slope / 64
+}
+
+pub spec fn Story.ignition_heat(self) -> Int { @land.cell_meters * 3600 * 256 }
+
+// The heat that a cell has gathered after `now` seconds.
+pub spec fn Story.heat(self, x: Int, y: Int, now: Int) -> Int {
+  opaque
+
+  decreases (max(now, 0), 0)
+
+  if now <= 0 { return 0 }
+  wind = @winds.get((now - 1) / 3600) else return @heat(x, y, now - 1)
+  @heat(x, y, now - 1) + Neighbor.all.sum(from => {
+    if @is_burning(x + from.dx, y + from.dy, now - 1) { @flow(x, y, from, wind) } else { 0 }
+  })
+}
+
+// The second at which a cell ignited, if it has after `now` seconds.
+pub spec fn Story.arrival_by(self, x: Int, y: Int, now: Int) -> Int? {
+  opaque
+
+  decreases (max(now, 0), 1)
+  claim if result is some(second) { 0 <= second <= max(now, 0) and not @is_firebreak(x, y) }
+
+  if @is_firebreak(x, y) { return none }
+  if now <= 0 {
+    return if @is_ignition(x, y) { 0 } else { none }
+  }
+
+  if @arrival_by(x, y, now - 1) is some(earlier) { return earlier }
+  if @heat(x, y, now) >= @ignition_heat() { now } else { none }
+}
+
+// Whether a cell burns during the second that starts at `now`.
+pub spec fn Story.is_burning(self, x: Int, y: Int, now: Int) -> Bool {
+  decreases (max(now, 0), 2)
+
+  @arrival_by(x, y, now) is some(second) and now < second + @burn_time(x, y)
+}
+
+pub spec fn Story.end(self) -> Int { @winds.size * 3600 }
+
+pub spec fn Story.arrival(self, x: Int, y: Int) -> Int? { @arrival_by(x, y, @end()) }
 
 // All that happens to a cell: the second at which it ignites, if it does, and how long it burns.
 pub spec data Life { arrival: u32?, burn_time: Int }
