@@ -103,9 +103,11 @@ pub fn ignition_heat(cell_meters: CellMeters) -> u32 {
   u32(cell_meters * seconds_per_hour * whole_share)
 }
 
+pub type BurnSeconds = u32 where it <= 5 * 1000 * seconds_per_hour
+
 // By default a cell burns for as long as a calm front takes to cross five. A lone cell needs 4.83
 // of those to ignite the neighbor at its side, if that's far below it and there's no wind.
-pub inline fn burn_seconds(fuel: Fuel, cell_meters: CellMeters) -> u32 {
+pub inline fn burn_seconds(fuel: Fuel, cell_meters: CellMeters) -> BurnSeconds {
   claim result == model.burn_time(Ground { cover: :fuel(fuel) }, cell_meters)
 
   by_default = rounded_down(5 * cell_meters * seconds_per_hour - 1, fuel.calm_rate) + 1

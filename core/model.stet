@@ -118,6 +118,21 @@ pub spec fn Story.end(self) -> Int { @winds.size * 3600 }
 
 pub spec fn Story.arrival(self, x: Int, y: Int) -> Int? { @arrival_by(x, y, @end()) }
 
+// A neighbor as a cell feels it under a steady wind.
+pub spec data Source { flow: Int, lit: Int, burn_time: Int }
+
+pub spec fn Source.seconds_between(self, from: Int, to: Int) -> Int {
+  max(min(@lit + @burn_time, to) - max(@lit, from), 0)
+}
+
+pub spec fn Source.heat_between(self, from: Int, to: Int) -> Int {
+  @flow * @seconds_between(from, to)
+}
+
+pub spec fn heat_between(sources: [Source], from: Int, to: Int) -> Int {
+  sources.sum(source => source.heat_between(from, to))
+}
+
 // All that happens to a cell: the second at which it ignites, if it does, and how long it burns.
 pub spec data Life { arrival: u32?, burn_time: Int }
 

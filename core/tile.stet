@@ -8,7 +8,7 @@ import cpu/simd512
 import ./heat { Neighbor }
 import ./model
 import ./plot { Plot }
-import ./strip { Bed, BorderedX, BorderedY, Column, Exposure, Row, Spell, Times }
+import ./strip { Arrival, Bed, BorderedX, BorderedY, Column, Exposure, Row, Spell, Times }
 import ./strip { columns, index, lanes, not_yet, tile_height, tile_width }
 import ./terrain { Spot, Terrain }
 
@@ -46,10 +46,10 @@ pub type News {
   // south there's a bit for each column, and to the east and west, for each row.
   wakes: [u64; 8] = [0; 8],
   // The arrivals along each edge. Only those beside the strips to wake are up to date.
-  north: [u32; tile_width] = [0; tile_width],
-  south: [u32; tile_width] = [0; tile_width],
-  east: [u32; tile_height] = [0; tile_height],
-  west: [u32; tile_height] = [0; tile_height],
+  north: [Arrival; tile_width] = [0; tile_width],
+  south: [Arrival; tile_width] = [0; tile_width],
+  east: [Arrival; tile_height] = [0; tile_height],
+  west: [Arrival; tile_height] = [0; tile_height],
 }
 
 pub fn News.new() -> News { News {} }
