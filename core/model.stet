@@ -86,9 +86,14 @@ pub spec fn Story.heat(self, x: Int, y: Int, now: Int) -> Int {
 
   if now <= 0 { return 0 }
   wind = @winds.get((now - 1) / 3600) else return @heat(x, y, now - 1)
-  @heat(x, y, now - 1) + Neighbor.all.sum(from => {
-    if @is_burning(x + from.dx, y + from.dy, now - 1) { @flow(x, y, from, wind) } else { 0 }
-  })
+  @heat(x, y, now - 1) + Neighbor.all.sum(from => @heat_from(x, y, from, wind, now - 1))
+}
+
+// The heat that it gathers from one neighbor, in the second that starts at `now`.
+pub spec fn Story.heat_from(self, x: Int, y: Int, from: Neighbor, wind: Wind, now: Int) -> Int {
+  decreases (max(now, 0), 3)
+
+  if @is_burning(x + from.dx, y + from.dy, now) { @flow(x, y, from, wind) } else { 0 }
 }
 
 // The second at which a cell ignited, if it has after `now` seconds.
