@@ -8,11 +8,11 @@ part proofs/fire
 import parallel
 import ./heat { Neighbor, Shares, seconds_per_hour }
 import ./model { Life, Story, burn_time }
-import ./plot { Plot }
-import ./strip { Spell, tile_height, tile_width }
+import ./plot { Plot, at_the_start, has_spell, nothing_without_flames }
+import ./strip { Direction, OwnX, Row, Spell, Times, last_second, not_yet, tile_height, tile_width }
 import ./survey { Survey }
 import ./terrain { Spot, Terrain }
-import ./tile { News, Tile }
+import ./tile { News, Tile, blank_arrival, is_bordered, is_fair_guess, is_own, is_unreached, lies }
 import ./wind { Wind }
 
 // The further a fire runs in a spell, the more often its early guesses have to be corrected. So an
@@ -53,8 +53,10 @@ type Job {
 
 // Starts a fire at spots that have fuel.
 pub fn Fire.new(land: Terrain, survey: Survey, ignitions: [Spot], story: ProofOnly<Story>) -> Fire {
-  proved require story.land == land, every spot in ignitions { land.has(spot) }
-  claim result.story == story, result.is_valid()
+  proved require story.land == land,
+    story.ignitions == ignitions,
+    every spot in ignitions { land.has(spot) }
+  claim result.story == story, result.has_burned(0)
 
   tiles_per_row = land.width.ceil_div(tile_width)
   count = tiles_per_row * land.height.ceil_div(tile_height)
@@ -66,18 +68,57 @@ pub fn Fire.new(land: Terrain, survey: Survey, ignitions: [Spot], story: ProofOn
     story,
   }
 
-  // A spot at the edge of a tile is in the borders of others.
-  for spot in ignitions {
-    for row in max(spot.y - 1, 0) / tile_height..=min(spot.y + 1, land.height - 1) / tile_height {
-      for column in max(spot.x - 1, 0) / tile_width..=min(spot.x + 1, land.width - 1) / tile_width {
-        number = fire.job_at(row * tiles_per_row + column)
-        edit tile = fire.jobs[number].tile_on(land)
-        tile.light(spot.x - column * tile_width, spot.y - row * tile_height)
-      }
-    }
+  for done, spot in ignitions {
+    invariant fire.story == story,
+      fire.now == 0,
+      fire.is_starting(),
+      fire.board().has_lit(ignitions[..done])
+
+    spec was = fire.board()
+    fire.light(land, spot)
+    proof one_more_ignition(was, fire.board(), ignitions, done)
   }
 
+  proof a_fire_starts(fire)
   fire
+}
+
+// A spot at the edge of a tile is in the borders of others.
+fn Fire.light(edit self, land: Terrain, spot: Spot) {
+  proved require @is_starting(),
+    @story.land == land,
+    land.has(spot),
+    @story.is_ignition(spot.x, spot.y)
+  claim @has_lit_more(old self), @board().has_lit_up_to(spot, land.height, 0)
+
+  for row in max(spot.y - 1, 0) / tile_height..min(spot.y + 1, land.height - 1) / tile_height + 1 {
+    invariant @has_lit_more(old self), @board().has_lit_up_to(spot, row, 0)
+
+    for column in max(spot.x - 1, 0) / tile_width
+        ..min(spot.x + 1, land.width - 1) / tile_width + 1 {
+      invariant @has_lit_more(old self), @board().has_lit_up_to(spot, row, column)
+
+      proof the_place_of(@story, row, column)
+      @light_in(
+        land,
+        row * @tiles_per_row + column,
+        spot.x - column * tile_width,
+        spot.y - row * tile_height,
+      )
+    }
+  }
+}
+
+fn Fire.light_in(edit self, land: Terrain, place: Size, x: Int, y: Int) {
+  spec plot = plot_at(old @story, place)
+  proved require @is_starting(), @story.land == land, @story.is_ignition(plot.x + x, plot.y + y)
+  claim @has_lit_more(old self), @board().chart(place).arrival(x, y) == 0
+
+  proof at_the_start(plot, x, y)
+  number = @job_at(place)
+  spec was = self
+  @jobs[number].tile_on(land).light(x, y)
+  prove every other in 0..@tiles.size { other == place or @tile_at(other) == was.tile_at(other) }
 }
 
 // The tile at a place, if the fire has reached it.
@@ -87,52 +128,24 @@ pub fn Fire.tile(self, row: Size, column: Size) -> read Tile? {
   (try @tiles[place]).value
 }
 
-// What has happened to each cell so far.
-pub spec fn Fire.lives(self) -> [Life] {
-  land = @story.land
-  range_list(0, land.cells.size).map(i => @life(i % land.width, i / land.width))
+// Whether it has burned for this many of its story's hours, and has the model's arrivals for them.
+pub spec fn Fire.has_burned(self, hours: Int) -> Bool {
+  @now == hours * seconds_per_hour and @is_at(@now)
 }
 
-spec fn Fire.life(self, x: Int, y: Int) -> Life {
-  unreached = Life {
-    arrival: none,
-    burn_time: burn_time(@story.ground(x, y), @story.land.cell_meters),
-  }
+pub proof fn a_fire_has_its_storys_lives(fire: Fire) {
+  spec (story, land) = (fire.story, fire.story.land)
 
-  if not (0 <= x < 65_535 and 0 <= y < 65_535) { return unreached }
-  tile = @tile(y / tile_height, x / tile_width) else return unreached
-  tile.times.life(x % tile_width, y % tile_height)
-}
+  require fire.has_burned(story.winds.size), story.end() <= last_second
 
-pub proof fn lives_are_true(fire: Fire) {
-  require fire.is_valid()
-  claim fire.has_lives(fire.story.land, fire.lives())
+  claim fire.has_lives(land, story.lives())
 
-  land = fire.story.land
   prove every y in 0..land.height {
-    every x in 0..land.width {
-      fire.lives()[y * land.width + x] == fire.life(x, y) and fire.has_life(x, y, fire.life(x, y))
-    }
-  }
-
-  prove every i, life in fire.lives() {
-    life.burn_time == burn_time(land.cells[i], land.cell_meters)
+    every x in 0..land.width { fire.has_life(x, y, story.lives()[y * land.width + x]) }
   } by {
-    burn_time_is_true(fire, i % land.width, i / land.width)
+    model.life_at(story, x, y)
+    a_cell_has_its_life(fire, x, y)
   }
-}
-
-proof fn burn_time_is_true(fire: Fire, x: Size, y: Size) {
-  spec land = fire.story.land
-
-  require fire.is_valid(), x < land.width, y < land.height
-
-  claim fire.life(x, y).burn_time == burn_time(land.cells[y * land.width + x], land.cell_meters)
-
-  place = y / tile_height * fire.tiles_per_row + x / tile_width
-  plot = plot_at(fire.story, place)
-  prove plot.x == x / tile_width * tile_width and plot.y == y / tile_height * tile_height
-  unfold plot.burn_time(x % tile_width, y % tile_height)
 }
 
 // Whether these are what has happened to the cells of `land`, row by row.
@@ -145,101 +158,170 @@ pub spec fn Fire.has_lives(self, land: Terrain, lives: [Life]) -> Bool {
 }
 
 pub spec fn Fire.has_life(self, x: Size, y: Size, life: Life) -> Bool {
-  tile = @tile(y / tile_height, x / tile_width) else return life.arrival is none
+  tile =
+    @tile_at(y / tile_height * @tiles_per_row + x / tile_width) else return life.arrival is none
   life == tile.times.life(x % tile_width, y % tile_height)
 }
 
 // `land` is the one that the fire started on. No fuel's rate in this wind may be over
 // terrain.max_rate.
 pub fn Fire.burn_for_an_hour(edit self, land: Terrain, wind: Wind) {
-  proved require @is_valid(), @story.land == land
-  claim @is_valid(), @story == old @story
+  spec hour = old @now / seconds_per_hour
+  proved require @has_burned(hour), @story.land == land, @story.winds.get(hour) == wind
+  claim @has_burned(hour + 1), @story == old @story
 
   var shares = [Shares { calm: 0, wind: 0 }; 8]
-  for neighbor in Neighbor.all { shares[Int(neighbor)] = heat.shares(neighbor, wind.from) }
+  for n, neighbor in Neighbor.all {
+    invariant every m in 0..n { shares[m].are_of(Neighbor.all[m], wind.from) }
+
+    shares[n] = heat.shares(neighbor, wind.from)
+  }
 
   spells = max(@survey.top_rate(wind.kmh).ceil_div(land.cell_meters * cells_per_spell), 1)
   for spell in 0..spells {
+    invariant @is_at(@now + spell * seconds_per_hour / spells),
+      @story == old @story,
+      @now == old @now
+
     start = @now + u32(spell * seconds_per_hour / spells)
     end = @now + u32((spell + 1) * seconds_per_hour / spells)
+    prove end <= @now + seconds_per_hour
     @burn(land, Spell { start, end, wind_kmh: wind.kmh, shares })
   }
 
+  spec burned = self
   @now += seconds_per_hour
+  prove @board() == burned.board()
 }
 
 // Runs a spell's rounds, and leaves a job for each tile that was heated, to start the next spell.
 fn Fire.burn(edit self, land: Terrain, spell: Spell) {
-  proved require @is_valid(), @story.land == land
-  claim @is_valid(), @story == old @story
+  proved require @is_at(spell.start), @story.land == land, has_spell(@story, spell)
+  claim @is_at(spell.end), @story == old @story, @now == old @now
 
   var warm = List<Size>(), round = List<Job>()
+  proof rounds_start(self, spell)
   while not @jobs.is_empty() {
-    invariant @is_valid(), round.is_empty()
+    invariant @is_in(spell, warm), round.is_empty(), @story == old @story, @now == old @now
 
+    spec (was, was_warm) = (self, warm)
     swap(edit round, edit @jobs)
     @next_news.grow_to(round.size, News())
-    run_round(edit round, @news, edit @next_news, land, spell)
+    proof jobs_are_due(was, spell, warm)
+    run_round(edit round, @news, edit @next_news, land, spell, proof_only(was.board()))
     swap(edit @news, edit @next_news)
 
-    spec finished = round
-    for number, edit job in round {
-      invariant @has_places(), round.size == finished.size
-      invariant every k in 0..round.size { round[k].place == finished[k].place }
-      invariant every k in number..round.size { round[k] == finished[k] }
-      invariant every place, job_number in @job_numbers {
-        if job_number is some(k) { number <= k < round.size and finished[k].place == place }
-      }
+    spec ran = round
+    @put_back(edit round, edit warm)
+    spec rested = self
+    for number, job in round {
+      invariant @keeps_to(rested), @has_passed_on(was, number)
 
-      @tiles[job.place] = job.tile.take()
-      @job_numbers[job.place] = none
-      if @news[number].has_warmed { warm.push(job.place) }
+      @pass_on_news(u32(number), job.place)
     }
 
-    for number, job in round { @pass_on_news(u32(number), job.place) }
+    proof a_round_ends(was, was_warm, ran, rested, self, warm, spell)
     round.clear()
   }
 
-  for place in warm { _ = @job_at(place) }
-}
+  spec settled = self
+  for done, place in warm {
+    invariant @keeps_to(settled),
+      @has_no_news(),
+      every earlier in warm[..done] { @has_job(earlier) }
 
-fn run_round(edit jobs: [Job], heard: [News], edit told: [News], land: Terrain, spell: Spell) {
-  proved require every job in jobs { job.is_on(land) }
-  claim every k, job in jobs {
-    job.is_on(land) and job.place == (old jobs)[k].place and job.plot == (old jobs)[k].plot
+    _ = @job_at(place)
   }
 
+  proof rounds_end(settled, self, warm, spell)
+}
+
+fn run_round(
+  edit jobs: [Job],
+  heard: [News],
+  edit told: [News],
+  land: Terrain,
+  spell: Spell,
+  board: ProofOnly<Board>,
+) {
+  proved require board.story.land == land,
+    told.size >= jobs.size,
+    every job in jobs { job.is_due(board, heard, spell) }
+  claim every k, job in jobs { job.has_run((old jobs)[k].place, board, told[k], spell) }
+
   if jobs.size <= tiles_for_one_core {
-    for k in 0..jobs.size { jobs[k].run(heard, edit told[k], land, spell) }
+    for k in 0..jobs.size {
+      jobs[k].run(heard, edit told[k], land, spell, is_crowded: false, board)
+    }
   } else {
     is_crowded = jobs.size > tiles_in_cache
-    parallel.each_index(jobs.size, k => {
-      jobs[k].run(heard, edit told[k], land, spell)
-      if is_crowded { jobs[k].tile_on(land).save_memory() }
-    })
+    parallel.each_index(
+      jobs.size,
+      k => jobs[k].run(heard, edit told[k], land, spell, is_crowded, board),
+    )
+  }
+}
+
+// Takes the tiles back from a round's jobs, and notes those that have warmed.
+fn Fire.put_back(edit self, edit round: [Job], edit warm: List<Size>) {
+  proved require @job_numbers.size == @tiles.size,
+    are_numbered(round, @job_numbers),
+    @news.size >= round.size
+  claim self == Fire { ..old self, tiles: @tiles, job_numbers: @job_numbers }
+  claim @has_put_back(old self, old round, round.size, old warm, warm)
+  claim every k, job in round { job.place == (old round)[k].place }
+
+  for number, edit job in round {
+    invariant @has_put_back(old self, old round, number, old warm, warm)
+    invariant every k in 0..round.size {
+      round[k].place == (old round)[k].place and (k < number or round[k] == (old round)[k])
+    }
+
+    @tiles[job.place] = job.tile.take()
+    @job_numbers[job.place] = none
+    if @news[number].has_warmed { warm.push(job.place) }
   }
 }
 
 // Gives a job to each tile that the job with this number has news for.
 fn Fire.pass_on_news(edit self, number: u32, place: Size) {
-  proved require @is_valid()
-  claim @is_valid(), @story == old @story
+  proved require @is_tidy(), place < @tiles.size, number < @news.size
+  claim @keeps_to(old self), @has_told(old self, number, place, 8)
 
-  for neighbor in Neighbor.all {
+  for n, neighbor in Neighbor.all {
+    invariant @keeps_to(old self), @has_told(old self, number, place, n)
+
     if not @news[number].is_for(neighbor) { continue }
     column = place % @tiles_per_row + neighbor.dx
     target = place + neighbor.dy * @tiles_per_row + neighbor.dx
+    proof the_next_place(@story, place, n)
     if 0 <= column < @tiles_per_row and 0 <= target < @tiles.size {
-      job = @job_at(target)
-      @jobs[job].sources[Int(neighbor.opposite())] = number
+      @add_source(target, Int(neighbor.opposite()), number)
     }
   }
 }
 
+fn Fire.add_source(edit self, place: Size, n: Direction, number: u32) {
+  proved require @is_tidy()
+  claim @keeps_to(old self)
+  claim every other in 0..@tiles.size {
+    every m in 0..8 {
+      @source(other, m)
+        == if other == place and m == n { number } else { (old self).source(other, m) }
+    }
+  }
+
+  job = @job_at(place)
+  @jobs[job].sources[n] = number
+}
+
 // The number of the next round's job for a place, which is added if it has none.
 fn Fire.job_at(edit self, place: Size) -> Size {
-  proved require @is_valid()
-  claim @is_valid(), @story == old @story
+  proved require @is_tidy()
+  claim @keeps_to(old self), place < @tiles.size, @job_numbers[place] == result
+  claim every other in 0..@tiles.size {
+    every n in 0..8 { @source(other, n) == (old self).source(other, n) }
+  }
 
   number = @job_numbers[place] else u32(@jobs.size)
   if number == @jobs.size {
@@ -250,17 +332,34 @@ fn Fire.job_at(edit self, place: Size) -> Size {
   number
 }
 
-fn Job.run(edit self, heard: [News], edit told: News, land: Terrain, spell: Spell) {
-  proved require @is_on(land)
-  claim @is_on(land), @place == old @place, @plot == old @plot
+fn Job.run(
+  edit self,
+  heard: [News],
+  edit told: News,
+  land: Terrain,
+  spell: Spell,
+  is_crowded: Bool,
+  board: ProofOnly<Board>,
+) {
+  proved require @is_due(board, heard, spell), board.story.land == land
+  claim @has_run(old @place, board, told, spell)
 
   sources = @sources
   edit tile = @tile_on(land)
+  proof a_job_starts(old self, tile, board, heard, spell)
   for n, neighbor in Neighbor.all {
+    invariant (old self).has_heard(n, tile, board, heard, spell)
+
+    spec was = tile
     if sources[n] is some(number) { tile.hear(neighbor, heard[number]) }
+    proof one_more_heard(old self, n, was, tile, board, heard, spell)
   }
 
+  spec informed = tile
   tile.settle(spell, edit told)
+  spec settled = tile
+  if is_crowded { tile.save_memory() }
+  proof a_job_ends(old self, informed, settled, tile, board, heard, told, spell)
 }
 
 // Its tile, which is set up if the fire has only now reached it.

@@ -34,12 +34,18 @@ pub fn Neighbor.opposite(self) -> Neighbor { Neighbor.all[(Int(self) + 4) % 8] }
 // What a cell gathers of one neighbor's calm rate, and of the rate that the wind adds to it.
 pub data Shares { calm: CalmShare, wind: WindShare }
 
+pub spec fn Shares.are_of(self, neighbor: Neighbor, wind_from: Compass) -> Bool {
+  @calm == model.calm_share(neighbor) and @wind == model.wind_share(neighbor, wind_from)
+}
+
 pub type CalmShare = u32 where it <= 106
 pub type WindShare = u32 where it <= 170
 
 // A straight front heats a cell from a side and two corners, so those shares add up to a whole. A
 // corner's is a side's divided by √2, which makes a diagonal front just as fast.
 pub fn shares(neighbor: Neighbor, wind_from: Compass) -> Shares {
+  claim result.are_of(neighbor, wind_from)
+
   Shares {
     calm: if neighbor.is_corner() { 75 } else { 106 },
     wind: wind_share(neighbor.is_corner(), neighbor.point.steps_to(wind_from)),

@@ -80,6 +80,8 @@ pub spec fn Illustration.can_burn(self, i: Int) -> Bool {
 pub type Hour = Int where 0 <= it <= max_hours
 
 pub fn illustrate(land: Terrain, ignitions: [Spot], winds: [Wind]) -> Illustration fails Problem {
+  spec story = Story { land, ignitions, winds }
+  claim if succeeds { result.lives == story.lives() }
   claim if succeeds {
     result.hours == winds.size
       and result.cell_meters == land.cell_meters
@@ -100,11 +102,15 @@ pub fn illustrate(land: Terrain, ignitions: [Spot], winds: [Wind]) -> Illustrati
   surveyed = survey_of(land)
   check_rates(land, surveyed, winds.max_by(wind => wind.kmh)?.kmh else 0)
 
-  var blaze = Fire(land, surveyed, ignitions, proof_only(Story { land, ignitions, winds }))
-  for wind in winds { blaze.burn_for_an_hour(land, wind) }
+  var blaze = Fire(land, surveyed, ignitions, proof_only(story))
+  for hour, wind in winds {
+    invariant blaze.story == story, blaze.has_burned(hour)
 
-  proof fire.lives_are_true(blaze)
-  lives: ProofOnly<List<Life>> = proof_only(blaze.lives())
+    blaze.burn_for_an_hour(land, wind)
+  }
+
+  proof fire.a_fire_has_its_storys_lives(blaze)
+  lives: ProofOnly<List<Life>> = proof_only(story.lives())
   (seconds, timeline) = record(blaze, land, surveyed.burnable, hours, lives)
   arrivals = Arrivals { label: notice, width: land.width, height: land.height, seconds }
   Illustration {

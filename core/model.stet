@@ -5,7 +5,7 @@ part proofs/model
 import ./frame { Counts, State }
 import ./heat { Neighbor }
 import ./terrain { CellMeters, Ground, Spot, Terrain }
-import ./wind { Wind }
+import ./wind { Compass, Wind }
 
 // All that a caller asks for.
 pub spec data Story { land: Terrain, ignitions: List<Spot>, winds: List<Wind> }
@@ -50,9 +50,9 @@ pub spec fn calm_share(from: Neighbor) -> Int {
   if from.dx != 0 and from.dy != 0 { 75 } else { 106 }
 }
 
-pub spec fn wind_share(from: Neighbor, wind: Wind) -> Int {
+pub spec fn wind_share(from: Neighbor, wind_from: Compass) -> Int {
   is_corner = from.dx != 0 and from.dy != 0
-  match (2 * Int(from) + 16 - Int(wind.from)) % 16 {
+  match (2 * Int(from) + 16 - Int(wind_from)) % 16 {
     0 => if is_corner { 121 } else { 170 }
     1 | 15 => if is_corner { 95 } else { 135 }
     2 | 14 => if is_corner { 43 } else { 60 }
@@ -71,7 +71,7 @@ pub spec fn Story.flow(self, x: Int, y: Int, from: Neighbor, wind: Wind) -> Int 
   :fuel(fuel) = source.cover else return 0
   if @is_pinched(x, y, from) { return 0 }
   rate = Int(fuel.calm_rate) * calm_share(from)
-    + Int(fuel.wind_gain) * Int(wind.kmh) * wind_share(from, wind)
+    + Int(fuel.wind_gain) * Int(wind.kmh) * wind_share(from, wind.from)
   slope = min(max(64 + level(@ground(x, y), @land) - level(source, @land), 32), 512)
   rate * slope / 64
 }
@@ -140,6 +140,23 @@ pub spec fn heat_between(sources: [Source], from: Int, to: Int) -> Int {
 
 // All that happens to a cell: the second at which it ignites, if it does, and how long it burns.
 pub spec data Life { arrival: u32?, burn_time: Int }
+
+pub spec fn Story.life(self, x: Int, y: Int) -> Life {
+  arrival: u32? = if @arrival(x, y) is some(second) { u32.of(second) } else { none }
+  Life { arrival, burn_time: @burn_time(x, y) }
+}
+
+// Row by row, from the north.
+pub spec fn Story.lives(self) -> [Life] {
+  opaque
+
+  claim result.size == @land.cells.size
+  claim every i, life in result {
+    life.burn_time == burn_time(@land.cells[i], @land.cell_meters)
+  }
+
+  range_list(0, @land.cells.size).map(i => @life(i % @land.width, i / @land.width))
+}
 
 pub spec fn Life.state(self, hour: Int) -> State {
   if @burn_time <= 0 { return :firebreak }

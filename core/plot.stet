@@ -54,10 +54,9 @@ pub spec fn has_spell(story: Story, spell: Spell) -> Bool {
   opaque
 
   wind = story.winds.get(spell.start / 3600) else return false
-  (spell.end - 1) / 3600 == spell.start / 3600 and spell.wind_kmh == wind.kmh and every n in 0..8 {
-    spell.shares[n].calm == model.calm_share(Neighbor.all[n])
-      and spell.shares[n].wind == model.wind_share(Neighbor.all[n], wind)
-  }
+  (spell.end - 1) / 3600 == spell.start / 3600
+    and spell.wind_kmh == wind.kmh
+    and every n in 0..8 { spell.shares[n].are_of(Neighbor.all[n], wind.from) }
 }
 
 // The flow into a cell from a neighbor, which no longer matters once the cell is lit.

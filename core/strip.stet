@@ -458,14 +458,30 @@ pub inline fn Heat.end_spell(edit self) {
 
 // A bit for each of a strip's cells that hasn't ignited.
 pub inline fn Times.unlit(self, column: Column, y: Row) -> u16 {
+  claim every k in 0..lanes {
+    has_bit(result, k) == (@arrivals[index(column * lanes + k, y)] == not_yet)
+  }
+
   at = index(column * lanes, y)
   masks.bitmask_x16(k => @arrivals[at + k] == not_yet)
 }
 
 // A bit for each of a strip's cells that has a neighbor burning in the second from `now`.
 pub inline fn Times.beside_flames(self, column: Column, y: Row, now: u32) -> u16 {
+  claim every k in 0..lanes {
+    every n in 0..8 {
+      if @has_flames(column * lanes + k, y, n, now) { has_bit(result, k) }
+    }
+  }
+
   var cells: u16 = 0
-  for neighbor in Neighbor.all {
+  for n, neighbor in Neighbor.all {
+    invariant every k in 0..lanes {
+      every m in 0..n {
+        if @has_flames(column * lanes + k, y, m, now) { has_bit(cells, k) }
+      }
+    }
+
     from = index(column * lanes, y) + neighbor.dy * stride + neighbor.dx
     cells |= masks.bitmask_x16(k => now -% @arrivals[from + k] < @burn_seconds[from + k])
   }

@@ -97,3 +97,10 @@ pub proof fn later_winds_change_nothing(a: Story, b: Story, hours: Int, x: Int, 
     }
   }
 }
+
+pub proof fn life_at(story: Story, x: Size, y: Size) {
+  require x < story.land.width, y < story.land.height
+  claim story.lives()[y * story.land.width + x] == story.life(x, y)
+
+  unfold story.lives()
+}

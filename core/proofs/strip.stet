@@ -22,6 +22,20 @@ pub spec fn Times.arrival_of(self, x: OwnX, y: Row, n: Direction) -> Int {
   @arrivals[index(x + dx(n), y + dy(n))]
 }
 
+pub spec fn Times.has_flames(self, x: OwnX, y: Row, n: Direction, now: Int) -> Bool {
+  from = index(x + dx(n), y + dy(n))
+  @arrivals[from] <= now < @arrivals[from] + @burn_seconds[from]
+}
+
+pub spec fn direction_of(east: Int, south: Int) -> Direction {
+  opaque
+
+  require -1 <= east <= 1, -1 <= south <= 1, east != 0 or south != 0
+  claim dx(result) == east, dy(result) == south
+
+  [7, 0, 1, 6, 0, 2, 5, 4, 3][(south + 1) * 3 + east + 1]
+}
+
 // The flow into a cell from a neighbor, as a tile's own numbers give it.
 pub spec fn flow_into(times: Times, bed: Bed, x: OwnX, y: Row, n: Direction, spell: Spell) -> Int {
   (at, from) = (index(x, y), index(x + dx(n), y + dy(n)))
