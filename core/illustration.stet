@@ -49,8 +49,20 @@ pub type Arrivals {
 } where seconds.size == width * height
   claim @label == notice
 
+// The second at which a cell ignited, for claims.
+pub spec fn Arrivals.second(self, x: Int, y: Int) -> Int? {
+  if 0 <= x < @width and 0 <= y < @height and @seconds[y * @width + x] is some(second) {
+    Int(second)
+  } else {
+    none
+  }
+}
+
 // How long the fire took to reach a spot. Returns none if it never did, as for one off the grid.
 pub fn Arrivals.at(self, spot: Spot) -> Duration? {
+  claim result
+    == if @second(spot.x, spot.y) is some(second) { Duration.from_seconds(second) } else { none }
+
   if not (0 <= spot.x < @width and 0 <= spot.y < @height) { return none }
   Duration.from_seconds(try @seconds[spot.y * @width + spot.x])
 }
@@ -81,7 +93,19 @@ pub type Hour = Int where 0 <= it <= max_hours
 
 pub fn illustrate(land: Terrain, ignitions: [Spot], winds: [Wind]) -> Illustration fails Problem {
   spec story = Story { land, ignitions, winds }
+
+  // Every result is that of the model, which steps through each second in plain integers.
   claim if succeeds { result.lives == story.lives() }
+  claim if succeeds {
+    every y in 0..land.height {
+      every x in 0..land.width { result.arrivals.second(x, y) == story.arrival(x, y) }
+    }
+  }
+
+  // It only refuses what README.md says it does, and always refuses that.
+  claim fails
+    == (winds.size > 1_000_000 or has_a_bad_ignition(land, ignitions) or is_too_fast(land, winds))
+
   claim if succeeds {
     result.hours == winds.size
       and result.cell_meters == land.cell_meters
@@ -113,6 +137,12 @@ pub fn illustrate(land: Terrain, ignitions: [Spot], winds: [Wind]) -> Illustrati
   lives: ProofOnly<List<Life>> = proof_only(story.lives())
   (seconds, timeline) = record(blaze, land, surveyed.burnable, hours, lives)
   arrivals = Arrivals { label: notice, width: land.width, height: land.height, seconds }
+  prove every y in 0..land.height {
+    every x in 0..land.width { arrivals.second(x, y) == story.arrival(x, y) }
+  } by {
+    model.life_at(story, x, y)
+  }
+
   Illustration {
     label: notice,
     hours,
@@ -124,14 +154,37 @@ pub fn illustrate(land: Terrain, ignitions: [Spot], winds: [Wind]) -> Illustrati
   }
 }
 
+spec fn has_a_bad_ignition(land: Terrain, ignitions: [Spot]) -> Bool {
+  any spot in ignitions { not land.has_fuel_at(spot.x, spot.y) }
+}
+
+// Whether a fuel would go over 30 km/h, or cross a cell in under five seconds.
+spec fn is_too_fast_at(land: Terrain, kmh: Int) -> Bool {
+  any ground in land.cells {
+    ground.cover is :fuel(fuel)
+      and fuel.calm_rate + fuel.wind_gain * kmh > min(30_000, land.cell_meters * 720)
+  }
+}
+
+spec fn is_too_fast(land: Terrain, winds: [Wind]) -> Bool {
+  is_too_fast_at(land, 0) or any wind in winds { is_too_fast_at(land, wind.kmh) }
+}
+
 fn check_ignitions(land: Terrain, ignitions: [Spot]) fails Problem {
-  for spot in ignitions {
+  claim fails == has_a_bad_ignition(land, ignitions)
+
+  for done, spot in ignitions {
+    invariant not has_a_bad_ignition(land, ignitions[..done])
+
     ground = land.get(spot) else fail :ignition_off_the_grid(spot)
     if ground.cover is :firebreak { fail :ignition_on_a_firebreak(spot) }
   }
 }
 
 fn check_rates(land: Terrain, surveyed: Survey, strongest_kmh: u8) fails Problem {
+  proved require surveyed.bounds(land.cells)
+  claim fails == is_too_fast_at(land, strongest_kmh)
+
   limit = min(land.cell_meters * seconds_per_hour / least_seconds_per_cell, max_rate)
   if surveyed.top_rate(strongest_kmh) <= limit { return }
 

@@ -6,10 +6,19 @@ import ./terrain { Ground, Terrain }
 // The two greatest numbers may be of different fuels.
 pub data Survey { burnable: Size = 0, greatest_calm_rate: u16 = 0, greatest_wind_gain: u16 = 0 }
 
+pub spec fn Survey.bounds(self, cells: [Ground]) -> Bool {
+  every ground in cells {
+    if ground.cover is :fuel(fuel) {
+      fuel.calm_rate <= @greatest_calm_rate and fuel.wind_gain <= @greatest_wind_gain
+    }
+  }
+}
+
 // Fewer cells than this aren't worth handing to another core.
 pub const cells_per_job = 32_768
 
 pub fn survey_of(land: Terrain) -> Survey {
+  claim result.bounds(land.cells)
   claim result.burnable == land.cells.count(ground => ground.cover is :fuel(_))
 
   parts = parallel.filled_by(land.cells.size.ceil_div(cells_per_job), job => {
@@ -20,7 +29,7 @@ pub fn survey_of(land: Terrain) -> Survey {
   for job, part in parts {
     spec done = land.cells[..min(job * cells_per_job, land.cells.size)]
 
-    invariant all.burnable == done.count(ground => ground.cover is :fuel(_))
+    invariant all.burnable == done.count(ground => ground.cover is :fuel(_)), all.bounds(done)
 
     all.burnable += part.burnable
     all.greatest_calm_rate = max(all.greatest_calm_rate, part.greatest_calm_rate)
@@ -31,6 +40,7 @@ pub fn survey_of(land: Terrain) -> Survey {
 }
 
 fn survey_part(cells: [Ground]) -> Survey {
+  claim result.bounds(cells)
   claim result.burnable == cells.count(ground => ground.cover is :fuel(_))
 
   var part = Survey {}

@@ -74,6 +74,10 @@ pub simd fn Terrain.new(
 
 pub fn Terrain.has(self, spot: Spot) -> Bool { 0 <= spot.x < @width and 0 <= spot.y < @height }
 
+pub spec fn Terrain.has_fuel_at(self, x: Int, y: Int) -> Bool {
+  0 <= x < @width and 0 <= y < @height and @cells[y * @width + x].cover is :fuel(_)
+}
+
 // Returns none if the spot is off the grid.
 pub fn Terrain.get(self, spot: Spot) -> Ground? {
   if @has(spot) { @cells[spot.y * @width + spot.x] } else { none }
