@@ -9,7 +9,7 @@ import parallel
 import ./heat { Neighbor, Shares, seconds_per_hour }
 import ./model { Life, Story, burn_time }
 import ./plot { Plot, at_the_start, has_spell, nothing_without_flames }
-import ./strip { Direction, OwnX, Row, Spell, Times, last_second, not_yet, tile_height, tile_width }
+import ./strip { Direction, OwnX, Row, Spell, last_second, not_yet, tile_height, tile_width }
 import ./survey { Survey }
 import ./terrain { Spot, Terrain }
 import ./tile { News, Tile, blank_arrival, is_bordered, is_fair_guess, is_own, is_unreached, lies }
@@ -39,6 +39,7 @@ pub type Fire {
   next_news: List<News> = [],
   // In seconds since the start.
   now: u32 = 0,
+  // What it was asked for, including the winds that are still to come, for claims.
   pub readonly story: ProofOnly<Story>,
 }
 
@@ -74,9 +75,7 @@ pub fn Fire.new(land: Terrain, survey: Survey, ignitions: [Spot], story: ProofOn
       fire.is_starting(),
       fire.board().has_lit(ignitions[..done])
 
-    spec was = fire.board()
     fire.light(land, spot)
-    proof one_more_ignition(was, fire.board(), ignitions, done)
   }
 
   proof a_fire_starts(fire)
@@ -91,20 +90,17 @@ fn Fire.light(edit self, land: Terrain, spot: Spot) {
     @story.is_ignition(spot.x, spot.y)
   claim @has_lit_more(old self), @board().has_lit_up_to(spot, land.height, 0)
 
-  for row in max(spot.y - 1, 0) / tile_height..min(spot.y + 1, land.height - 1) / tile_height + 1 {
+  (west, east) = (max(spot.x - 1, 0), min(spot.x + 1, land.width - 1))
+  (north, south) = (max(spot.y - 1, 0), min(spot.y + 1, land.height - 1))
+  for row in north / tile_height..south / tile_height + 1 {
     invariant @has_lit_more(old self), @board().has_lit_up_to(spot, row, 0)
 
-    for column in max(spot.x - 1, 0) / tile_width
-        ..min(spot.x + 1, land.width - 1) / tile_width + 1 {
+    for column in west / tile_width..east / tile_width + 1 {
       invariant @has_lit_more(old self), @board().has_lit_up_to(spot, row, column)
 
       proof the_place_of(@story, row, column)
-      @light_in(
-        land,
-        row * @tiles_per_row + column,
-        spot.x - column * tile_width,
-        spot.y - row * tile_height,
-      )
+      (x, y) = (spot.x - column * tile_width, spot.y - row * tile_height)
+      @light_in(land, row * @tiles_per_row + column, x, y)
     }
   }
 }
@@ -143,7 +139,6 @@ pub proof fn a_fire_has_its_storys_lives(fire: Fire) {
   prove every y in 0..land.height {
     every x in 0..land.width { fire.has_life(x, y, story.lives()[y * land.width + x]) }
   } by {
-    model.life_at(story, x, y)
     a_cell_has_its_life(fire, x, y)
   }
 }
@@ -171,11 +166,7 @@ pub fn Fire.burn_for_an_hour(edit self, land: Terrain, wind: Wind) {
   claim @has_burned(hour + 1), @story == old @story
 
   var shares = [Shares { calm: 0, wind: 0 }; 8]
-  for n, neighbor in Neighbor.all {
-    invariant every m in 0..n { shares[m].are_of(Neighbor.all[m], wind.from) }
-
-    shares[n] = heat.shares(neighbor, wind.from)
-  }
+  for n, neighbor in Neighbor.all { shares[n] = heat.shares(neighbor, wind.from) }
 
   spells = max(@survey.top_rate(wind.kmh).ceil_div(land.cell_meters * cells_per_spell), 1)
   for spell in 0..spells {
@@ -272,11 +263,6 @@ fn Fire.put_back(edit self, edit round: [Job], edit warm: List<Size>) {
   claim every k, job in round { job.place == (old round)[k].place }
 
   for number, edit job in round {
-    invariant @has_put_back(old self, old round, number, old warm, warm)
-    invariant every k in 0..round.size {
-      round[k].place == (old round)[k].place and (k < number or round[k] == (old round)[k])
-    }
-
     @tiles[job.place] = job.tile.take()
     @job_numbers[job.place] = none
     if @news[number].has_warmed { warm.push(job.place) }
@@ -301,6 +287,7 @@ fn Fire.pass_on_news(edit self, number: u32, place: Size) {
   }
 }
 
+// Tells the job for a place which of the last round's has news for it from its neighbor `n`.
 fn Fire.add_source(edit self, place: Size, n: Direction, number: u32) {
   proved require @is_tidy()
   claim @keeps_to(old self)
@@ -332,6 +319,7 @@ fn Fire.job_at(edit self, place: Size) -> Size {
   number
 }
 
+// `board` is all the tiles as they were when the round started.
 fn Job.run(
   edit self,
   heard: [News],
@@ -348,6 +336,7 @@ fn Job.run(
   edit tile = @tile_on(land)
   proof a_job_starts(old self, tile, board, heard, spell)
   for n, neighbor in Neighbor.all {
+    // It has caught up with each neighbor that it has heard from.
     invariant (old self).has_heard(n, tile, board, heard, spell)
 
     spec was = tile

@@ -102,7 +102,7 @@ pub fn illustrate(land: Terrain, ignitions: [Spot], winds: [Wind]) -> Illustrati
     }
   }
 
-  // It only refuses what README.md says it does, and always refuses that.
+  // It refuses these stories, and no others.
   claim fails
     == (winds.size > 1_000_000 or has_a_bad_ignition(land, ignitions) or is_too_fast(land, winds))
 
@@ -139,8 +139,6 @@ pub fn illustrate(land: Terrain, ignitions: [Spot], winds: [Wind]) -> Illustrati
   arrivals = Arrivals { label: notice, width: land.width, height: land.height, seconds }
   prove every y in 0..land.height {
     every x in 0..land.width { arrivals.second(x, y) == story.arrival(x, y) }
-  } by {
-    model.life_at(story, x, y)
   }
 
   Illustration {
@@ -213,7 +211,6 @@ pub fn Illustration.frame(self, hour: Hour) -> Frame {
     state == Life { arrival: @arrivals.seconds[i], burn_time: @lives[i].burn_time }.state(hour)
   }
 
-  proof timeline.states_are_true(@timeline, @arrivals.seconds, @lives, hour)
   cells = @timeline.states(@arrivals.seconds, hour)
   proof model.counts_of_states(@timeline.counts[hour], @lives, hour, cells)
   frame_of(hour, @arrivals.width, @arrivals.height, cells, @timeline.counts[hour])

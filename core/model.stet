@@ -1,4 +1,8 @@
-// What the rules say a fire does, in words that only claims use. None of this is ever run.
+// What the rules say a fire does, a second at a time, in exact integers. Only claims use this, and
+// none of it is ever run. The vector code and tests/plain.stet are each proved to give its answers.
+//
+// To change how fire moves, change it here too. It has its own copy of each number on purpose, so
+// that a slip in the code isn't also in what the code is proved against.
 
 part proofs/model
 
@@ -177,6 +181,4 @@ pub proof fn counts_of_states(counts: Counts, lives: [Life], hour: Int, cells: [
   require every i, state in cells { state == lives[i].state(hour) }
   claim counts.are_of(cells)
   claim counts.unburned + counts.burning + counts.burned == lives.count(life => life.burn_time > 0)
-
-  prove cells == lives.map(life => life.state(hour))
 }

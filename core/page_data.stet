@@ -118,8 +118,6 @@ simd fn write_rows(story: Illustration, hour: Size, edit out: [Ascii]) {
   proof timeline.states_are_true(story.timeline, story.arrivals.seconds, story.lives, hour)
   prove story.frame(hour).cells == cells
   for y in 0..story.arrivals.height {
-    invariant every done in 0..y { has_row(out, cells, width, done) }
-
     at = y * (width + 3)
     if y > 0 { out[at - 1] = ',' }
     out[at] = '"'

@@ -102,20 +102,7 @@ pub proof fn flow_by_parts(plot: Plot, x: Int, y: Int, n: Direction, spell: Spel
 
   claim plot.flow(x, y, n, spell) == if is_pinched { 0 } else { rate * slope / 64 }
 
-  unfold has_spell(plot.story, spell)
-  unfold plot.flow(x, y, n, spell)
-  unfold plot.story.flow(
-    plot.x + x,
-    plot.y + y,
-    Neighbor.all[n],
-    plot.story.winds[spell.start / 3600],
-  )
-  unfold plot.burn_time(from_x, y)
-  unfold plot.burn_time(x, from_y)
-  unfold plot.calm_rate(from_x, from_y)
   unfold plot.wind_gain(from_x, from_y)
-  unfold plot.level(x, y)
-  unfold plot.level(from_x, from_y)
 }
 
 proof fn is_lit_by(plot: Plot, x: Int, y: Int, now: Int) {
@@ -129,8 +116,6 @@ proof fn is_lit_by(plot: Plot, x: Int, y: Int, now: Int) {
 
   claim plot.burn_time(x, y) == plot.story.burn_time(plot.x + x, plot.y + y)
 
-  unfold plot.arrival(x, y)
-  unfold plot.burn_time(x, y)
   model.arrivals_stay(plot.story, plot.x + x, plot.y + y, now, plot.story.end())
 }
 
@@ -142,9 +127,7 @@ pub proof fn heat_in_a_spell(plot: Plot, x: Int, y: Int, spell: Spell, now: Int)
   decreases now
   claim plot.needed(x, y, now) == plot.needed(x, y, spell.start) - plot.heat(x, y, spell, now)
 
-  if now == spell.start {
-    prove every source in plot.sources(x, y, spell) { source.heat_between(now, now) == 0 }
-  } else {
+  if now > spell.start {
     heat_in_a_spell(plot, x, y, spell, now - 1)
     heat_in_a_second(plot, x, y, spell, now)
     prove every source in plot.sources(x, y, spell) {
@@ -162,7 +145,6 @@ proof fn heat_in_a_second(plot: Plot, x: Int, y: Int, spell: Spell, now: Int) {
     == plot.needed(x, y, now - 1) - heat_between(plot.sources(x, y, spell), now - 1, now)
 
   (story, at_x, at_y) = (plot.story, plot.x + x, plot.y + y)
-  unfold has_spell(story, spell)
   wind = story.winds[spell.start / 3600]
   prove story.winds.get((now - 1) / 3600) == wind
   prove every n in 0..8 {
@@ -170,7 +152,6 @@ proof fn heat_in_a_second(plot: Plot, x: Int, y: Int, spell: Spell, now: Int) {
       == story.heat_from(at_x, at_y, Neighbor.all[n], wind, now - 1)
   } by {
     is_lit_by(plot, x + dx(n), y + dy(n), now - 1)
-    unfold plot.flow(x, y, n, spell)
   }
 
   prove plot.sources(x, y, spell).map(source => source.heat_between(now - 1, now))
@@ -189,13 +170,10 @@ pub proof fn heat_decides(plot: Plot, x: Int, y: Int, spell: Spell, now: Int) {
     == (plot.heat(x, y, spell, now) >= plot.needed(x, y, spell.start))
   claim plot.needed(x, y, now) == plot.needed(x, y, spell.start) - plot.heat(x, y, spell, now)
 
-  unfold has_spell(plot.story, spell)
   heat_in_a_spell(plot, x, y, spell, now)
   is_lit_by(plot, x, y, now)
   is_lit_by(plot, x, y, 0)
   model.lit_by_heat(plot.story, plot.x + x, plot.y + y, now)
-  model.lit_by_heat(plot.story, plot.x + x, plot.y + y, 0)
-  unfold plot.needed(x, y, now)
 }
 
 // With no neighbor burning, a cell gathers nothing, and so isn't lit.
@@ -229,7 +207,4 @@ pub proof fn at_the_start(plot: Plot, x: Int, y: Int) {
     == (plot.burn_time(x, y) == 0 or plot.story.is_ignition(plot.x + x, plot.y + y))
 
   is_lit_by(plot, x, y, 0)
-  unfold plot.needed(x, y, 0)
-  unfold plot.story.heat(plot.x + x, plot.y + y, 0)
-  unfold plot.story.arrival_by(plot.x + x, plot.y + y, 0)
 }

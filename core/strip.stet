@@ -119,7 +119,6 @@ pub inline fn Exposure.start(
     for k in 0..lanes { wind[k] = u32(bed.wind_gains[from + k]) * spell.wind_kmh }
     for k in 0..lanes {
       invariant every j in 0..k { flows[j] == sources[j][n].flow }
-      invariant is_heat_before(heat_before, sources, spell.start, n, k)
 
       (calm, from_level) = (bed.calm_rates[from + k], bed.levels[from + k])
       passed = heat.heat_passed(calm, wind[k], spell.shares[n], from_level, bed.levels[at + k])
@@ -204,7 +203,6 @@ pub inline fn Exposure.pass(
   // enough as many seconds earlier as its spare heat would take to come in.
   var moved_to = [u32.max_value(); lanes]
   for k in 0..lanes {
-    invariant every j in k..lanes { arrivals[j] == cells[j].arrival }
     invariant every j in 0..k {
       if is_ready { cells[j].is_passed(arrivals[j], gathered[j]) }
     }
@@ -261,11 +259,6 @@ inline fn Exposure.sums(
   var since_burnout = [u32(seconds_per_hour); lanes], around = [[u32(0); lanes]; 8]
   for k in 0..lanes { gathered[k] = 0 -% @heat_before[k] }
   for n, neighbor in Neighbor.all {
-    invariant every k, cell in cells { cell.is_summed(n, gathered[k], inflow[k], since_burnout[k]) }
-    invariant every m in 0..n {
-      every k in 0..lanes { around[m][k] == times.arrival_of(column * lanes + k, y, m) }
-    }
-
     from = index(column * lanes, y) + neighbor.dy * stride + neighbor.dx
     for k in 0..lanes {
       invariant every j, cell in cells {
@@ -336,11 +329,6 @@ inline fn Exposure.measure(
   if is_fierce {
     rough = @rough_heat(times, column, y, start, trial)
     for k in 0..lanes {
-      invariant every j in k..lanes {
-        gathered[j] == sums.gathered[j]
-          and is_half_of(half_spare[j], max(gathered[j] - needed[j], 0))
-      }
-
       invariant every j in 0..k {
         if cells[j].is_ready(true) { cells[j].is_measured(gathered[j], half_spare[j]) }
       }
@@ -475,13 +463,7 @@ pub inline fn Times.beside_flames(self, column: Column, y: Row, now: u32) -> u16
   }
 
   var cells: u16 = 0
-  for n, neighbor in Neighbor.all {
-    invariant every k in 0..lanes {
-      every m in 0..n {
-        if @has_flames(column * lanes + k, y, m, now) { has_bit(cells, k) }
-      }
-    }
-
+  for neighbor in Neighbor.all {
     from = index(column * lanes, y) + neighbor.dy * stride + neighbor.dx
     cells |= masks.bitmask_x16(k => now -% @arrivals[from + k] < @burn_seconds[from + k])
   }

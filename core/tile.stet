@@ -10,7 +10,7 @@ import ./model { Source, heat_between }
 import ./plot { Plot, at_the_start, flow_by_parts, has_spell, heat_decides, nothing_without_flames }
 import ./strip { Arrival, Bed, BorderedX, BorderedY, Column, Exposure, Row, Spell, Times }
 import ./strip { columns, index, lanes, not_yet, tile_height, tile_width }
-import ./strip { Changes, Direction, Heat, OwnX, dx, dy, is_wrapped }
+import ./strip { Changes, Direction, OwnX, dx, dy, is_wrapped }
 import ./terrain { Spot, Terrain }
 
 // A bit for each row of a tile.
@@ -36,6 +36,7 @@ pub type Tile {
   // Whether any of the exposed strips is fierce.
   is_fierce: Bool = false,
   spell_start: u32 = 0,
+  // Its part of the story, for claims.
   pub readonly plot: ProofOnly<Plot>,
 }
 
@@ -66,10 +67,6 @@ pub simd fn Tile.new(land: Terrain, corner: Spot, plot: ProofOnly<Plot>) -> Tile
   simd512.enable()
   var times = Box.of(Times {}), bed = Box.of(Bed {})
   for y in max(-corner.y, -1)..min(land.height - corner.y, tile_height + 1) {
-    invariant every row in -1..tile_height + 1 {
-      every x in -1..tile_width + 1 { is_laid_if(row < y, times.value, bed.value, plot, x, row) }
-    }
-
     lay_row(edit times.value, edit bed.value, land, corner, y, plot)
   }
 
@@ -201,19 +198,19 @@ pub simd fn Tile.settle(edit self, spell: Spell, edit news: News) {
   own_columns: u64 = ((1 << columns) - 1) << 1
   var waiting = own_columns, turn: u64 = 0, beyond = Beyond {}
   while (turn | waiting) != 0 {
+    // Whatever it has found for the tiles around it is noted, and no column that's awake is left
+    // out.
     invariant @is_settling(old @times.value, old @plot, spell, beyond, was_cold)
     invariant @is_waiting(turn | waiting)
 
     // The columns take turns from west to east.
     if turn == 0 { swap(edit turn, edit waiting) }
-    spec (before, told, had) = (self, beyond, turn | waiting)
+    spec (before, told) = (self, beyond)
     column: Column = masks.first_set_bit(turn) - 1
     turn = masks.clear_first_set_bit(turn)
-    spec rest = turn | waiting
     woken = @sweep(column, spell, edit beyond)
     waiting |= woken << column & own_columns
     proof still_settling(old @times.value, before, told, self, beyond, spell, was_cold)
-    proof still_waiting(before, self, column, woken, had, rest, turn | waiting)
   }
 
   news.has_warmed = was_cold and @exposure_count > 0
@@ -236,7 +233,6 @@ inline fn Tile.sweep(edit self, column: Column, spell: Spell, edit beyond: Beyon
 
   if @bed is none { return 0 }
   due = @awake[column + 1]
-  proof can_pass_in_a_spell(self, spell)
   @expose(column, due, spell)
   @heated[column] |= due
 
@@ -333,8 +329,7 @@ inline fn Tile.pass_over(
   spec (was, had) = (@times.value, bed.value)
   var evens = rows & even_rows, left = rows, stirred = Stirred {}
   while left != 0 {
-    invariant are_left(rows, left, evens)
-    invariant Passes {
+    spec passes = Passes {
       was,
       had,
       times: @times.value,
@@ -342,13 +337,13 @@ inline fn Tile.pass_over(
       plot: @plot,
       column,
       spell,
-    }.are_done(rows, left, stirred)
+    }
 
-    spec (before, undone, so_far) = (
-      Passes { was, had, times: @times.value, bed: bed.value, plot: @plot, column, spell },
-      left,
-      stirred,
-    )
+    // Each row that has had its pass is either worked out, or noted as changed.
+    invariant passes.are_done(rows, left, stirred)
+    invariant are_left(rows, left, evens)
+
+    spec (before, undone, so_far) = (passes, left, stirred)
     y: Row = masks.first_set_bit(if evens != 0 { evens } else { left })
     prove is_next(undone, y)
     evens = masks.clear_first_set_bit(evens)

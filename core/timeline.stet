@@ -202,9 +202,6 @@ simd fn record_rows(
 
   simd512.enable()
   for row in 0..arrivals.size / land.width {
-    invariant is_recorded_up_to(row * land.width, old arrivals, arrivals, lit, out, lives)
-    invariant tally.is_of(lives[..row * land.width], hours)
-
     y = top + row
     for column in 0..land.width.ceil_div(tile_width) {
       spec done = row * land.width + min(column * tile_width, land.width)
@@ -230,8 +227,6 @@ simd fn record_rows(
         record_unreached(land.cells[y * land.width + x..][..to - from], edit lit[from..to])
         proof unlit_lives_add_nothing(tally, lives[..from], lives[from..to], hours)
       }
-
-      prove lives[..to] == lives[..from] + lives[from..to]
     }
   }
 }
@@ -270,14 +265,8 @@ inline fn record_reached(
   edit lit_tally = tally.lit[..]
   edit out_tally = tally.out[..]
   for x in 0..arrivals.size {
-    invariant every k in 0..arrivals.size {
-      arrivals[k]
-        == if k < x and lives[k].arrival is not none { lives[k].arrival } else { (old arrivals)[k] }
-    }
-
     invariant is_tally_of(lit_tally, out_tally, tallied + lives[..x], hours)
 
-    prove tallied + lives[..x + 1] == tallied + lives[..x] + [lives[x]]
     if seconds[x] == not_yet or burn_seconds[x] == 0 { continue }
     arrivals[x] = seconds[x]
     lit_tally[lit_hours[x]] += 1

@@ -1,5 +1,5 @@
 // The plain integer version: every cell, every second, one at a time. It takes the package's inputs
-// but calls none of its rules, so that one slip can't be in both.
+// but calls none of its rules, so that one slip can't be in both. Only its claims name the model.
 
 part proofs/plain
 
@@ -72,6 +72,7 @@ fn gather_heat(edit cells: [Cell], land: Terrain, wind: Wind, during: ProofOnly<
 
   proof none_gathered(cells, during)
   for i in 0..cells.size {
+    // Each unburned cell has had this second's heat from the cells before this one.
     invariant during.has_gathered(cells, i, 0)
 
     if cells[i].state is :burning { heat_neighbors(edit cells, land, i, wind, during) }
@@ -96,15 +97,6 @@ fn burn(
   claim are_at(cells, story, now), are_arrivals(arrivals, story, now)
 
   for i, edit cell in cells {
-    invariant every j in 0..i {
-      cells[j].is_at(story, j, now) and arrivals[j] == arrival_at(story, j, now)
-    }
-
-    invariant every j in i..cells.size {
-      cells[j] == (old cells)[j] and arrivals[j] == (old arrivals)[j]
-    }
-
-    proof unfold story.arrival_by(i % land.width, i / land.width, now)
     if cell.state is :burning {
       cell.fuel_left -= 1
       if cell.fuel_left == 0 { cell.state = :burned }
@@ -136,8 +128,6 @@ fn heat_neighbors(
   :fuel(fuel) = land.cells[source].cover else panic("a firebreak is burning")
   (x, y) = (source % land.width, source / land.width)
   for way, (dx, dy) in ways {
-    invariant during.has_gathered(cells, source, way), cells[source].state is :burning
-
     proof one_more_way(cells, during, source, way)
     if not (0 <= x + dx < land.width and 0 <= y + dy < land.height) { continue }
     target = source + dy * land.width + dx
@@ -152,10 +142,7 @@ fn heat_neighbors(
     wind_share = if is_diagonal { corner_wind_shares[off_wind] } else { side_wind_shares[off_wind] }
     rate = Int(fuel.calm_rate) * calm_share + Int(fuel.wind_gain) * Int(wind.kmh) * wind_share
     slope = (64 + level(land, target) - level(land, source)).clamp(32, 512)
-    prove rate * slope / 64 == during.flow(source, way) by {
-      shares_agree(wind, way)
-      unfold during.story.flow(x + dx, y + dy, Neighbor.all[way], wind)
-    }
+    prove rate * slope / 64 == during.flow(source, way) by { shares_agree(wind, way) }
 
     cells[target].heat += rate * slope / 64
   }

@@ -212,8 +212,6 @@ proof fn an_exposure_is_true(
       spell.start,
     )
   }
-
-  unfold is_true_exposure(exposure, plot, column, y, spell)
 }
 
 proof fn flows_are_true(times: Times, bed: Bed, plot: Plot, x: OwnX, y: Row, spell: Spell) {
@@ -239,16 +237,7 @@ proof fn a_flow_is_true(
 
   prove (times.arrivals[index(x, y)] <= spell.start) == (plot.arrival(x, y) <= spell.start)
 
-  if plot.arrival(x, y) > spell.start {
-    flow_by_parts(plot, x, y, n, spell)
-    (from_x, from_y) = (x + dx(n), y + dy(n))
-    prove bed.calm_rates[index(from_x, from_y)] == plot.calm_rate(from_x, from_y)
-      and bed.wind_gains[index(from_x, from_y)] == plot.wind_gain(from_x, from_y)
-    prove bed.levels[index(from_x, from_y)] == plot.level(from_x, from_y)
-      and bed.levels[index(x, y)] == plot.level(x, y)
-    prove times.burn_seconds[index(from_x, y)] == plot.burn_time(from_x, y)
-      and times.burn_seconds[index(x, from_y)] == plot.burn_time(x, from_y)
-  }
+  if plot.arrival(x, y) > spell.start { flow_by_parts(plot, x, y, n, spell) }
 }
 
 // Whether `guesses` are the true sources but for later arrivals, and exact for those up to `now`.
@@ -292,13 +281,6 @@ proof fn sources_lag(
 proof fn same_heat(guesses: [Source], sources: [Source], from: Int, to: Int, now: Int) {
   require lag_behind(guesses, sources, now), to <= now + 1
   claim heat_between(guesses, from, to) == heat_between(sources, from, to)
-
-  prove every n, guess in guesses {
-    guess.heat_between(from, to) == sources[n].heat_between(from, to)
-  }
-
-  prove guesses.map(guess => guess.heat_between(from, to))
-    == sources.map(source => source.heat_between(from, to))
 }
 
 proof fn no_more_heat(guesses: [Source], sources: [Source], start: Int, to: Int, later: Int) {
@@ -306,13 +288,7 @@ proof fn no_more_heat(guesses: [Source], sources: [Source], start: Int, to: Int,
   decreases guesses.size
   claim heat_between(guesses, start, to) <= heat_between(sources, start, later)
 
-  if guesses.size > 0 {
-    no_more_heat(guesses[1..], sources[1..], start, to, later)
-    prove guesses == [guesses[0]] + guesses[1..] and sources == [sources[0]] + sources[1..]
-    prove guesses[0].flow == 0
-      or guesses[0].seconds_between(start, to) <= sources[0].seconds_between(start, later)
-    prove guesses[0].heat_between(start, to) <= sources[0].heat_between(start, later)
-  }
+  if guesses.size > 0 { no_more_heat(guesses[1..], sources[1..], start, to, later) }
 }
 
 // What a pass does to one cell, by the model.
@@ -425,7 +401,6 @@ proof fn a_pass_is_ready(
     is_fierce or exposure.is_mild()
   claim exposure.is_ready(times, bed.heat[column][y], column, y, spell, is_fierce)
 
-  unfold is_true_exposure(exposure, plot, column, y, spell)
   prove every k in 0..lanes { exposure.has_heat_before(times, column, y, k, spell.start) } by {
     sources_lag(exposure, times, plot, column, y, k, spell)
     same_heat(
@@ -435,10 +410,6 @@ proof fn a_pass_is_ready(
       spell.start,
       spell.start,
     )
-  }
-
-  prove every k in 0..lanes { 0 < bed.heat[column][y].needed[k] < 1 << 30 } by {
-    prove is_needed(needed_at(bed, column * lanes + k, y), plot, column * lanes + k, y, spell.start)
   }
 
   prove every k in 0..lanes {
@@ -472,7 +443,6 @@ proof fn a_lane_is_true(
       and arrival_in(times, x, y) <= spell.end
   }
 
-  unfold is_true_exposure(exposure, plot, column, y, spell)
   prove column * lanes + k == x
   sources_lag(exposure, was, plot, column, y, k, spell)
   a_cell_is_passed(
@@ -504,23 +474,6 @@ proof fn changes_point(
       if hastens(was, times, plot, near_x, row, x, y) { points(changes, column, row, x, y) }
     }
   }
-
-  k = near_x - column * lanes
-  prove if arrival_in(times, near_x, row) != arrival_in(was, near_x, row) {
-    changes.any and every n in 0..8 {
-      if was.arrival_of(column * lanes + k, row, n) > arrival_in(times, near_x, row) {
-        changes.has(k, n)
-      }
-    }
-  }
-
-  prove every y in row - 1..row + 2 {
-    every x in near_x - 1..near_x + 2 {
-      if hastens(was, times, plot, near_x, row, x, y) {
-        changes.has(k, strip.direction_of(x - near_x, y - row))
-      }
-    }
-  }
 }
 
 proof fn a_pass_is_true(
@@ -548,11 +501,6 @@ proof fn a_pass_is_true(
   claim is_true_pass(was, had, times, bed, plot, column, row, spell, changes)
 
   a_pass_is_ready(exposure, was, had, plot, column, row, spell, is_fierce)
-  prove every y in -1..tile_height + 1 {
-    every x in -1..tile_width + 1 {
-      arrival_in(times, x, y) == arrival_in(was, x, y) or is_in_strip(x, y, column, row)
-    }
-  }
 
   prove every y in 0..tile_height {
     every x in 0..tile_width { needed_at(bed, x, y) == needed_at(had, x, y) }
@@ -569,7 +517,6 @@ proof fn a_pass_is_true(
     a_lane_is_true(exposure, was, had, times, bed, plot, x, row, spell)
   }
 
-  prove has_advanced(was, times, plot, spell.end)
   stays_sound(was, times, plot, spell.start, spell.end)
   prove every near_x in column * lanes..(column + 1) * lanes {
     (changes.any or arrival_in(times, near_x, row) == arrival_in(was, near_x, row))

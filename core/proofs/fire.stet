@@ -62,20 +62,6 @@ proof fn the_next_place(story: Story, place: Int, n: Direction) {
   claim every other in 0..tile_count(story.land) {
     (next_place(story, other, opposite(n)) == place) == (next_place(story, place, n) == other)
   }
-
-  unfold next_place(story, place, n)
-  (column, row) = (place % across + way.dx, place / across + way.dy)
-  prove target == row * across + column
-  prove if 0 <= column < across {
-    (0 <= target < tile_count(story.land)) == (0 <= row < tiles_down(story.land))
-  }
-
-  prove every other in 0..tile_count(story.land) {
-    (next_place(story, other, opposite(n)) == place) == (next_place(story, place, n) == other)
-  } by {
-    a_next_place(story, place, n)
-    a_next_place(story, other, opposite(n))
-  }
 }
 
 proof fn a_next_place(story: Story, place: Int, n: Direction) {
@@ -92,24 +78,6 @@ proof fn a_next_place(story: Story, place: Int, n: Direction) {
       }
     }
   }
-
-  across = tiles_across(story.land)
-  unfold next_place(story, place, n)
-  prove 0 <= place / across < tiles_down(story.land)
-  if next_place(story, place, n) is some(next) {
-    the_place_of(story, place / across + way.dy, place % across + way.dx)
-    prove Neighbor.all[opposite(n)].dx == -way.dx and Neighbor.all[opposite(n)].dy == -way.dy
-    unfold next_place(story, next, opposite(n))
-    plots_agree(plot, plot_at(story, next), way)
-  } else {
-    prove every y in -1..tile_height + 1 {
-      every x in -1..tile_width + 1 {
-        if lies(x, y, way) { plot.burn_time(x, y) == 0 }
-      }
-    } by {
-      unfold plot.burn_time(x, y)
-    }
-  }
 }
 
 // Whether `there` is the plot that's that way from `here`.
@@ -118,23 +86,6 @@ spec fn is_next_to(here: Plot, there: Plot, way: Neighbor) -> Bool {
     every x in -1..tile_width + 1 {
       here.arrival(x, y) == there.arrival(x - way.dx * tile_width, y - way.dy * tile_height)
     }
-  }
-}
-
-proof fn plots_agree(here: Plot, there: Plot, way: Neighbor) {
-  spec (east, south) = (way.dx * tile_width, way.dy * tile_height)
-
-  require there == Plot { story: here.story, x: here.x + east, y: here.y + south }
-
-  claim is_next_to(here, there, way)
-
-  prove every y in -1..tile_height + 1 {
-    every x in -1..tile_width + 1 { here.arrival(x, y) == there.arrival(x - east, y - south) }
-  } by {
-    unfold here.arrival(x, y)
-    unfold here.burn_time(x, y)
-    unfold there.arrival(x - east, y - south)
-    unfold there.burn_time(x - east, y - south)
   }
 }
 
@@ -314,14 +265,6 @@ proof fn stays_linked(
   }
 
   claim awaits(here, there, way, source, heard, end)
-
-  if source is some(number) {
-    unfold is_linked(was, there, way, heard[number], end)
-    unfold is_linked(here, there, way, heard[number], end)
-  } else {
-    unfold is_linked(was, there, way, none, 0)
-    unfold is_linked(here, there, way, none, 0)
-  }
 }
 
 proof fn a_job_starts(job: Job, ready: Tile, board: Board, heard: [News], spell: Spell) {
@@ -374,13 +317,6 @@ proof fn hearing_catches_up(
 
   unfold is_linked(before, there, way, news, spell.end)
   unfold is_linked(after, there, way, none, 0)
-  prove tile.has_advanced(was.times.value, now.times.value, was.plot, spell.end)
-  prove every y in 0..tile_height {
-    every x in 0..tile_width {
-      news.wakes_cell(way, x, y)
-        or tile.is_unhastened(was.times.value, now.times.value, was.plot, x, y)
-    }
-  }
 
   tile.hearing_is_harmless(was, now, way, news, spell)
 }
@@ -404,7 +340,6 @@ proof fn one_more_heard(
   claim job.has_heard(n + 1, now, board, heard, spell)
 
   (before, after) = (Chart { plot: job.plot, tile: was }, Chart { plot: job.plot, tile: now })
-  prove board.awaits(job.place, before, n, job.sources[n], heard, spell.end)
   if job.sources[n] is some(number) and next_place(board.story, job.place, n) is some(sender) {
     hearing_catches_up(was, now, board.chart(sender), Neighbor.all[n], heard[number], spell)
     prove has_same_cells(before, after)
@@ -419,7 +354,6 @@ proof fn one_more_heard(
       )
     } by {
       if m != n and next_place(board.story, job.place, m) is some(next) {
-        prove Neighbor.all[m].dx != Neighbor.all[n].dx or Neighbor.all[m].dy != Neighbor.all[n].dy
         stays_linked(
           before,
           after,
@@ -499,10 +433,6 @@ proof fn settling_tells(
   require news.tells(informed.times.value, now.times.value, was.plot)
 
   claim has_told(news, was, chart, way, spell.end)
-
-  unfold news.tells(informed.times.value, now.times.value, was.plot)
-  prove news.tells_one(way, informed.times.value, now.times.value, was.plot)
-  unfold has_told(news, was, chart, way, spell.end)
 }
 
 proof fn a_job_ends(
@@ -551,8 +481,6 @@ proof fn a_job_ends(
       )
     }
   }
-
-  unfold board.has_run(job.place, now, news, spell)
 }
 
 // The rounds.
@@ -652,9 +580,7 @@ proof fn rounds_start(fire: Fire, spell: Spell) {
 
 proof fn jobs_are_due(fire: Fire, spell: Spell, warm: [Size]) {
   require fire.is_in(spell, warm)
-  claim every job in fire.jobs { job.is_due(fire.board(), fire.news, spell) } by {
-    prove fire.is_in_at(job.place, spell, warm)
-  }
+  claim every job in fire.jobs { job.is_due(fire.board(), fire.news, spell) }
 }
 
 // Whether the first `done` of these jobs have given back their tiles.
@@ -723,9 +649,6 @@ proof fn news_links(here: Chart, was: Chart, now: Chart, way: Neighbor, news: Ne
     is_caught_up(here, now, way)
   }
 
-  unfold is_linked(here, was, way, none, 0)
-  unfold has_told(news, was, now, way, end)
-  unfold is_linked(here, now, way, news, end)
   unfold is_linked(here, now, way, none, 0)
   prove every y in -1..tile_height + 1 {
     every x in -1..tile_width + 1 {
@@ -767,9 +690,6 @@ proof fn a_place_ends_a_round(
   (before, board) = (was.board(), fire.board())
   chart = board.chart(place)
   prove was.is_in_at(place, spell, was_warm) and fire.has_run(was, place, spell)
-  if was.job_number(place) is some(k) and chart.tile is some(now) {
-    unfold before.has_run(place, now, fire.news[k], spell)
-  }
 
   prove chart.is_in(spell) and chart.is_asleep(spell) and before.is_caught_up(place, chart)
   prove every n in 0..8 {
@@ -780,7 +700,6 @@ proof fn a_place_ends_a_round(
       prove fire.has_run(was, next, spell)
       if was.job_number(next) is some(number) and board.chart(next).tile is some(sender) {
         a_next_place(fire.story, place, n)
-        unfold before.has_run(next, sender, fire.news[number], spell)
         news_links(
           chart,
           before.chart(next),
@@ -872,7 +791,6 @@ proof fn a_neighbor_is_known(
     )
     way = Neighbor.all[n]
     prove lies(near_x, near_y, way)
-    a_next_place(board.story, place, n)
     prove chart.is_in(spell) and board.is_caught_up(place, chart)
     if next_place(board.story, place, n) is some(next) {
       (there_x, there_y) = (near_x - way.dx * tile_width, near_y - way.dy * tile_height)
@@ -981,8 +899,6 @@ proof fn informed_to_the_end(chart: Chart, spell: Spell) {
             and chart.plot.needed(x, y, spell.end) == chart.plot.story.ignition_heat()
         }
       }
-    } by {
-      an_informed_cell_is_known(chart, spell, x, y)
     }
   }
 }
@@ -1006,7 +922,6 @@ proof fn rounds_end(settled: Fire, fire: Fire, warm: [Size], spell: Spell) {
       and (fire.has_job(place) or if board.chart(place).tile is some(kept) { kept.is_idle() })
   } by {
     a_chart_ends_a_spell(board, spell, place)
-    prove settled.is_in_at(place, spell, warm)
   }
 }
 
@@ -1024,8 +939,6 @@ proof fn a_cell_has_its_life(fire: Fire, x: Size, y: Size) {
   chart = fire.board().chart(y / tile_height * fire.tiles_per_row + x / tile_width)
   (own_x, own_y) = (x % tile_width, y % tile_height)
   prove chart.is_at(story.end()) and chart.plot.x + own_x == x and chart.plot.y + own_y == y
-  unfold chart.plot.arrival(own_x, own_y)
-  unfold chart.plot.burn_time(own_x, own_y)
   prove chart.plot.arrival(own_x, own_y) <= story.end()
     or chart.plot.arrival(own_x, own_y) == not_yet
   prove chart.knows(own_x, own_y)
@@ -1077,19 +990,6 @@ spec fn Board.has_lit(self, spots: [Spot]) -> Bool {
   }
 }
 
-proof fn one_more_ignition(was: Board, board: Board, spots: [Spot], done: Size) {
-  require done < spots.size,
-    was.has_lit(spots[..done]),
-    board.has_lit_more(was),
-    board.has_lit_up_to(spots[done], board.story.land.height, 0)
-  claim board.has_lit(spots[..done + 1])
-
-  prove spots[..done + 1] == spots[..done] + [spots[done]]
-  prove every place in 0..tile_count(board.story.land) {
-    plot_at(board.story, place).y < board.story.land.height
-  }
-}
-
 // Whether just the ignitions are lit.
 spec fn Chart.is_lit(self) -> Bool {
   every y in -1..tile_height + 1 {
@@ -1121,14 +1021,6 @@ proof fn a_chart_starts(fire: Fire, place: Size) {
 proof fn lit_charts_are_caught_up(here: Chart, there: Chart, way: Neighbor) {
   require here.is_lit(), there.is_lit(), is_next_to(here.plot, there.plot, way)
   claim is_caught_up(here, there, way)
-
-  prove every y in -1..tile_height + 1 {
-    every x in -1..tile_width + 1 {
-      if lies(x, y, way) { there.edge(way, x, y) == here.arrival(x, y) }
-    }
-  }
-
-  unfold is_linked(here, there, way, none, 0)
 }
 
 proof fn a_fire_starts(fire: Fire) {

@@ -10,7 +10,6 @@ pub proof fn arrivals_stay(story: Story, x: Int, y: Int, now: Int, later: Int) {
     == if story.arrival_by(x, y, later) is some(second) and second <= now { second } else { none }
 
   if now < later { arrivals_stay(story, x, y, now, later - 1) }
-  unfold story.arrival_by(x, y, later)
 }
 
 pub proof fn heat_grows(story: Story, x: Int, y: Int, now: Int) {
@@ -21,8 +20,6 @@ pub proof fn heat_grows(story: Story, x: Int, y: Int, now: Int) {
       story.is_burning(x + from.dx, y + from.dy, now - 1) and not story.is_pinched(x, y, from)
     }
   }
-
-  unfold story.heat(x, y, now)
 }
 
 // Apart from the ignitions, fuel is lit just when it has enough heat.
@@ -32,13 +29,7 @@ pub proof fn lit_by_heat(story: Story, x: Int, y: Int, now: Int) {
   claim (story.arrival_by(x, y, now) is not none)
     == (story.is_ignition(x, y) or story.heat(x, y, now) >= story.ignition_heat())
 
-  unfold story.arrival_by(x, y, now)
-  if now > 0 {
-    lit_by_heat(story, x, y, now - 1)
-    heat_grows(story, x, y, now)
-  } else {
-    unfold story.heat(x, y, now)
-  }
+  if now > 0 { lit_by_heat(story, x, y, now - 1) }
 }
 
 pub proof fn fire_comes_from_a_neighbor(story: Story, x: Int, y: Int) {
@@ -52,12 +43,8 @@ pub proof fn fire_comes_from_a_neighbor(story: Story, x: Int, y: Int) {
   }
 
   arrivals_stay(story, x, y, 0, story.end())
-  unfold story.arrival_by(x, y, 0)
   if story.arrival(x, y) is some(second) and second > 0 {
     arrivals_stay(story, x, y, second, story.end())
-    arrivals_stay(story, x, y, second - 1, story.end())
-    lit_by_heat(story, x, y, second)
-    lit_by_heat(story, x, y, second - 1)
     heat_grows(story, x, y, second)
     prove every from in Neighbor.all {
       if story.arrival_by(x + from.dx, y + from.dy, second - 1) is some(lit) {
@@ -78,8 +65,6 @@ pub proof fn later_winds_change_nothing(a: Story, b: Story, hours: Int, x: Int, 
 
   unfold a.heat(x, y, now)
   unfold b.heat(x, y, now)
-  unfold a.arrival_by(x, y, now)
-  unfold b.arrival_by(x, y, now)
   if now > 0 {
     later_winds_change_nothing(a, b, hours, x, y, now - 1)
     wind = a.winds[(now - 1) / 3600]
@@ -91,16 +76,11 @@ pub proof fn later_winds_change_nothing(a: Story, b: Story, hours: Int, x: Int, 
       later_winds_change_nothing(a, b, hours, x + from.dx, y + from.dy, now - 1)
     }
 
-    prove every from in Neighbor.all { a.flow(x, y, from, wind) == b.flow(x, y, from, wind) } by {
-      unfold a.flow(x, y, from, wind)
-      unfold b.flow(x, y, from, wind)
-    }
+    prove every from in Neighbor.all { a.flow(x, y, from, wind) == b.flow(x, y, from, wind) }
   }
 }
 
 pub proof fn life_at(story: Story, x: Size, y: Size) {
   require x < story.land.width, y < story.land.height
   claim story.lives()[y * story.land.width + x] == story.life(x, y)
-
-  unfold story.lives()
 }

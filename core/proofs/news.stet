@@ -203,7 +203,6 @@ proof fn the_news_is_told(was: Times, tile: Tile, beyond: Beyond, news: News) {
     tile.outside(beyond).is_woken_by(was, tile.times.value, tile.plot)
   claim news.tells(was, tile.times.value, tile.plot)
 
-  unfold news.tells(was, tile.times.value, tile.plot)
   prove every from: Neighbor { news.tells_one(from, was, tile.times.value, tile.plot) } by {
     one_is_told(was, tile, beyond, news, from)
   }
@@ -221,8 +220,6 @@ proof fn one_is_told(was: Times, tile: Tile, beyond: Beyond, news: News, from: N
         news.arrival(from, x, y) == tile.arrival(x - east, y - south)
       }
     }
-  } by {
-    cases from
   }
 
   prove every y in 0..tile_height {
@@ -255,10 +252,8 @@ proof fn one_is_told(was: Times, tile: Tile, beyond: Beyond, news: News, from: N
           x - east,
           y - south,
         ) {
-      prove is_own(near_x - east, near_y - south) and not is_own(x - east, y - south)
       prove tile.outside(beyond).has(x - east, y - south)
         and (from.dx == 0 or tile.outside(beyond).has(x - east, near_y - south))
-      cases from
     }
   }
 }
@@ -320,13 +315,10 @@ pub proof fn hearing_is_harmless(was: Tile, tile: Tile, from: Neighbor, news: Ne
 
   claim tile.is_in(spell)
 
-  unfold was.is_in(spell)
-  unfold tile.is_in(spell)
   stays_sound(was.times.value, tile.times.value, was.plot, spell.start, spell.end)
   prove every y in 0..tile_height {
     every x in 0..tile_width { tile.is_valid_at(x, y, spell.start, spell.end) }
   } by {
-    prove was.is_valid_at(x, y, spell.start, spell.end) and tile.arrival(x, y) == was.arrival(x, y)
     if tile.bed is some(bed) and not is_awake(tile.awake, x, y) {
       prove lies(x + from.dx, y + from.dy, from)
         or is_unhastened(was.times.value, tile.times.value, was.plot, x, y)

@@ -135,9 +135,6 @@ proof fn more_heat_before(
 
   spec seconds = min(start.saturating_sub(lit), burn_time)
   claim is_wrapped(so_far +% flow *% seconds, heat_between(sources[..n + 1], 0, start))
-
-  prove sources[..n + 1] == sources[..n] + [sources[n]]
-  prove sources[n].seconds_between(0, start) == seconds
 }
 
 spec fn are_in_range(sources: [Source]) -> Bool {
@@ -379,10 +376,6 @@ proof fn one_more_source(
     inflow + (if age <= burn_seconds { flow } else { 0 }),
     min(since_burnout, age -% burn_seconds),
   )
-
-  heat_is_bounded(cell.sources[..n], 0, trial)
-  prove cell.sources[..n + 1] == cell.sources[..n] + [source]
-  prove source.seconds_between(0, trial) == seconds
 }
 
 // The difference of the two sums only wraps around if the spell's own heat doesn't fit.
@@ -401,8 +394,6 @@ proof fn wrapping_cancels(
   claim is_wrapped(gathered, cell.heat())
   claim is_fierce or gathered == cell.heat()
 
-  unfold is_wrapped(gathered, cell.heat())
-  unfold is_wrapped(cell.heat_before, heat_between(sources, 0, start))
   heat_is_bounded(sources, start, trial)
   prove every source in sources {
     source.heat_between(0, trial)
@@ -420,12 +411,6 @@ proof fn heat_is_bounded(sources: [Source], start: Int, trial: Int) {
   }
 
   claim if trial <= start { heat_between(sources, start, trial) == 0 }
-
-  prove every source in sources { source.heat_between(start, trial) >= 0 }
-
-  if trial <= start + 3600 {
-    prove every source in sources { source.heat_between(start, trial) <= 3600 * source.flow }
-  }
 }
 
 spec fn rough_heat_of(sources: [Source], start: Int, trial: Int) -> Int {
@@ -439,14 +424,7 @@ proof fn rough_heat_is_close(sources: [Source], start: Int, trial: Int) {
     <= heat_between(sources, start, trial) - rough_heat_of(sources, start, trial) * rough_unit
     <= sources.size * rough_unit * 3600
 
-  if sources.size > 0 {
-    rough_heat_is_close(sources[1..], start, trial)
-    prove sources == [sources[0]] + sources[1..]
-    seconds = sources[0].seconds_between(start, trial)
-    prove 0
-      <= sources[0].flow * seconds - sources[0].flow / rough_unit * seconds * rough_unit
-      <= rough_unit * 3600
-  }
+  if sources.size > 0 { rough_heat_is_close(sources[1..], start, trial) }
 }
 
 // Whether a float is no more than half of some heat, but for rounding.
@@ -472,16 +450,7 @@ proof fn rough_heat_decides(cell: Cell, rough: u32, rough_spare: i32, gathered: 
     gathered == cell.heat()
   }
 
-  unfold is_wrapped(gathered, cell.heat())
   rough_heat_is_close(cell.sources, cell.spell.start, cell.trial())
-  if rough >= (1 << 31) / rough_unit {
-    half_of_more(half_of_rough(rough_spare), rough_spare * rough_unit, cell.heat() - cell.needed)
-  }
-}
-
-proof fn half_of_more(half: F32, amount: Int, more: Int) {
-  require is_half_of(half, amount), amount <= more < 1 << 43
-  claim is_half_of(half, more)
 }
 
 // The estimate never goes back so far that the cell wouldn't have enough heat.
@@ -505,8 +474,6 @@ proof fn estimate_is_safe(half_spare: F32, inflow: u32, spare: Int, seconds: Int
     inflow < 1 << 31,
     0 <= seconds <= seconds_within(half_spare, inflow)
   claim seconds * inflow <= spare
-
-  prove seconds_within(half_spare, inflow) * inflow <= spare
 }
 
 proof fn loses_at_most_the_inflow(sources: [Source], start: Int, trial: Int, earlier: Int) {
@@ -518,10 +485,7 @@ proof fn loses_at_most_the_inflow(sources: [Source], start: Int, trial: Int, ear
   if sources.size > 0 {
     loses_at_most_the_inflow(sources[1..], start, trial, earlier)
     first = sources[0]
-    prove sources == [first] + sources[1..]
     is_burning = first.lit <= trial <= first.lit + first.burn_time
-    prove first.seconds_between(start, trial) - first.seconds_between(start, earlier)
-      <= if is_burning { trial - earlier } else { 0 }
     prove first.heat_between(start, trial) - first.heat_between(start, earlier)
       <= if is_burning { (trial - earlier) * first.flow } else { 0 }
   }

@@ -168,14 +168,6 @@ proof fn is_still_in(was: Tile, tile: Tile, spell: Spell) {
     tile == Tile { ..was, awake: tile.awake },
     every c in 1..columns + 1 { tile.awake[c] == was.awake[c] }
   claim tile.is_in(spell)
-
-  unfold was.is_in(spell)
-  unfold tile.is_in(spell)
-  prove every y in 0..tile_height {
-    every x in 0..tile_width { tile.is_valid_at(x, y, spell.start, spell.end) }
-  } by {
-    prove was.is_valid_at(x, y, spell.start, spell.end)
-  }
 }
 
 pub spec fn Tile.has_forgotten(self, was: Tile) -> Bool {
@@ -191,9 +183,6 @@ pub spec fn Tile.has_forgotten(self, was: Tile) -> Bool {
 pub proof fn forgetting_is_harmless(was: Tile, tile: Tile, spell: Spell) {
   require was.is_in(spell), tile.has_forgotten(was)
   claim tile.is_in(spell)
-
-  unfold was.is_in(spell)
-  unfold tile.is_in(spell)
 }
 
 // Making passes over a column.
@@ -341,7 +330,6 @@ proof fn one_more_pass(
 
   claim next.are_done(rows, left, stirred)
 
-  prove next.keep_to(rows, left)
   prove next.are_noted(stirred)
   prove every y in 0..tile_height {
     every x in column * lanes..(column + 1) * lanes {
@@ -351,15 +339,9 @@ proof fn one_more_pass(
     }
   } by {
     if is_done(rows, left, y) and not has_bit(stirred.changed, y) {
-      if y % 2 == 0 {
-        prove if is_informed(passes.was, plot, x, y, end) {
-          is_informed(passes.times, plot, x, y, end)
-        }
-      } else {
+      if y % 2 == 1 {
         prove if is_informed(times, plot, x, y, end) { is_informed(passes.times, plot, x, y, end) }
       }
-
-      cases y == row
     }
   }
 }
@@ -421,8 +403,6 @@ proof fn sleeps_on(
     arrival_in(times, x, y) == arrival_in(was, x, y)
   require bed.heat[x / lanes][y] == had.heat[x / lanes][y], is_unhastened(was, times, plot, x, y)
   claim may_sleep(times, bed, plot, x, y, start, end, warmth)
-
-  prove if is_informed(times, plot, x, y, end) { is_informed(was, plot, x, y, end) }
 }
 
 pub spec fn is_unhastened(was: Times, times: Times, plot: Plot, x: Int, y: Int) -> Bool {
@@ -455,7 +435,6 @@ proof fn a_sleeper_is_unhastened(
     }
   } by {
     if hastens(passes.was, passes.times, passes.plot, near_x, near_y, x, y) {
-      prove is_in_strip(near_x, near_y, column, near_y) and 0 <= near_y < tile_height
       prove points(stirred.changes(near_y), column, near_y, x, y)
     }
   }
@@ -514,17 +493,7 @@ proof fn a_swept_cell_is_valid(
     prove passes.are_done(due, 0, stirred)
     if x / lanes == column and has_bit(due, y) {
       prove tile.warmth(x, y, spell.start) is :hot
-      prove is_kept(times, bed.value, plot, tile.unlit, x, y, spell.start, :hot)
       if not is_awake(tile.awake, x, y) {
-        prove is_worked_out(
-          if y % 2 == 0 { passes.was } else { times },
-          times,
-          bed.value,
-          plot,
-          x,
-          y,
-          spell.end,
-        )
         if y % 2 == 0 {
           a_sleeper_is_unhastened(passes, was.awake, tile.awake, stirred, x, y)
           prove if is_informed(times, plot, x, y, spell.end) {
@@ -534,11 +503,9 @@ proof fn a_swept_cell_is_valid(
       }
     } else {
       warmth = was.warmth(x, y, spell.start)
-      prove tile.warmth(x, y, spell.start) == warmth
       prove arrival_in(times, x, y) == arrival_in(passes.was, x, y)
         and bed.heat[x / lanes][y] == had.heat[x / lanes][y]
       if not is_awake(tile.awake, x, y) {
-        prove not is_awake(was.awake, x, y)
         a_sleeper_is_unhastened(passes, was.awake, tile.awake, stirred, x, y)
         sleeps_on(
           passes.was, had.value, times, bed.value, plot, x, y, spell.start, spell.end, warmth,
@@ -562,29 +529,10 @@ proof fn a_sweep_keeps_it_valid(
     exposed.has_exposures(exposed.exposed, spell)
   claim tile.is_in(spell)
 
-  unfold was.is_in(spell)
-  unfold tile.is_in(spell)
   prove every y in 0..tile_height {
     every x in 0..tile_width { tile.is_valid_at(x, y, spell.start, spell.end) }
   } by {
     a_swept_cell_is_valid(was, exposed, passed, tile, column, stirred, spell, x, y)
-  }
-}
-
-proof fn can_pass_in_a_spell(tile: Tile, spell: Spell) {
-  require tile.is_in(spell), tile.spell_start == spell.start, tile.bed is not none
-  claim tile.can_pass(spell), tile.has_exposures(tile.exposed, spell)
-
-  unfold tile.is_in(spell)
-  if tile.bed is some(bed) {
-    prove every y in 0..tile_height {
-      every x in 0..tile_width {
-        needed_at(bed.value, x, y) < 1 << 30
-          and is_needed(needed_at(bed.value, x, y), tile.plot, x, y, spell.start)
-      }
-    } by {
-      prove tile.is_valid_at(x, y, spell.start, spell.end)
-    }
   }
 }
 
@@ -651,28 +599,6 @@ proof fn still_settling(
 
 spec fn Tile.is_waiting(self, waiting: u64) -> Bool {
   @bed is none or every c in 1..columns + 1 { @awake[c] == 0 or has_bit(waiting, c) }
-}
-
-proof fn still_waiting(
-  was: Tile,
-  tile: Tile,
-  column: Column,
-  bits: u64,
-  had: u64,
-  rest: u64,
-  waiting: u64,
-) {
-  require was.is_waiting(had), tile.has_woken(was, column, bits)
-  require every c in 1..columns + 1 {
-    if has_bit(had, c) and c != column + 1 { has_bit(rest, c) }
-  }
-
-  require waiting == rest | (bits <<% column & 0x1fe)
-  claim tile.is_waiting(waiting)
-
-  prove every c in 1..columns + 1 {
-    has_bit(waiting, c) == (has_bit(rest, c) or has_bit(bits, c - column))
-  }
 }
 
 // Going from one spell to the next.
@@ -784,12 +710,7 @@ proof fn one_more_strip(
       was_unlit,
     )
     if x / lanes == column and y == row {
-      prove x == column * lanes + x % lanes
       if plot.arrival(x, y) > start and not is_awake(awake, x, y) {
-        prove every n in 0..8 {
-          not times.has_flames(column * lanes + x % lanes, y, n, start)
-        }
-
         no_flames_around(times, plot, x, y, start)
       }
     }
@@ -801,33 +722,11 @@ proof fn no_flames_around(times: Times, plot: Plot, x: OwnX, y: Row, start: Int)
     is_untouched(times, plot, x, y, start, true),
     every n in 0..8 { not times.has_flames(x, y, n, start) }
   claim is_untouched(times, plot, x, y, start, false)
-
-  prove every near_y in y - 1..y + 2 {
-    every near_x in x - 1..x + 2 {
-      if near_x != x or near_y != y {
-        not (arrival_in(times, near_x, near_y)
-          <= start
-          < arrival_in(times, near_x, near_y) + plot.burn_time(near_x, near_y))
-      }
-    }
-  } by {
-    if near_x != x or near_y != y {
-      prove not times.has_flames(x, y, strip.direction_of(near_x - x, near_y - y), start)
-    }
-  }
 }
 
 pub proof fn a_spell_starts(tile: Tile, spell: Spell) {
   require tile.is_at(spell.start), has_spell(tile.plot.story, spell)
   claim tile.is_in(spell), not tile.is_warm(spell)
-
-  unfold tile.is_at(spell.start)
-  unfold tile.is_in(spell)
-  prove every y in 0..tile_height {
-    every x in 0..tile_width { tile.is_valid_at(x, y, spell.start, spell.end) }
-  } by {
-    prove tile.is_valid_at(x, y, spell.start, spell.start)
-  }
 }
 
 // A sleeping tile knows each cell that's informed.
@@ -840,10 +739,9 @@ pub proof fn a_sleeper_knows(tile: Tile, spell: Spell, x: OwnX, y: Row) {
     tile.plot.needed(x, y, spell.end) == tile.plot.needed(x, y, spell.start)
   }
 
-  unfold tile.is_in(spell)
   prove tile.is_valid_at(x, y, spell.start, spell.end)
+
   if tile.plot.arrival(x, y) > spell.start and tile.warmth(x, y, spell.start) is not :hot {
-    prove is_untouched(tile.times.value, tile.plot, x, y, spell.start, false)
     nothing_without_flames(tile.plot, x, y, spell)
   }
 }
@@ -858,8 +756,6 @@ pub proof fn a_spell_ends(tile: Tile, spell: Spell) {
 
   claim tile.is_at(end)
 
-  unfold tile.is_in(spell)
-  unfold tile.is_at(end)
   prove every y in 0..tile_height {
     every x in 0..tile_width {
       tile.is_valid_at(x, y, end, end) and if plot.arrival(x, y) <= end { knows(times, plot, x, y) }
@@ -882,9 +778,6 @@ proof fn a_cell_ends_a_spell(tile: Tile, spell: Spell, x: OwnX, y: Row) {
   }
 
   claim tile.is_valid_at(x, y, end, end)
-
-  prove is_untouched(times, plot, x, y, end, true)
-  cases tile.warmth(x, y, spell.start)
 }
 
 // A new tile.
@@ -980,14 +873,6 @@ pub spec fn Tile.is_blank(self) -> Bool {
 pub proof fn a_blank_tile_is_at(tile: Tile, now: Size) {
   require tile.is_new(), tile.is_blank(), is_unreached(tile.plot, now)
   claim tile.is_at(now)
-
-  unfold tile.is_at(now)
-  prove is_sound(tile.times.value, tile.plot, now, now)
-  prove every y in 0..tile_height {
-    every x in 0..tile_width { tile.is_valid_at(x, y, now, now) }
-  } by {
-    prove is_untouched(tile.times.value, tile.plot, x, y, now, false)
-  }
 }
 
 pub proof fn a_lit_tile_is_at_the_start(tile: Tile) {
@@ -1000,12 +885,10 @@ pub proof fn a_lit_tile_is_at_the_start(tile: Tile) {
 
   claim tile.is_at(0)
 
-  unfold tile.is_at(0)
   prove is_sound(tile.times.value, tile.plot, 0, 0)
   prove every y in 0..tile_height {
     every x in 0..tile_width { tile.is_valid_at(x, y, 0, 0) }
   } by {
-    at_the_start(tile.plot, x, y)
     prove is_awake(tile.awake, x, y) or is_untouched(tile.times.value, tile.plot, x, y, 0, false)
   }
 }

@@ -73,15 +73,6 @@ proof fn a_share_is_whole_rows(
 
   top = job * rows_per_job
   prove top < land.height
-  rows = min(rows_per_job, land.height - top)
-  share = share_of(lives, job, job_size)
-  prove share.size == rows * land.width
-  prove share.size / land.width == rows and share.size % land.width == 0
-  prove every row in 0..rows {
-    every x in 0..land.width {
-      share[row * land.width + x] == lives[(top + row) * land.width + x]
-    }
-  }
 }
 
 fn lives_of_job(lives: ProofOnly<List<Life>>, job: Size, job_size: Size) -> ProofOnly<List<Life>> {
@@ -120,12 +111,7 @@ proof fn tallies_add_up(tallies: [Tally], lives: [Life], job_size: Int, hours: I
   decreases jobs
   claim are_tallies_of(tallies[..jobs], lives[..min(jobs * job_size, lives.size)], hours)
 
-  if jobs > 0 {
-    tallies_add_up(tallies, lives, job_size, hours, jobs - 1)
-    prove tallies[..jobs] == tallies[..jobs - 1] + [tallies[jobs - 1]]
-    prove lives[..min(jobs * job_size, lives.size)]
-      == lives[..min((jobs - 1) * job_size, lives.size)] + share_of(lives, jobs - 1, job_size)
-  }
+  if jobs > 0 { tallies_add_up(tallies, lives, job_size, hours, jobs - 1) }
 }
 
 // How many lives the frames before the one for `hour` show as begun, and as ended.

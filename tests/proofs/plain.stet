@@ -114,21 +114,11 @@ proof fn one_more_ignition(story: Story, done: Size) {
   }
 
   claim story.ignitions[..done + 1] == story.ignitions[..done] + [spot]
-
-  which_it_is(story.land, spot.x, spot.y)
 }
 
 proof fn at_the_start(cells: [Cell], arrivals: [u32?], story: Story) {
   require are_lit(cells, arrivals, story, story.ignitions)
   claim are_at(cells, story, 0), are_arrivals(arrivals, story, 0)
-
-  prove every i, cell in cells {
-    cell.is_at(story, i, 0) and arrivals[i] == arrival_at(story, i, 0)
-  } by {
-    where_it_is(story, i)
-    unfold story.arrival_by(i % story.land.width, i / story.land.width, 0)
-    unfold story.heat(i % story.land.width, i / story.land.width, 0)
-  }
 }
 
 proof fn a_frame_is_true(cells: [Cell], story: Story, hour: Int) {
@@ -137,8 +127,6 @@ proof fn a_frame_is_true(cells: [Cell], story: Story, hour: Int) {
 
   prove every i, cell in cells { cell.state == story.lives()[i].state(hour) } by {
     (x, y) = (i % story.land.width, i / story.land.width)
-    where_it_is(story, i)
-    model.life_at(story, x, y)
     model.arrivals_stay(story, x, y, hour * 3600, story.end())
   }
 }
@@ -186,10 +174,6 @@ proof fn heat_comes_from_the_grid(second: Second, i: Int, n: Int) {
       and neighbor % land.width == x + from.dx
       and neighbor / land.width == y + from.dy
   }
-
-  if second.story.is_burning(x + from.dx, y + from.dy, second.now) {
-    which_it_is(land, x + from.dx, y + from.dy)
-  }
 }
 
 proof fn none_gathered(cells: [Cell], second: Second) {
@@ -202,8 +186,6 @@ proof fn none_gathered(cells: [Cell], second: Second) {
     prove every n in 0..8 { second.share(i, n, 0, 0) == 0 } by {
       heat_comes_from_the_grid(second, i, n)
     }
-
-    unfold second.gathered(i, 0, 0)
   }
 }
 
@@ -247,9 +229,6 @@ proof fn on_to_the_next_cell(cells: [Cell], second: Second, source: Size) {
     } by {
       heat_comes_from_the_grid(second, i, n)
     }
-
-    unfold second.gathered(i, source + 1, 0)
-    unfold second.gathered(i, source, gone)
   }
 }
 
@@ -298,10 +277,6 @@ proof fn one_more_way(cells: [Cell], second: Second, source: Size, way: Size) {
   if is_on_grid {
     which_it_is(land, x + dx, y + dy)
     which_it_is(land, x + dx, y)
-    which_it_is(land, x, y + dy)
-    prove target == (y + dy) * land.width + x + dx
-      and source + dx == y * land.width + x + dx
-      and target - dx == (y + dy) * land.width + x
   }
 
   prove every i in 0..cells.size {
@@ -320,8 +295,6 @@ proof fn one_more_way(cells: [Cell], second: Second, source: Size, way: Size) {
       n => second.share(i, n, source, way + 1),
       n => second.share(i, n, source, way),
     )
-    unfold second.gathered(i, source, way + 1)
-    unfold second.gathered(i, source, way)
   }
 }
 
