@@ -1,6 +1,6 @@
 // The vector code against the plain integer version.
 
-import wildfire { Spot, to_json }
+import wildfire { Fuel, Ground, Spot, Terrain, Wind, to_json }
 import ./plain
 import ./plain_json
 import ./stories { Story, any_story }
@@ -19,6 +19,33 @@ fn expect_agreement(story: Story) {
 test "every result matches the plain version" (seed: u32) {
   set_time_limit(120s)
   expect_agreement(any_story(seed))
+}
+
+// The proofs only cover calls that return. These stories come nearest to a guard, with the most
+// spells in an hour, the greatest flows and the longest burn time.
+test "a story at all of the limits at once still runs" {
+  set_time_limit(120s)
+  cell_meters = each(1, 42, 1000)
+  kmh: u8 = each(1, 255)
+  limit = min(720 * cell_meters, 30_000)
+  fuels = [
+    Fuel { calm_rate: u16(limit), burn_minutes: 65_535 },
+    Fuel { calm_rate: 1, wind_gain: u16((limit - 1) / kmh) },
+  ]
+
+  land = Terrain(
+    4,
+    3,
+    cell_meters,
+    spot => Ground {
+      cover: :fuel(fuels[(spot.x + spot.y) % 2]),
+      elevation_cm: if spot.x % 2 == 0 { -1_000_000 } else { 1_000_000 },
+    },
+    doubling_grade: each(1, 1000),
+  )
+
+  winds = [Wind { from: :w, kmh }, Wind { from: :se, kmh }]
+  expect_agreement(Story { land, ignitions: [Spot { x: 0, y: 1 }], winds })
 }
 
 test "a fire is the same wherever it lies on the grid" (seed: u32, back_x: u8, back_y: u8) {
