@@ -8,12 +8,14 @@
 
 ## Rules that must always hold
 1. A cell ignites only beside a burning one, unless the caller lit it.
-2. No cell ignites twice: it goes from unburned to burning to burned, and never back.
+2. No cell ignites twice: it goes from unburned to burning to burned, and never back, and no later hour moves its arrival.
 3. A firebreak never burns, and fire never slips diagonally between two touching firebreak cells.
 4. The unburned, burning and burned counts always total the burnable cells.
 5. The counts, frames and arrival times match a plain integer version.
 6. Every result is labeled as an illustration.
 7. A wind changes nothing before its own hour, so two stories are the same until their winds differ.
+8. The frames, arrival times, burned areas and JSON all tell of the same fire.
+9. The answers are the same on any number of cores.
 
 ## Other rules
 - Heat comes at the burning cell's rate, so a change of fuel is felt one cell late.

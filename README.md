@@ -87,20 +87,26 @@ The first three are from `stet build bench/main.stet -o tmp/bench && tmp/bench 1
 For each cell, a terrain takes 12 bytes and a story 10, or 12 if it's over 253 hours. Each frame takes one more, and so does each frame in the JSON. While it runs, `illustrate` needs about 30 bytes for each cell of the area that the fire reaches.
 
 ## What's proved, and what's tested
-Proved:
-- No cell is shown igniting twice. From one frame to any later one, a burning cell is burning or burned, and a burned one stays burned.
-- A cell that's a firebreak in one frame is a firebreak in all of them.
-- `frames()` has the frame for each hour, at the terrain's size.
+These are proved for every terrain, set of ignitions and list of winds:
+- **A cell ignites only beside a burning one,** unless you lit it, and just the cells that you lit are alight at the start.
+- **Fire never slips diagonally** between two touching firebreak cells. A firebreak never burns, and a frame's firebreaks are exactly the terrain's.
+- **No cell ignites twice.** A later hour never moves an arrival from an earlier one, and two stories have the same arrivals until their winds differ. From one frame to any later one, no cell goes back.
+- **The counts** of each frame are those of its cells, and total `burnable`, which is the number of the terrain's cells that have fuel.
+- **The arrival times, frames and counts match a plain integer version,** tests/plain.stet. That covers the vector code's sums that wrap around, its arithmetic in floating point, the strips that it skips and the edges between tiles.
+- **Each frame shows each cell as its arrival time and its fuel say,** however long the story is. `frames()` has the frame for each hour, at the terrain's size.
+- **There's one burned area for each frame,** with its hour, the area of its burning and burned cells, and the area of those that are still burning.
 - Every illustration, frame, set of arrival times and burned area has the label.
+- `illustrate` fails with a `Problem` in the cases listed above, and in no others.
+- The function that writes a frame's rows for the JSON writes the marks of that frame's cells.
 
-These are claims that are only tested for now:
-- In every frame, the unburned, burning and burned counts are those of its cells, and they total the terrain's burnable cells.
-- A frame's firebreaks are exactly the terrain's.
-- Each burned area is that of its frame's burning and burned cells.
+proved.stet states the rules on spreading, core/illustration.stet those on the results, and tests/proofs/plain.stet the match. They go by way of core/model.stet, which says what a fire does in each second. The lemmas are in core/plot.stet and core/proofs/.
 
-The vector code that decides when each cell ignites is only tested, on generated stories and by hand-made cases:
-- Its arrival times, frames, counts and areas match a plain integer version, tests/plain.stet.
-- A cell ignites only beside a burning one, and never by a diagonal between two touching firebreak cells.
-- A front moves at the rate that was given, and a wind changes nothing before its own hour.
+Where the proofs stop:
+- **They're about calls that return.** It's only tested that a story which is accepted finishes, and doesn't panic. Indexes, sums and limits that aren't proved safe are checked at run time.
+- **They take a parallel loop to give what a plain one would,** as Stet promises. test/cores.sh tests that the built package gives the same answers on 1, 2, 3, 4 and 16 cores.
+- **They don't say that the model is a good one.** It's only tested that a front moves at the rate that was given, and that wind and slope speed it as described above.
 
-What's refused and firebreak lines are only tested too, and so is the JSON, against the standard encoder. Indexes and sums that aren't proved safe are checked at run time, apart from the sums of heat and the ages in core/strip.stet, which are meant to wrap around.
+These are only tested too:
+- The rest of the JSON, against the standard encoder. That's its labels, its numbers, and where each frame's rows go.
+- Making a terrain, and that `cut_firebreak` leaves a line with no gap in it.
+- Which `Problem` a refusal gives, `hectares()`, and reading a frame by `at` or `rows`, or as text.
