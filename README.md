@@ -99,7 +99,7 @@ These are proved for every terrain, set of ignitions and list of winds:
 - `illustrate` fails with a `Problem` in the cases listed above, and in no others.
 - The function that writes a frame's rows for the JSON writes the marks of that frame's cells.
 
-proved.stet states the rules on spreading, core/illustration.stet those on the results, and tests/proofs/plain.stet the match. They go by way of core/model.stet, which says what a fire does in each second. The lemmas are in core/plot.stet and core/proofs/.
+proved.stet states the rules on spreading, core/illustration.stet those on the results, and tests/proofs/plain.stet the match. They go by way of core/model.stet, which says what a fire does in each second. The lemmas are in core/plot.stet and core/proofs/. A program that uses the package proves part of this again, which adds about half a minute to its first `stet prove`.
 
 Where the proofs stop:
 - **They're about calls that return.** It's only tested that a story which is accepted finishes, and doesn't panic. Indexes, sums and limits that aren't proved safe are checked at run time.
