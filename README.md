@@ -96,6 +96,7 @@ These are proved for every terrain, set of ignitions and list of winds:
 - **The arrival times, frames and counts match a plain integer version,** tests/plain.stet. That covers the vector code's sums that wrap around, its arithmetic in floating point, the strips that it skips and the edges between tiles.
 - **Each frame shows each cell as its arrival time and its fuel say,** however long the story is. `frames()` has the frame for each hour, at the terrain's size.
 - **There's one burned area for each frame,** with its hour, the area of its burning and burned cells, and the area of those that are still burning.
+- **`cut_firebreak` leaves no gap.** It clears a chain of touching cells from one end to the other, and changes nothing else.
 - Every illustration, frame, set of arrival times and burned area has the label.
 - `illustrate` fails with a `Problem` in the cases listed above, and in no others.
 - The function that writes a frame's rows for the JSON writes the marks of that frame's cells.
@@ -109,5 +110,5 @@ Where the proofs stop:
 
 These are only tested too:
 - The rest of the JSON, against the standard encoder. That's its labels, its numbers, and where each frame's rows go.
-- Making a terrain, and that `cut_firebreak` leaves a line with no gap in it.
+- Making a terrain, and that a firebreak's line is straight.
 - Which `Problem` a refusal gives, `hectares()`, and reading a frame by `at` or `rows`, or as text.

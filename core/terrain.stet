@@ -32,7 +32,9 @@ Spot is Shown {
   fn text(self) -> Text { "({@x}, {@y})" }
 }
 
-pub type Side = Int where 1 <= it <= 65_535
+const max_side = 65_535
+
+pub type Side = Int where 1 <= it <= max_side
 pub type CellMeters = Int where 1 <= it <= 1_000
 
 // In percent: meters of rise in 100 meters.
@@ -86,19 +88,77 @@ pub fn Terrain.get(self, spot: Spot) -> Ground? {
 // Clears a straight line of cells, including both ends. Each cell touches the next at a side or a
 // corner, so fire can't cross the line. If an end is off the grid, nothing is cleared.
 pub fn Terrain.cut_firebreak(edit self, from: Spot, to: Spot) fails OffTheGrid {
+  claim succeeds == (@has(from) and @has(to))
+  claim if fails { self == old self } else { @has_cleared(old self, line_between(from, to)) }
+
   if not @has(from) { fail OffTheGrid { spot: from } }
   if not @has(to) { fail OffTheGrid { spot: to } }
 
-  span = max((to.x - from.x).abs(), (to.y - from.y).abs())
-  steps = max(span, 1)
-  for step in 0..=steps {
-    x = nearest_between(from.x, to.x, step, steps)
-    y = nearest_between(from.y, to.y, step, steps)
-    @cells[y * @width + x].cover = :firebreak
+  line = line_between(from, to)
+  for done, spot in line {
+    invariant @has_cleared(old self, line[..done])
+
+    @cells[spot.y * @width + spot.x].cover = :firebreak
   }
 }
 
+// Whether it's `was` with firebreak at these spots, and nothing else changed.
+spec fn Terrain.has_cleared(self, was: Terrain, spots: [Spot]) -> Bool {
+  self == Terrain { ..was, cells: @cells } and every i, ground in was.cells {
+    is_cleared = spots.any(spot => spot.y * @width + spot.x == i)
+    @cells[i] == if is_cleared { Ground { ..ground, cover: :firebreak } } else { ground }
+  }
+}
+
+// The cells of a straight line, in order.
+fn line_between(from: Spot, to: Spot) -> List<Spot> {
+  require 0 <= from.x < max_side, 0 <= from.y < max_side, 0 <= to.x < max_side, 0 <= to.y < max_side
+
+  // It runs from one end to the other, with no gap.
+  claim result.first() == from, result.last() == to
+  claim every i in 1..result.size {
+    (result[i].x - result[i - 1].x).abs() <= 1 and (result[i].y - result[i - 1].y).abs() <= 1
+  }
+
+  // It stays between its ends, and so on the grid.
+  claim every spot in result {
+    min(from.x, to.x) <= spot.x <= max(from.x, to.x)
+      and min(from.y, to.y) <= spot.y <= max(from.y, to.y)
+  }
+
+  span = max((to.x - from.x).abs(), (to.y - from.y).abs())
+  steps = max(span, 1)
+  prove every step in 1..steps + 1 {
+    is_short_step(from.x, to.x, step, steps) and is_short_step(from.y, to.y, step, steps)
+  } by {
+    a_step_is_short(from.x, to.x, step, steps)
+    a_step_is_short(from.y, to.y, step, steps)
+  }
+
+  List.filled_by(steps + 1, step => Spot {
+    x: nearest_between(from.x, to.x, step, steps),
+    y: nearest_between(from.y, to.y, step, steps),
+  })
+}
+
+type Coordinate = Int where 0 <= it <= max_side
+
 // The whole number that's nearest to `step / steps` of the way from `from` to `to`.
-fn nearest_between(from: Int, to: Int, step: Int, steps: Int) -> Int {
+fn nearest_between(from: Coordinate, to: Coordinate, step: Coordinate, steps: Side) -> Int {
+  claim if step <= steps { min(from, to) <= result <= max(from, to) }
+
   (2 * (from * (steps - step) + to * step) + steps) / (2 * steps)
+}
+
+spec fn is_short_step(from: Coordinate, to: Coordinate, step: Side, steps: Side) -> Bool {
+  -1 <= nearest_between(from, to, step, steps) - nearest_between(from, to, step - 1, steps) <= 1
+}
+
+proof fn a_step_is_short(from: Coordinate, to: Coordinate, step: Side, steps: Side) {
+  require step <= steps, (to - from).abs() <= steps
+  claim is_short_step(from, to, step, steps)
+
+  (here, before) =
+    (nearest_between(from, to, step, steps), nearest_between(from, to, step - 1, steps))
+  prove -2 * steps < (here - before) * steps < 2 * steps
 }

@@ -45,3 +45,11 @@ test "a firebreak that leaves the grid clears nothing" {
   expect land.cut_firebreak(outside, inside) fails OffTheGrid { spot: Spot { x: 2, y: 1 } }
   expect land.drawing() == ".. .."
 }
+
+test "a line of any length stays within half a cell of straight" (ends: [Side; 4]) {
+  (from, to) = (Spot { x: ends[0] - 1, y: ends[1] - 1 }, Spot { x: ends[2] - 1, y: ends[3] - 1 })
+  (dx, dy) = (to.x - from.x, to.y - from.y)
+  expect line_between(from, to).all(spot => {
+    2 * ((spot.x - from.x) * dy - (spot.y - from.y) * dx).abs() <= max(dx.abs(), dy.abs())
+  })
+}
