@@ -98,7 +98,7 @@ These are proved for every terrain, set of ignitions and list of winds:
 - **There's one burned area for each frame,** with its hour, the area of its burning and burned cells, and the area of those that are still burning.
 - **`cut_firebreak` leaves no gap.** It clears a chain of touching cells from one end to the other, and changes nothing else.
 - Every illustration, frame, set of arrival times and burned area has the label.
-- `illustrate` fails with a `Problem` in the cases listed above, and in no others.
+- `illustrate` fails with a `Problem` in the cases listed above, and in no others. The spot and the rate that it names are really at fault.
 - The function that writes a frame's rows for the JSON writes the marks of that frame's cells.
 
 proved.stet states the rules on spreading, core/illustration.stet those on the results, and tests/proofs/plain.stet the match. They go by way of core/model.stet, which says what a fire does in each second. The lemmas are in core/plot.stet and core/proofs/. A program that uses the package proves part of this again, which adds about half a minute to its first `stet prove`.
@@ -111,4 +111,4 @@ Where the proofs stop:
 These are only tested too:
 - The rest of the JSON, against the standard encoder. That's its labels, its numbers, and where each frame's rows go.
 - Making a terrain, and that a firebreak's line is straight.
-- Which `Problem` a refusal gives, `hectares()`, and reading a frame by `at` or `rows`, or as text.
+- The words of a `Problem`, `hectares()`, and reading a frame by `at` or `rows`, or as text.

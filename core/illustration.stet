@@ -106,6 +106,9 @@ pub fn illustrate(land: Terrain, ignitions: [Spot], winds: [Wind]) -> Illustrati
   claim fails
     == (winds.size > 1_000_000 or has_a_bad_ignition(land, ignitions) or is_too_fast(land, winds))
 
+  // A refusal names something that's really wrong.
+  claim if fails Problem(problem) { problem.is_true_of(land, ignitions, winds) }
+
   claim if succeeds {
     result.hours == winds.size
       and result.cell_meters == land.cell_meters
@@ -152,6 +155,23 @@ pub fn illustrate(land: Terrain, ignitions: [Spot], winds: [Wind]) -> Illustrati
   }
 }
 
+spec fn Problem.is_true_of(self, land: Terrain, ignitions: [Spot], winds: [Wind]) -> Bool {
+  match self {
+    :ignition_off_the_grid(spot) => ignitions.has(spot) and not land.has(spot)
+    :ignition_on_a_firebreak(spot) => ignitions.has(spot) and land.get(spot)?.cover == :firebreak
+    :too_fast(named) => named.is_true_of(land, 0)
+      or any wind in winds { named.is_true_of(land, wind.kmh) }
+    :too_many_hours => winds.size > 1_000_000
+  }
+}
+
+spec fn TooFast.is_true_of(self, land: Terrain, kmh: Int) -> Bool {
+  land.get(@spot)?.cover is some(:fuel(fuel))
+    and @rate == fuel.calm_rate + fuel.wind_gain * kmh
+    and @limit == min(30_000, land.cell_meters * 720)
+    and @rate > @limit
+}
+
 spec fn has_a_bad_ignition(land: Terrain, ignitions: [Spot]) -> Bool {
   any spot in ignitions { not land.has_fuel_at(spot.x, spot.y) }
 }
@@ -170,6 +190,10 @@ spec fn is_too_fast(land: Terrain, winds: [Wind]) -> Bool {
 
 fn check_ignitions(land: Terrain, ignitions: [Spot]) fails Problem {
   claim fails == has_a_bad_ignition(land, ignitions)
+  claim if fails Problem(problem) {
+    problem is :ignition_off_the_grid(_) | :ignition_on_a_firebreak(_)
+      and problem.is_true_of(land, ignitions, [])
+  }
 
   for done, spot in ignitions {
     invariant not has_a_bad_ignition(land, ignitions[..done])
@@ -182,6 +206,9 @@ fn check_ignitions(land: Terrain, ignitions: [Spot]) fails Problem {
 fn check_rates(land: Terrain, surveyed: Survey, strongest_kmh: u8) fails Problem {
   proved require surveyed.bounds(land.cells)
   claim fails == is_too_fast_at(land, strongest_kmh)
+  claim if fails {
+    fails :too_fast(named) and named.is_true_of(land, strongest_kmh)
+  }
 
   limit = min(land.cell_meters * seconds_per_hour / least_seconds_per_cell, max_rate)
   if surveyed.top_rate(strongest_kmh) <= limit { return }
