@@ -21,6 +21,13 @@ test "there's a frame for the start and for the end of each hour" {
   expect frames[1].at(Spot { x: 6, y: 0 }) is none
 }
 
+test "a spot past any edge of a frame has no state, and isn't read from another row" {
+  land = Terrain(3, 3, 30, _ => Ground { cover: :firebreak })
+  spot = Spot { x: each(-1..=3), y: each(-1..=3) }
+  expect (illustrate(land, [], []).frame(0).at(spot) is none)
+    == (spot.x is -1 | 3 or spot.y is -1 | 3)
+}
+
 test "a cell is burned from the second that its fuel runs out" {
   expect fuse(60).frame(1).rows() == ["x*..#."]
   expect fuse(61).frame(1).rows() == ["**..#."]
