@@ -199,8 +199,12 @@ simd fn write_arrivals(seconds: [u32?], edit out: [Ascii]) {
     }
 
     // The very last comma is left out.
-    size = min(scratch.size - at, out.size - written)
+    size = scratch.size - at - Int(first + block_size >= seconds.size)
     out[written..written + size].copy_from(scratch[at..at + size])
     written += size
+  }
+
+  if written != out.size {
+    panic("the arrival times didn't fill the room that was left for them")
   }
 }

@@ -1,3 +1,6 @@
+import sim
+import tasks
+
 fn written(seconds: [u32?]) -> Text {
   var out = List<Ascii>.filled(size_of_arrivals(seconds), 0)
   write_arrivals(seconds, edit out)
@@ -23,4 +26,13 @@ test "any arrival times are written as the standard encoder would" (first: u32?,
   var seconds: List<u32?> = [first]
   seconds.extend(rest)
   expect written(seconds) == plainly_written(seconds)
+}
+
+test "room of the wrong size stops it, and doesn't give a wrong number" {
+  sim.allow_panics(1)
+  size = "0,2393".size + each(-1, 1)
+  expect tasks.isolated(() => {
+    var out = List<Ascii>.filled(size, 0)
+    write_arrivals([0, 2393], edit out)
+  }) fails tasks.StopReport
 }
