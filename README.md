@@ -48,7 +48,7 @@ For a page that shows why a wind shift matters, run `stet build demo/main.stet -
 | `Terrain(width, height, cell_meters, ground_at, doubling_grade: 20)` | Asks your function for each spot's `Ground`: a fuel or `:firebreak`, and an `elevation_cm`. x counts east and y south. |
 | `land.cut_firebreak(from, to)` | Clears a straight line that fire can't cross. |
 | `illustrate(land, ignitions, winds)` | Lights the ignitions, and burns for an hour under each wind. A wind is named for which of the 16 compass points it comes from. |
-| `story.frames()`, `story.frame(hour)` | The cells and their counts, at the start and after each hour. |
+| `story.frames()`, `story.frame(hour)` | The cells and their counts, at the start and after each hour. An hour past `story.hours` panics. |
 | `story.arrivals` | The second at which each cell ignited, if it did. |
 | `story.burned_areas()` | The area that the fire has reached in each frame, including what's still burning. |
 | `to_json(story)` | All three, as below. Cells go row by row from the north. |
@@ -72,7 +72,7 @@ Each second, a cell gathers heat from those of its eight neighbors that are burn
 There are no flying embers, no moisture and no suppression.
 
 ## Speed
-Rows are updated by SIMD, in vectors of 16 cells, and a vector is passed over while nothing in it can change. An hour is worked out as a whole, and gives exactly what stepping through its seconds would. Large grids are shared among all the cores, with the same answers on any number. Set `STET_CORES` to use fewer.
+Rows are updated by SIMD, in vectors of 16 cells, and a vector is passed over while nothing in it can change. An hour is worked out as a whole, and gives exactly what stepping through its seconds would. Large grids are shared among all the cores, with the same answers on any number. Set `STET_CORES` to use fewer. If any fuel could cross more than 80 cells in an hour, the hour is worked out in parts, so one very fast cell can make a slow fire take several times as long.
 
 These times are for an EPYC with AVX-512. Without that, spreading takes about 40% longer.
 
@@ -85,7 +85,7 @@ These times are for an EPYC with AVX-512. Without that, spreading takes about 40
 
 The first three are from `stet build bench/main.stet -o tmp/bench && tmp/bench 1000 24`, and their memory includes the terrain and every frame. The last is a round of `stet build bench/explainer.stet -o tmp/explainer && tmp/explainer 40`.
 
-For each cell, a terrain takes 12 bytes and a story 10, or 12 if it's over 253 hours. Each frame takes one more, and so does each frame in the JSON. While it runs, `illustrate` needs about 30 bytes for each cell of the area that the fire reaches.
+For each cell, a terrain takes 12 bytes and a story 10, or 12 if it's over 253 hours. Each frame takes one more, and so does each frame in the JSON. While it runs, `illustrate` needs about 30 bytes for each cell of the area that the fire reaches. That's counted in whole tiles of 128 by 64 cells, so a thin grid or scattered ignitions need more: up to 230 MB for 1 by 65,535.
 
 ## What's proved, and what's tested
 These are proved for every terrain, set of ignitions and list of winds:
@@ -106,7 +106,7 @@ proved.stet states the rules on spreading, core/illustration.stet those on the r
 Where the proofs stop:
 - **They're about calls that return.** It's only tested that a story which is accepted finishes, and doesn't panic. Indexes, sums and limits that aren't proved safe are checked at run time.
 - **They take a parallel loop to give what a plain one would,** as Stet promises. test/cores.sh tests that the built package gives the same answers on 1, 2, 3, 4 and 16 cores.
-- **They don't say that the model is a good one.** It's only tested that a front moves at the rate that was given, and that wind and slope speed it as described above.
+- **They don't say that the model is a good one.** It's only tested that a front moves at the rate that was given, that a wind blows from the point that it's named for, and that wind and slope speed a front as described above.
 
 These are only tested too:
 - The rest of the JSON, against the standard encoder. That's its labels, its numbers, and where each frame's rows go.
