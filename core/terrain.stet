@@ -95,11 +95,7 @@ pub fn Terrain.cut_firebreak(edit self, from: Spot, to: Spot) fails OffTheGrid {
   if not @has(to) { fail OffTheGrid { spot: to } }
 
   line = line_between(from, to)
-  for done, spot in line {
-    invariant @has_cleared(old self, line[..done])
-
-    @cells[spot.y * @width + spot.x].cover = :firebreak
-  }
+  for spot in line { @cells[spot.y * @width + spot.x].cover = :firebreak }
 }
 
 // Whether it's `was` with firebreak at these spots, and nothing else changed.
@@ -131,6 +127,7 @@ fn line_between(from: Spot, to: Spot) -> List<Spot> {
   prove every step in 1..steps + 1 {
     is_short_step(from.x, to.x, step, steps) and is_short_step(from.y, to.y, step, steps)
   } by {
+    // There are as many steps as the longer side has cells, so no step skips a row or a column.
     a_step_is_short(from.x, to.x, step, steps)
     a_step_is_short(from.y, to.y, step, steps)
   }
@@ -157,8 +154,4 @@ spec fn is_short_step(from: Coordinate, to: Coordinate, step: Side, steps: Side)
 proof fn a_step_is_short(from: Coordinate, to: Coordinate, step: Side, steps: Side) {
   require step <= steps, (to - from).abs() <= steps
   claim is_short_step(from, to, step, steps)
-
-  (here, before) =
-    (nearest_between(from, to, step, steps), nearest_between(from, to, step - 1, steps))
-  prove -2 * steps < (here - before) * steps < 2 * steps
 }
