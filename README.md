@@ -65,7 +65,7 @@ For a page that shows why a wind shift matters, run `stet build demo/main.stet -
 ## How the fire moves
 Each second, a cell gathers heat from those of its eight neighbors that are burning. It ignites when it has enough, and burns until its fuel is used up.
 - **Rates.** A straight front on level ground moves at `calm_rate`, plus `wind_gain` for each km/h of wind behind it. A wind that blows along a front adds a sixth as much, so a fire's flanks speed up too. A small fire or a narrow head is slower, since fewer neighbors heat each cell.
-- **The grid shows in the rates.** A calm front is up to 8% fast if it faces between a side and a corner. Each crossing is rounded up to a whole second, so a fast fire on small cells is slow: by 1% at most if a cell takes 100 seconds, and by up to 17% near the limit of 5, or more uphill.
+- **The grid shows in the rates.** A calm front is up to 8% fast if it faces between a side and a corner. Each crossing is rounded up to a whole second, so a fast fire on small cells is slow: by about 1% if a cell takes 100 seconds, and by up to 17% near the limit of 5 seconds, or more uphill.
 - **Slope.** Uphill, the rate doubles at `doubling_grade` percent, triples at twice that, and stops at eight times. Downhill it falls, to no less than half.
 - **Burning out.** A `burn_minutes` that's too short lets the fire die, first at its back and sides. In calm air a lone cell needs about 2.5 times as long as a front takes to cross it. Leave it out, and a cell always burns long enough to light those at its four sides.
 
