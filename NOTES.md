@@ -1,12 +1,8 @@
 # Notes
 
 ## Open questions about the spec
-- **How does a fire start, if a cell ignites only beside a burning one?** The caller names the cells that are alight at hour 0. Those are the only exception, so there are no later starts and no flying embers.
-- **Does "beside" include corners?** Yes, since the rule on diagonals would otherwise say nothing. A corner is closed only when both of the cells that flank it are firebreaks.
-- **Which spread rates does the caller supply?** For each fuel, its rate in calm air and what each km/h of wind adds. For the terrain, the grade that doubles a rate. The package has no fuels of its own.
-- **Must every cell of a row be computed in every step?** No. Rows are updated in vectors of 16 cells, but a vector in which nothing can change is passed over, and ground that the fire doesn't reach is never updated. Nor is there a step for each second: a vector's update works out when in the hour its cells ignite, and is repeated until that settles. The answers are those of updating every cell every second.
-- **Should a wind speed up a fire's flanks?** It does, by a sixth of what it adds to the head. The demo's spruce has a calm rate of 45 m/h, and its flanks move at 154 in a wind of 25 km/h. The caller can't set that. The alternative is a third rate for each fuel, for its flanks.
-- **How closely must a front keep to the caller's rate?** It's within what README.md says under "How the fire moves", with no warning. On 10-meter cells, 5,999 m/h comes out as 5,143, and 7,199 as 6,000. The alternatives are to refuse more stories, by asking for more than 5 seconds a cell, or to count time more finely, which would change every arrival.
+- **Should `story.frame(hour)` refuse an hour past the end?** It still panics, since a refusal would change a call that pages already make. A comparison's frames and all pictures refuse one.
+- **Should a calm wind show its compass point?** It doesn't, since calm air comes from nowhere. A picture says "Calm, 0 km/h".
 
 ## Rules that must always hold
 1. A cell ignites only beside a burning one, unless the caller lit it.
@@ -18,8 +14,13 @@
 7. A wind changes nothing before its own hour, so two stories are the same until their winds differ.
 8. The frames, arrival times, burned areas and JSON all tell of the same fire.
 9. The answers are the same on any number of cores.
+10. A comparison holds each story exactly as it would be alone, whatever its places, and agrees with the two cell by cell.
+11. A comparison's four counts total the burnable cells, and nothing is in one story only until the winds have differed.
+12. A picture shows every cell as its frame or comparison has it, and carries the label.
 
 ## Other rules
+- Only the caller's ignitions start a fire, all at hour 0.
+- "Beside" includes corners. A corner is closed only when both of the cells that flank it are firebreaks.
 - Heat comes at the burning cell's rate, so a change of fuel is felt one cell late.
 - A cell keeps the heat that it has gathered, and never cools.
 - Wind never slows a front. One that's backing within 45 degrees of straight into it moves as it would in calm air.
@@ -28,3 +29,9 @@
 - The edge of the grid acts as a firebreak.
 - The limit on rates applies to all of the terrain's fuel, even where the fire never goes.
 - With no ignitions nothing burns, and with no winds there's only the frame for hour 0. An ignition may be listed twice.
+- A comparison checks its lists' lengths, then its places in order, then its first story and its second. So a fault that both stories share, such as a bad ignition, is reported of the first.
+- Names may be empty, or the same as each other.
+- A negative hour is refused, like one past the end.
+- A story's picture is refused with a terrain of another size, or with other firebreaks.
+- Two fuels are different if any of their numbers is. Their shades go by their order in the terrain's list of fuels, from the slowest in calm air, so they're the same at every hour.
+- A character that SVG can't hold, such as most control characters, is drawn as U+FFFD. A tab or a line break in a name is drawn as a space.
