@@ -3,9 +3,12 @@
 
 pub module
 
+import ./core/compared_frame
+import ./core/comparison
 import ./core/frame
 import ./core/illustration
 import ./core/page_data
+import ./core/refusal
 import ./core/terrain
 import ./core/wind
 
@@ -17,6 +20,7 @@ pub type Fuel = terrain.Fuel
 pub type Spot = terrain.Spot
 pub type Wind = wind.Wind
 pub type Compass = wind.Compass
+pub type NamedWinds = comparison.NamedWinds
 
 // The ranges of its numbers.
 pub type Side = terrain.Side
@@ -34,11 +38,20 @@ pub type Frame = frame.Frame
 pub type State = frame.State
 pub type Counts = frame.Counts
 pub type BurnedArea = frame.BurnedArea
+pub type Comparison = comparison.Comparison
+pub type ComparedFrame = compared_frame.ComparedFrame
+pub type Reached = compared_frame.Reached
+pub type Totals = compared_frame.Totals
 
 // What's refused.
 pub type Problem = illustration.Problem
 pub type TooFast = illustration.TooFast
 pub type OffTheGrid = terrain.OffTheGrid
+pub type Refusal = refusal.Refusal
+pub type Lengths = refusal.Lengths
+pub type RefusedStory = refusal.RefusedStory
+pub type Which = refusal.Which
+pub type NoSuchHour = refusal.NoSuchHour
 
 // Lights the cells at `ignitions`, and lets the fire run for an hour under each of `winds` in turn.
 pub fn illustrate(land: Terrain, ignitions: [Spot], winds: [Wind]) -> Illustration fails Problem {
@@ -47,3 +60,13 @@ pub fn illustrate(land: Terrain, ignitions: [Spot], winds: [Wind]) -> Illustrati
 
 // The frames, arrival times and burned areas, for a page's scripts. README.md shows the shape.
 pub fn to_json(story: Illustration) -> Text { page_data.to_json(story) }
+
+// Tells the same fire's story twice, under two lists of winds of the same length.
+pub fn compare(
+  land: Terrain,
+  ignitions: [Spot],
+  first: NamedWinds,
+  second: NamedWinds,
+) -> Comparison fails Refusal {
+  comparison.compare(land, ignitions, first, second)
+}

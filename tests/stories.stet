@@ -1,11 +1,26 @@
 // Makes up stories for other tests.
 
 import random
-import wildfire { Compass, Fuel, Ground, Hour, Illustration, Side, Spot, Terrain, Wind, illustrate }
+import wildfire {
+  Comparison, Compass, Fuel, Ground, Hour, Illustration, NamedWinds, Side, Spot, Terrain, Wind,
+  compare, illustrate,
+}
 
 pub data Story { land: Terrain, ignitions: List<Spot>, winds: List<Wind> }
 
 pub fn Story.run(self) -> Illustration { illustrate(@land, @ignitions, @winds) }
+
+// The same story, with each wind turned by a right angle once `hours` have passed.
+pub fn Story.turned_after(self, hours: Size) -> Story {
+  var turned = copy self
+  for edit wind in turned.winds[hours..] { wind.from = Compass.all[(Int(wind.from) + 4) % 16] }
+  turned
+}
+
+pub fn Story.compared_with(self, other: Story) -> Comparison {
+  first = NamedWinds { name: "Holds", winds: @winds }
+  compare(@land, @ignitions, first, NamedWinds { name: "Turns", winds: other.winds })
+}
 
 // The same story, with firebreak added to its north and west until its corner is at `corner`.
 pub fn Story.moved_to(self, corner: Spot) -> Story {

@@ -1,0 +1,32 @@
+// README.md's example, under a wind that holds and one that turns.
+
+import wildfire { Comparison, Fuel, Ground, NamedWinds, Spot, Terrain, Wind, compare }
+
+pub const label = "Illustration, not a forecast / Illustration, pas une prévision"
+
+pub const grass = Fuel { calm_rate: 120, wind_gain: 20, burn_minutes: 60 }
+pub const ignitions = [Spot { x: 2, y: 2 }]
+
+pub const west = Wind { from: :w, kmh: 20 }
+pub const holds = NamedWinds { name: "Holds", winds: [west, west, west] }
+pub const turns = NamedWinds { name: "Turns", winds: [west, west, Wind { from: :n, kmh: 20 }] }
+
+pub const rows_at_hour_3: List<Text> = [
+  ".==========1111.#.......",
+  "2===========111#........",
+  "============11#.........",
+  "2===========1#..........",
+  "2===========#...........",
+  "22=========#............",
+  "222=======#.............",
+  "222222222#..............",
+  ".2222222#...............",
+]
+
+pub fn land(fuel: Fuel = grass) -> Terrain {
+  var meadow = Terrain(24, 9, 100, _ => Ground { cover: :fuel(fuel) })
+  meadow.cut_firebreak(Spot { x: 16, y: 0 }, Spot { x: 8, y: 8 })
+  meadow
+}
+
+pub fn compared() -> Comparison { compare(land(), ignitions, holds, turns) }
