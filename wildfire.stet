@@ -8,6 +8,7 @@ import ./core/comparison
 import ./core/frame
 import ./core/illustration
 import ./core/page_data
+import ./core/place
 import ./core/refusal
 import ./core/terrain
 import ./core/wind
@@ -21,6 +22,7 @@ pub type Spot = terrain.Spot
 pub type Wind = wind.Wind
 pub type Compass = wind.Compass
 pub type NamedWinds = comparison.NamedWinds
+pub type Place = place.Place
 
 // The ranges of its numbers.
 pub type Side = terrain.Side
@@ -42,6 +44,7 @@ pub type Comparison = comparison.Comparison
 pub type ComparedFrame = compared_frame.ComparedFrame
 pub type Reached = compared_frame.Reached
 pub type Totals = compared_frame.Totals
+pub type PlaceReport = place.PlaceReport
 
 // What's refused.
 pub type Problem = illustration.Problem
@@ -61,12 +64,14 @@ pub fn illustrate(land: Terrain, ignitions: [Spot], winds: [Wind]) -> Illustrati
 // The frames, arrival times and burned areas, for a page's scripts. README.md shows the shape.
 pub fn to_json(story: Illustration) -> Text { page_data.to_json(story) }
 
-// Tells the same fire's story twice, under two lists of winds of the same length.
+// Tells the same fire's story twice, under two lists of winds of the same length, and says
+// when each story reaches each of `places`.
 pub fn compare(
   land: Terrain,
   ignitions: [Spot],
   first: NamedWinds,
   second: NamedWinds,
+  places: [Place] = [],
 ) -> Comparison fails Refusal {
-  comparison.compare(land, ignitions, first, second)
+  comparison.compare(land, ignitions, first, second, places)
 }

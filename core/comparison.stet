@@ -4,7 +4,8 @@ import parallel
 import ./compared_frame { ComparedFrame, overlay }
 import ./illustration { Hour, Illustration, illustrate }
 import ./label { notice }
-import ./refusal { Lengths, Refusal, RefusedStory, Which, check_hour }
+import ./place { Place, PlaceReport, report_on }
+import ./refusal { Lengths, Refusal, RefusedStory, Which, check_hour, check_places }
 import ./terrain { Spot, Terrain }
 import ./wind { Wind }
 
@@ -17,6 +18,8 @@ pub type Comparison {
   pub readonly second_name: Text,
   pub readonly first: Illustration,
   pub readonly second: Illustration,
+  // In the order that the caller gave.
+  pub readonly places: List<PlaceReport>,
 } where first.hours == hours and second.hours == hours
   claim @label == notice
 
@@ -25,13 +28,16 @@ pub fn compare(
   ignitions: [Spot],
   first: NamedWinds,
   second: NamedWinds,
+  places: [Place],
 ) -> Comparison fails Refusal {
   if first.winds.size != second.winds.size {
     fail :different_lengths(Lengths { first: first.winds.size, second: second.winds.size })
   }
 
+  check_places(land, places)
   first_story = story_of(land, ignitions, first, :first)
   second_story = story_of(land, ignitions, second, :second)
+  reports = places.map(place => report_on(place, land, first_story.arrivals, second_story.arrivals))
   Comparison {
     label: notice,
     hours: first_story.hours,
@@ -39,6 +45,7 @@ pub fn compare(
     second_name: second.name,
     first: first_story,
     second: second_story,
+    places: reports,
   }
 }
 

@@ -1,9 +1,12 @@
 // Why a comparison, one of its hours or a picture is refused.
 
 import ./illustration { Problem }
+import ./place { Place }
+import ./terrain { Terrain }
 
 pub type Refusal =
   | different_lengths(Lengths)
+  | place_off_the_grid(Place)
   | story_refused(RefusedStory)
   | no_such_hour(NoSuchHour)
 
@@ -23,6 +26,8 @@ Refusal is Shown {
     match self {
       :different_lengths(winds) =>
         "the lists of winds have different lengths, {winds.first} and {winds.second}"
+      :place_off_the_grid(place) =>
+        "the place \"{place.name}\", from {place.from} to {place.to}, has a corner off the grid"
       :story_refused(story) => "in the {story.which.name} story, \"{story.name}\", {story.problem}"
       :no_such_hour(asked) => "there's no hour {asked.hour}, since the last is {asked.last}"
     }
@@ -33,4 +38,10 @@ pub fn check_hour(hour: Int, last: Size) fails Refusal {
   claim succeeds == (0 <= hour <= last)
 
   if not (0 <= hour <= last) { fail :no_such_hour(NoSuchHour { hour, last }) }
+}
+
+pub fn check_places(land: Terrain, places: [Place]) fails Refusal {
+  for place in places {
+    if not (land.has(place.from) and land.has(place.to)) { fail :place_off_the_grid(place) }
+  }
 }

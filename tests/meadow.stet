@@ -1,6 +1,6 @@
 // README.md's example, under a wind that holds and one that turns.
 
-import wildfire { Comparison, Fuel, Ground, NamedWinds, Spot, Terrain, Wind, compare }
+import wildfire { Comparison, Fuel, Ground, NamedWinds, Place, Spot, Terrain, Wind, compare }
 
 pub const label = "Illustration, not a forecast / Illustration, pas une prévision"
 
@@ -29,4 +29,10 @@ pub fn land(fuel: Fuel = grass) -> Terrain {
   meadow
 }
 
-pub fn compared() -> Comparison { compare(land(), ignitions, holds, turns) }
+pub fn compared(places: [Place] = []) -> Comparison {
+  compare(land(), ignitions, holds, turns, places)
+}
+
+pub fn place(name: Str, from: (Int, Int), to: (Int, Int)) -> Place {
+  Place { name, from: Spot { x: from.0, y: from.1 }, to: Spot { x: to.0, y: to.1 } }
+}

@@ -2,8 +2,8 @@
 
 import random
 import wildfire {
-  Comparison, Compass, Fuel, Ground, Hour, Illustration, NamedWinds, Side, Spot, Terrain, Wind,
-  compare, illustrate,
+  Comparison, Compass, Fuel, Ground, Hour, Illustration, NamedWinds, Place, Side, Spot, Terrain,
+  Wind, compare, illustrate,
 }
 
 pub data Story { land: Terrain, ignitions: List<Spot>, winds: List<Wind> }
@@ -17,9 +17,19 @@ pub fn Story.turned_after(self, hours: Size) -> Story {
   turned
 }
 
-pub fn Story.compared_with(self, other: Story) -> Comparison {
+pub fn Story.compared_with(self, other: Story, places: [Place] = []) -> Comparison {
   first = NamedWinds { name: "Holds", winds: @winds }
-  compare(@land, @ignitions, first, NamedWinds { name: "Turns", winds: other.winds })
+  compare(@land, @ignitions, first, NamedWinds { name: "Turns", winds: other.winds }, places)
+}
+
+// Places of any size on this story's grid, with their corners in any order.
+pub fn Story.any_places(self, seed: u32, count: Size) -> List<Place> {
+  var rng = random.new(seed)
+  List.filled_by(count, i => {
+    from = Spot { x: rng.below(@land.width), y: rng.below(@land.height) }
+    to = Spot { x: rng.below(@land.width), y: rng.below(@land.height) }
+    Place { name: "Place {i}", from, to: pick(edit rng, [from, to]) }
+  })
 }
 
 // The same story, with firebreak added to its north and west until its corner is at `corner`.
