@@ -5,6 +5,7 @@ pub module
 
 import ./core/compared_frame
 import ./core/comparison
+import ./core/comparison_data
 import ./core/frame
 import ./core/illustration
 import ./core/page_data
@@ -75,3 +76,6 @@ pub fn compare(
 ) -> Comparison fails Refusal {
   comparison.compare(land, ignitions, first, second, places)
 }
+
+// All of a comparison, with both of its stories. README.md shows the shape.
+pub fn comparison_to_json(compared: Comparison) -> Text { comparison_data.to_json(compared) }

@@ -71,6 +71,8 @@ pub fn Arrivals.at(self, spot: Spot) -> Duration? {
 pub type Illustration {
   pub readonly label: Text,
   pub readonly hours: Hour,
+  // One for each hour.
+  pub readonly winds: List<Wind>,
   pub readonly cell_meters: CellMeters,
   // The number of cells that aren't firebreaks.
   pub readonly burnable: Size,
@@ -78,7 +80,10 @@ pub type Illustration {
   internal readonly timeline: Timeline,
   // What happened to each cell, for claims.
   internal readonly lives: ProofOnly<List<Life>>,
-} where timeline.cell_count() == arrivals.seconds.size and timeline.counts.size == hours + 1
+}
+  where timeline.cell_count() == arrivals.seconds.size
+    and timeline.counts.size == hours + 1
+    and winds.size == hours
   claim @label == notice
   // The arrival times, the cells and the counts are kept apart, and all tell of the same lives.
   claim @timeline.is_of(@arrivals.seconds, @lives)
@@ -111,6 +116,7 @@ pub fn illustrate(land: Terrain, ignitions: [Spot], winds: [Wind]) -> Illustrati
 
   claim if succeeds {
     result.hours == winds.size
+      and result.winds == winds
       and result.cell_meters == land.cell_meters
       and result.arrivals.width == land.width
       and result.arrivals.height == land.height
@@ -147,6 +153,7 @@ pub fn illustrate(land: Terrain, ignitions: [Spot], winds: [Wind]) -> Illustrati
   Illustration {
     label: notice,
     hours,
+    winds,
     cell_meters: land.cell_meters,
     burnable: surveyed.burnable,
     arrivals,
