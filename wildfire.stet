@@ -9,6 +9,8 @@ import ./core/comparison_data
 import ./core/frame
 import ./core/illustration
 import ./core/page_data
+import ./core/picture/picture
+import ./core/picture/words
 import ./core/place
 import ./core/refusal
 import ./core/terrain
@@ -24,6 +26,7 @@ pub type Wind = wind.Wind
 pub type Compass = wind.Compass
 pub type NamedWinds = comparison.NamedWinds
 pub type Place = place.Place
+pub type Language = words.Language
 
 // The ranges of its numbers.
 pub type Side = terrain.Side
@@ -79,3 +82,8 @@ pub fn compare(
 
 // All of a comparison, with both of its stories. README.md shows the shape.
 pub fn comparison_to_json(compared: Comparison) -> Text { comparison_data.to_json(compared) }
+
+// A comparison's map after `hour` hours, as SVG that stands alone or goes in a page.
+pub fn draw_comparison(compared: Comparison, hour: Int, language: Language) -> Text fails Refusal {
+  picture.draw_comparison(compared, hour, language)
+}

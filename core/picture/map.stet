@@ -1,0 +1,52 @@
+// A picture's map, with north up and square cells.
+
+import ../terrain { Side }
+import ./sheet { Color, Sheet, hex, px }
+
+// A tall grid is drawn narrower than the picture, so that the map fits on a phone's screen.
+const tallest = 440.0
+
+// A tiny grid isn't blown up past this, so that a scale bar can always be a cell long.
+pub const widest_cell = 120.0
+
+// Where the map is on the sheet. `cell` is the length of a cell's side.
+pub data Area { left: F64, top: F64, cell: F64, columns: Side, rows: Side }
+
+pub fn area_for(columns: Side, rows: Side, top: F64) -> Area {
+  cell = min(min((sheet.right - sheet.left) / F64(columns), tallest / F64(rows)), widest_cell)
+  Area { left: (sheet.width - cell * F64(columns)) / 2.0, top, cell, columns, rows }
+}
+
+// The west edge of a column, and the north edge of a row.
+pub fn Area.x(self, column: Int) -> F64 { @left + @cell * F64(column) }
+pub fn Area.y(self, row: Int) -> F64 { @top + @cell * F64(row) }
+
+// `color_at` is given each cell's index, row by row from the north.
+pub fn draw_cells(edit page: Sheet, area: Area, color_at: fn(Size) -> Color) {
+  // Each color is one path, with a rectangle for each run of cells in a row.
+  var outlines = Map<Color, Text>()
+  for y in 0..area.rows {
+    colors = List.filled_by(area.columns, x => color_at(y * area.columns + x))
+    var x = 0
+    for run in colors.chunks_by(color => color) {
+      outlines.get_or_insert(run[0], "").add("M{x} {y}h{run.size}v1h-{run.size}z")
+      x += run.size
+    }
+  }
+
+  // The border is outside the cells, so that it hides none of a thin grid's.
+  page.add("<rect x=\"{px(area.left - 0.5)}\" y=\"{px(area.top - 0.5)}\"")
+  page.add(" width=\"{px(area.cell * F64(area.columns) + 1.0)}\"")
+  page.add(" height=\"{px(area.cell * F64(area.rows) + 1.0)}\" fill=\"none\" stroke=\"#999\"/>")
+
+  // Smoothing would leave seams between large cells, but small ones need it to show at all.
+  rendering = if area.cell >= 1.0 { "crispEdges" } else { "auto" }
+  placed = "translate({px(area.left)} {px(area.top)}) scale({area.cell})"
+  page.part(
+    "map",
+    attributes: " transform=\"{placed}\" shape-rendering=\"{rendering}\"",
+    draw: (edit part) => {
+      for color, outline in outlines { part.add("<path fill=\"{hex(color)}\" d=\"{outline}\"/>") }
+    },
+  )
+}

@@ -1,0 +1,68 @@
+// An SVG picture that's filled in from the top, and is as tall as it needs to be.
+//
+// It's written as Text, since a package whose Html has shapes must be trusted by every program that
+// adds it. So all words go in through `lettering.escaped`. Nothing has an id, a class or a style,
+// which could clash with a page or with another picture. `data-part` says what each group is.
+
+import ./lettering { Line, escaped, font_size, line_height, lines_of }
+
+// A unit is a pixel when the picture is on a small phone.
+pub const width = 360.0
+pub const left = 10.0
+pub const right = width - left
+
+// Red, green and blue, as in 0xff8800.
+pub type Color = u32
+
+pub const ink = "#1a1a1a"
+
+// `y` is where the next thing goes.
+pub type Sheet { body: Text = "", pub y: F64 = 8.0 }
+
+pub fn Sheet.new() -> Sheet { Sheet {} }
+
+pub fn px(length: F64) -> Text { length.to_fixed(3).without_trailing_zeros() }
+pub fn hex(color: Color) -> Text { "#{color.hex(6)}" }
+
+pub fn Sheet.add(edit self, markup: Str) { @body.add(markup) }
+
+// Puts whatever `draw` adds in a group.
+pub fn Sheet.part(edit self, name: Str, draw: fn(edit Sheet), attributes: Str = "") {
+  @add("<g data-part=\"{name}\"{attributes}>")
+  draw(edit self)
+  @add("</g>\n")
+}
+
+// Which point of a line is at its `x`.
+pub type Anchor = start | middle | end
+
+pub fn Sheet.line_at(edit self, x: F64, top: F64, line: Line, anchor: Anchor = :start) {
+  @add("<text x=\"{px(x)}\" y=\"{px(top + font_size)}\" text-anchor=\"{anchor.name}\"")
+  @add(" xml:space=\"preserve\"")
+  if not line.is_measured {
+    @add(" textLength=\"{px(line.width)}\" lengthAdjust=\"spacingAndGlyphs\"")
+  }
+
+  @add(">{escaped(line.text)}</text>")
+}
+
+// Writes `words` in as many lines as they take, and moves down past them.
+pub fn Sheet.write(edit self, words: Str, from: F64 = left, to: F64 = right) {
+  for line in lines_of(words, to - from) {
+    @line_at(from, @y, line)
+    @y += line_height
+  }
+}
+
+// `title` and `description` are for screen readers. What text would inherit from a page is set
+// here, so that a page can't make it wider.
+pub fn Sheet.finish(self, language: Str, title: Str, description: Str) -> Text {
+  height = px(@y + 8.0)
+  """
+    <svg xmlns="http://www.w3.org/2000/svg" viewBox="0 0 {px(width)} {height}" role="img" lang="{language}" xml:lang="{language}">
+    <title>{escaped(title)}</title><desc>{escaped(description)}</desc>
+    <rect width="{px(width)}" height="{height}" fill="#fff"/>
+    <g fill="{ink}" font-family="Helvetica, Arial, sans-serif" font-size="{px(font_size)}" font-weight="normal" letter-spacing="0" word-spacing="0" direction="ltr">
+    {@body}</g></svg>
+    """
+}

@@ -1,0 +1,40 @@
+// A picture's words, in English and French.
+
+pub table Language | code: Str {
+  english          | "en"
+  french           | "fr"
+}
+
+pub table Phrase | english: Str      | french: Str {
+  hour           | "Hour"            | "Heure"
+  comparison_map | "Map of a made-up fire under two winds, with north up." | "Carte d’un feu fictif sous deux vents, le nord en haut."
+  firebreak      | "Firebreak"       | "Coupe-feu"
+  neither        | "Not reached"     | "Non atteint"
+  both           | "Reached in both" | "Atteint dans les deux cas"
+  only           | "Only in: "       | "Seulement avec\u{a0}: "
+}
+
+pub fn Phrase.said_in(self, language: Language) -> Str {
+  match language {
+    :english => @english
+    :french => @french
+  }
+}
+
+// It's exact, so that a small fire's area isn't shown as 0.
+pub fn hectares(square_meters: Size, language: Language) -> Text {
+  exact = "{square_meters / 10_000}.{(square_meters % 10_000).zero_pad(4)}"
+  "{number(exact.without_trailing_zeros(), language)} ha"
+}
+
+fn number(digits: Str, language: Language) -> Text {
+  match language {
+    :english => digits.with_commas()
+    :french => digits.with_commas().replace(",", "\u{a0}").replace(".", ",")
+  }
+}
+
+expect hectares(0, :english) == "0 ha"
+expect hectares(1, :french) == "0,0001 ha"
+expect hectares(12_345_000, :english) == "1,234.5 ha"
+expect hectares(12_345_000, :french) == "1\u{a0}234,5 ha"

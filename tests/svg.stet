@@ -1,0 +1,156 @@
+// Reads a picture back, sharing nothing with the code that draws it. It fails on any XML that isn't
+// well formed, and on much that is.
+
+pub data Malformed { at: Text }
+
+// `attributes` includes those of the elements that it's in. `group` is the same for all of the
+// elements of one group with a `data-part`.
+pub data Element { name: Text, attributes: Map<Text, Text>, text: Text, group: Int }
+
+pub data Picture { elements: List<Element> }
+
+pub fn parse(svg: Str) -> Picture {
+  if svg.chars.any(c => c < ' ' and c is not '\t' | '\n' or c is '\u{fffe}' | '\u{ffff}') {
+    fail Malformed { at: "a character that XML forbids" }
+  }
+
+  if not svg.starts_with("<svg ") or not svg.ends_with("</svg>") { fail Malformed { at: "an end" } }
+  var elements = List<Element>(), open = List<Element>()
+  for piece in svg[1..].split('<') {
+    (tag, after) = piece.cut('>')
+    text = unescaped(after else fail Malformed { at: piece })
+    if tag.strip_prefix("/") is some(name) {
+      if open.pop()?.name != name or not text.is_blank() { fail Malformed { at: piece } }
+      continue
+    }
+
+    if open.is_empty() != elements.is_empty() { fail Malformed { at: piece } }
+    element = element_of(tag.trim_suffix("/"), text, open.last(), elements.size)
+    if not tag.ends_with("/") { open.push(element) }
+    elements.push(element)
+  }
+
+  if not open.is_empty() { fail Malformed { at: "the end" } }
+  Picture { elements }
+}
+
+fn element_of(tag: Str, text: Str, parent: Element?, index: Int) -> Element {
+  (name, rest) = tag.cut(' ')
+  var own = Map<Text, Text>()
+  pieces = " {rest else ""}".split('"').map(piece => Text(piece))
+  if rest is not none and pieces.last() != "" { fail Malformed { at: tag } }
+  for i in 1..pieces.size by 2 {
+    key = pieces[i - 1].strip_prefix(" ")?.strip_suffix("=") else fail Malformed { at: tag }
+    if own.has(key) or key.has(' ') { fail Malformed { at: tag } }
+    own[key] = unescaped(pieces[i])
+  }
+
+  var attributes = parent?.attributes else Map()
+  for key, value in own { attributes[key] = value }
+  group = if own.has("data-part") { index } else { parent?.group else 0 }
+  Element { name, attributes, text, group }
+}
+
+const references: List<(Text, Text)> = [
+  ("lt;", "<"),
+  ("gt;", ">"),
+  ("amp;", "&"),
+  ("quot;", "\""),
+  ("#39;", "'"),
+  ("#13;", "\r"),
+]
+
+fn unescaped(source: Str) -> Text {
+  pieces = source.split('&').list()
+  var text = Text(pieces[0])
+  for piece in pieces[1..] {
+    (code, meaning) = references.first_where(((start, _)) => piece.starts_with(start))
+      else fail Malformed { at: piece }
+    text.add("{meaning}{piece[code.size..]}")
+  }
+
+  text
+}
+
+pub fn Element.get(self, attribute: Str) -> Text { @attributes.get(attribute) else "" }
+
+pub fn Element.number(self, attribute: Str) -> F64 {
+  @get(attribute).to_float() else fail Malformed { at: attribute }
+}
+
+// The numbers in an attribute such as a path's `d`.
+pub fn Element.numbers(self, attribute: Str) -> List<F64> {
+  between = ascii_set_where(c => c is not '0'..='9' | '.' | '-')
+  @get(attribute).split_in(between).filter_map(word => word.to_float())
+}
+
+pub fn Picture.named(self, name: Str) -> List<Element> {
+  @elements.filter(element => element.name == name)
+}
+
+pub fn Picture.in_part(self, part: Str, name: Str) -> List<Element> {
+  @named(name).filter(element => element.get("data-part") == part)
+}
+
+// The words of each group of this kind, with its lines run together.
+pub fn Picture.words(self, part: Str) -> List<Text> {
+  groups = @in_part(part, "text").chunks_by(line => line.group)
+  groups.map(lines => lines.map(line => line.text).join(""))
+}
+
+// The color of each cell, row by row. It fails unless each is painted exactly once.
+pub fn Picture.cells(self, width: Int, height: Int) -> List<Text> {
+  var colors = List<Text>.filled(width * height, "")
+  for path in @in_part("map", "path") {
+    for shape in path.get("d").trim_suffix("z").split('z') {
+      sizes = shape.split_in(ascii_set("M hv")).filter_map(word => word.to_int())
+      [x, y, across, down, _] = sizes else fail Malformed { at: shape }
+      is_inside = 0 <= x < x + across <= width and 0 <= y < y + down <= height
+      if not is_inside or shape != "M{x} {y}h{across}v{down}h-{across}" {
+        fail Malformed { at: shape }
+      }
+
+      for row in y..y + down {
+        for edit color in colors[row * width + x..][..across] {
+          if not color.is_empty() { fail Malformed { at: shape } }
+          color = path.get("fill")
+        }
+      }
+    }
+  }
+
+  if colors.has("") { fail Malformed { at: "a cell that isn't painted" } }
+  colors
+}
+
+// The colors of each line of the legend.
+pub fn Picture.swatches(self) -> List<List<Text>> {
+  filled = @in_part("legend", "rect").filter(rect => rect.get("fill") != "none")
+  filled.chunks_by(rect => rect.group).map(rects => rects.map(rect => rect.get("fill")))
+}
+
+// The map as a reader would take it from the legend, whose lines have these marks.
+pub fn Picture.rows(self, width: Int, height: Int, marks: Str) -> List<Text> {
+  swatches = @swatches()
+  @cells(width, height)
+    .chunks(width)
+    .map(
+      row => row
+        .map(color => {
+          line = swatches.find_where(colors => colors.has(color)) else fail Malformed { at: color }
+          marks[line..line + 1]
+        })
+        .join("")
+    )
+}
+
+// From 0 for black to 100 for white, in even steps to the eye. This is CIE's L*.
+pub fn lightness(color: Str) -> F64 {
+  var luminance = 0.0
+  for i, weight in [0.2126, 0.7152, 0.0722] {
+    level = color[1 + 2 * i..3 + 2 * i].parse_digits(16) else fail Malformed { at: color }
+    luminance += weight * (F64(level) / 255.0).pow(2.2)
+  }
+
+  116.0 * luminance.pow(1.0 / 3.0) - 16.0
+}
