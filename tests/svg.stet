@@ -144,6 +144,27 @@ pub fn Picture.rows(self, width: Int, height: Int, marks: Str) -> List<Text> {
     )
 }
 
+// Where each wind's arrow points, in degrees clockwise from north. Its shaft is drawn first, from
+// tail to tip, and its barbs meet at the tip.
+pub fn Picture.bearings(self) -> List<F64> {
+  @in_part("wind", "path").map(arrow => {
+    points = arrow.numbers("d").chunks(2).map(pair => (pair[0], pair[1]))
+    [tail, tip, _, barbs, _] = points else fail Malformed { at: "an arrow" }
+    if tail.0 != tip.0 or tail.1 >= tip.1 or barbs != tip {
+      fail Malformed { at: "an arrow that doesn't point south before it's turned" }
+    }
+
+    (180.0 + arrow.numbers("transform")[2]) % 360.0
+  })
+}
+
+// The map's west and north edges, and the length of a cell's side.
+pub fn Picture.map_position(self) -> (F64, F64, F64) {
+  [left, top, cell] = @in_part("map", "g")[0].numbers("transform")
+    else fail Malformed { at: "the map" }
+  (left, top, cell)
+}
+
 // From 0 for black to 100 for white, in even steps to the eye. This is CIE's L*.
 pub fn lightness(color: Str) -> F64 {
   var luminance = 0.0

@@ -1,19 +1,21 @@
 // A picture's map, with north up and square cells.
 
-import ../terrain { Side }
+import ../terrain { CellMeters, Side }
+import ./lettering { line_height }
 import ./sheet { Color, Sheet, hex, px }
+import ./words { Language }
 
 // A tall grid is drawn narrower than the picture, so that the map fits on a phone's screen.
 const tallest = 440.0
 
-// A tiny grid isn't blown up past this, so that a scale bar can always be a cell long.
-pub const widest_cell = 120.0
+// No cell is drawn wider than this either, so a scale bar is never under a meter.
+const longest_bar = 120.0
 
 // Where the map is on the sheet. `cell` is the length of a cell's side.
 pub data Area { left: F64, top: F64, cell: F64, columns: Side, rows: Side }
 
 pub fn area_for(columns: Side, rows: Side, top: F64) -> Area {
-  cell = min(min((sheet.right - sheet.left) / F64(columns), tallest / F64(rows)), widest_cell)
+  cell = min(min((sheet.right - sheet.left) / F64(columns), tallest / F64(rows)), longest_bar)
   Area { left: (sheet.width - cell * F64(columns)) / 2.0, top, cell, columns, rows }
 }
 
@@ -50,3 +52,20 @@ pub fn draw_cells(edit page: Sheet, area: Area, color_at: fn(Size) -> Color) {
     },
   )
 }
+
+pub fn draw_scale_bar(edit page: Sheet, area: Area, cell_meters: CellMeters, language: Language) {
+  meters = round_length(longest_bar / area.cell * F64(cell_meters))
+  length = F64(meters) / F64(cell_meters) * area.cell
+  page.add("<rect x=\"{px(sheet.left)}\" y=\"{px(page.y + line_height / 2.0 - 2.0)}\"")
+  page.add(" width=\"{px(length)}\" height=\"4\"/>")
+  page.write(words.distance(meters, language), sheet.left + length + 6.0)
+}
+
+// The greatest of 1, 2, 5, 10, 20 and so on that's no more than `most`.
+fn round_length(most: F64) -> Size {
+  var power = 1
+  while F64(10 * power) <= most { power *= 10 }
+  [5 * power, 2 * power].first_where(length => F64(length) <= most) else power
+}
+
+expect [1.0, 1.9, 2.0, 9.9, 10.0, 847.0].map(round_length) == [1, 1, 2, 5, 10, 500]

@@ -2,14 +2,16 @@
 
 import ../compared_frame { Reached }
 import ../comparison { Comparison }
+import ../illustration { Illustration }
 import ../label { notice }
 import ../refusal { Refusal }
-import ../terrain { Side }
+import ../terrain { CellMeters, Side }
+import ../wind { Wind }
 import ./colors
 import ./lettering { line_of }
 import ./map
 import ./sheet { Color, Sheet, hex, px }
-import ./words { Language, Phrase, hectares }
+import ./words { Language, Phrase, hectares, wind_words }
 
 // All that a picture shows, apart from its cells.
 data Scene {
@@ -18,8 +20,13 @@ data Scene {
   hour: Size,
   width: Side,
   height: Side,
+  cell_meters: CellMeters,
+  winds: List<NamedWind>,
   legend: List<Entry>,
 }
+
+// A story that's drawn alone has no name.
+data NamedWind { name: Text?, wind: Wind }
 
 // A line of the legend. A firebreak's has no area.
 data Entry { colors: List<Color>, words: Text, square_meters: Size? = none }
@@ -44,10 +51,18 @@ pub fn draw_comparison(compared: Comparison, hour: Int, language: Language) -> T
     hour,
     width: frame.width,
     height: frame.height,
+    cell_meters: compared.first.cell_meters,
+    winds: wind_before(hour, compared.first, compared.first_name)
+      + wind_before(hour, compared.second, compared.second_name),
     legend,
   }
 
   scene.draw(i => colors.color_of(frame.cells[i]))
+}
+
+// The wind of the hour just ended, which hour 0 doesn't have.
+fn wind_before(hour: Size, story: Illustration, take name: Text?) -> List<NamedWind> {
+  if hour == 0 { [] } else { [NamedWind { name, wind: story.winds[hour - 1] }] }
 }
 
 fn entry_of(reached: Reached, words: Str, square_meters: Size?) -> Entry {
@@ -58,10 +73,15 @@ fn Scene.draw(self, color_at: fn(Size) -> Color) -> Text {
   var page = Sheet()
   hour = "{Phrase.hour.said_in(@language)} {@hour}"
   page.part("hour", (edit part) => part.write(hour), " font-weight=\"bold\"")
+  for named in @winds {
+    page.part("wind", (edit part) => named.draw(edit part, @language))
+  }
 
   area = map.area_for(@width, @height, page.y + 6.0)
   map.draw_cells(edit page, area, color_at)
-  page.y = area.y(@height) + 8.0
+  page.y = area.y(@height) + 4.0
+  page.part("scale", (edit part) => map.draw_scale_bar(edit part, area, @cell_meters, @language))
+  page.y += 4.0
 
   for entry in @legend {
     page.part("legend", (edit part) => entry.draw(edit part, @language))
@@ -75,10 +95,31 @@ fn Scene.draw(self, color_at: fn(Size) -> Color) -> Text {
 fn Scene.description(self) -> Text {
   areas =
     @legend.filter_map(entry => "{entry.words}, {hectares(try entry.square_meters, @language)}.")
-  "{@subject.said_in(@language)} {areas.join(" ")}"
+  winds = @winds.map(named => {
+    said = wind_words(named.wind, @language)
+    if named.name is some(name) { "{name}. {said}." } else { "{said}." }
+  })
+
+  "{@subject.said_in(@language)} {(winds + areas).join(" ")}"
 }
 
+// Arrows and swatches have a column to the left of their words.
 const swatch_width = 30.0
+const indent = sheet.left + swatch_width + 8.0
+
+fn NamedWind.draw(self, edit page: Sheet, language: Language) {
+  page.y += 4.0
+  top = page.y
+  if @name is some(name) { page.write(name, indent) }
+  page.write(wind_words(@wind, language), indent)
+  if @wind.kmh == 0 { return }
+
+  // Before it's turned, the arrow points south, as a north wind blows.
+  center = "{px(sheet.left + swatch_width / 2.0)} {px((top + page.y) / 2.0)}"
+  page.add("<path d=\"M0 -10L0 10M-5 4L0 10L5 4\" fill=\"none\" stroke=\"{sheet.ink}\"")
+  page.add(" stroke-width=\"2\" stroke-linejoin=\"round\"")
+  page.add(" transform=\"translate({center}) rotate({22.5 * F64(Int(@wind.from))})\"/>")
+}
 
 fn Entry.draw(self, edit page: Sheet, language: Language) {
   stripe = swatch_width / F64(@colors.size)
@@ -94,7 +135,7 @@ fn Entry.draw(self, edit page: Sheet, language: Language) {
 
   amount = if @square_meters is some(area) { hectares(area, language) } else { "" }
   first_line = page.y
-  page.write(@words, sheet.left + swatch_width + 8.0, sheet.right - line_of(amount).width - 8.0)
+  page.write(@words, indent, sheet.right - line_of(amount).width - 8.0)
   if not amount.is_empty() { page.line_at(sheet.right, first_line, line_of(amount), :end) }
 }
 

@@ -1,5 +1,7 @@
 // A picture's words, in English and French.
 
+import ../wind { Wind }
+
 pub table Language | code: Str {
   english          | "en"
   french           | "fr"
@@ -19,6 +21,21 @@ pub fn Phrase.said_in(self, language: Language) -> Str {
     :english => @english
     :french => @french
   }
+}
+
+pub fn wind_words(wind: Wind, language: Language) -> Text {
+  point = wind.from.name.upper_ascii()
+  match (language, wind.kmh) {
+    (:english, 0) => "Calm, 0 km/h"
+    (:french, 0) => "Vent calme, 0 km/h"
+    (:english, kmh) => "Wind from {point}, {kmh} km/h"
+    (:french, kmh) => "Vent de secteur {point.replace("W", "O")}, {kmh} km/h"
+  }
+}
+
+// `meters` is a round number.
+pub fn distance(meters: Size, language: Language) -> Text {
+  if meters < 1000 { "{meters} m" } else { "{number("{meters / 1000}", language)} km" }
 }
 
 // It's exact, so that a small fire's area isn't shown as 0.
