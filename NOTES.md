@@ -33,5 +33,5 @@
 - Names may be empty, or the same as each other.
 - A negative hour is refused, like one past the end.
 - A story's picture is refused with a terrain of another size, or with other firebreaks.
-- Two fuels are different if any of their numbers is. Their shades go by their order in the terrain's list of fuels, from the slowest in calm air, so they're the same at every hour.
+- Two fuels are different if any of their numbers is. The slowest in calm air is darkest, and a terrain's shades are the same at every hour. A flame's color goes by its age alone, and is the same in every picture.
 - A character that SVG can't hold, such as most control characters, is drawn as U+FFFD. A tab or a line break in a name is drawn as a space.

@@ -83,7 +83,14 @@ pub fn compare(
 // All of a comparison, with both of its stories. README.md shows the shape.
 pub fn comparison_to_json(compared: Comparison) -> Text { comparison_data.to_json(compared) }
 
-// A comparison's map after `hour` hours, as SVG that stands alone or goes in a page.
+// A story's map after `hour` hours, as SVG that stands alone or goes in a page. `land` is the
+// terrain that it was told on, whose fuels are shaded.
+pub fn draw_story(land: Terrain, story: Illustration, hour: Int, language: Language) -> Text
+    fails Refusal {
+  picture.draw_story(land, story, hour, language)
+}
+
+// A comparison's map after `hour` hours, as SVG.
 pub fn draw_comparison(compared: Comparison, hour: Int, language: Language) -> Text fails Refusal {
   picture.draw_comparison(compared, hour, language)
 }

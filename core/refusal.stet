@@ -9,6 +9,7 @@ pub type Refusal =
   | place_off_the_grid(Place)
   | story_refused(RefusedStory)
   | no_such_hour(NoSuchHour)
+  | not_the_storys_terrain
 
 // The number of winds in each list.
 pub data Lengths { first: Size, second: Size }
@@ -30,6 +31,7 @@ Refusal is Shown {
         "the place \"{place.name}\", from {place.from} to {place.to}, has a corner off the grid"
       :story_refused(story) => "in the {story.which.name} story, \"{story.name}\", {story.problem}"
       :no_such_hour(asked) => "there's no hour {asked.hour}, since the last is {asked.last}"
+      :not_the_storys_terrain => "the terrain isn't the one that the story was told on"
     }
   }
 }

@@ -125,8 +125,9 @@ pub fn Picture.cells(self, width: Int, height: Int) -> List<Text> {
 
 // The colors of each line of the legend.
 pub fn Picture.swatches(self) -> List<List<Text>> {
-  filled = @in_part("legend", "rect").filter(rect => rect.get("fill") != "none")
-  filled.chunks_by(rect => rect.group).map(rects => rects.map(rect => rect.get("fill")))
+  @in_part("legend", "rect").chunks_by(rect => rect.group).map(rects => {
+    rects.map(rect => rect.get("fill")).filter(color => color != "none")
+  })
 }
 
 // The map as a reader would take it from the legend, whose lines have these marks.

@@ -2,10 +2,12 @@
 
 import ../compared_frame { Reached }
 import ../comparison { Comparison }
+import ../frame { Frame }
+import ../heat { seconds_per_hour }
 import ../illustration { Illustration }
 import ../label { notice }
-import ../refusal { Refusal }
-import ../terrain { CellMeters, Side }
+import ../refusal { Refusal, check_hour }
+import ../terrain { CellMeters, Side, Terrain }
 import ../wind { Wind }
 import ./colors
 import ./lettering { line_of }
@@ -30,6 +32,74 @@ data NamedWind { name: Text?, wind: Wind }
 
 // A line of the legend. A firebreak's has no area.
 data Entry { colors: List<Color>, words: Text, square_meters: Size? = none }
+
+pub fn draw_story(land: Terrain, story: Illustration, hour: Int, language: Language) -> Text
+    fails Refusal {
+  check_hour(hour, story.hours)
+  frame = story.frame(hour)
+  if not could_be_of(land, story, frame) { fail :not_the_storys_terrain }
+
+  shades = colors.fuel_shades(land)
+  var greens = shades.values()
+  greens.dedup()
+  cell_area = story.cell_meters * story.cell_meters
+  unburned: Phrase = if greens.size > 1 { :unburned_fuels } else { :unburned }
+  legend: List<Entry> = [
+    Entry {
+      colors: greens,
+      words: unburned.said_in(language),
+      square_meters: frame.counts.unburned * cell_area,
+    },
+    Entry {
+      colors: colors.flames,
+      words: Phrase.burning.said_in(language),
+      square_meters: frame.counts.burning * cell_area,
+    },
+    Entry {
+      colors: [colors.burned],
+      words: Phrase.burned.said_in(language),
+      square_meters: frame.counts.burned * cell_area,
+    },
+    Entry { colors: [colors.firebreak], words: Phrase.firebreak.said_in(language) },
+  ]
+
+  scene = Scene {
+    language,
+    subject: :story_map,
+    hour,
+    width: frame.width,
+    height: frame.height,
+    cell_meters: story.cell_meters,
+    winds: wind_before(hour, story, none),
+    legend,
+  }
+
+  scene.draw(i => match frame.cells[i] {
+    :firebreak => colors.firebreak
+    :unburned => {
+      :fuel(fuel) = land.cells[i].cover else panic("an unburned cell has fuel")
+      shades.get(fuel) else panic("each of the terrain's fuels has a shade")
+    }
+    :burning => {
+      ignited = story.arrivals.seconds[i] else panic("a burning cell has an arrival time")
+      colors.flame(hour * seconds_per_hour - ignited)
+    }
+    :burned => colors.burned
+  })
+}
+
+// A story doesn't keep its terrain's fuels, which would double its size. So this can't check those.
+fn could_be_of(land: Terrain, story: Illustration, frame: Frame) -> Bool {
+  if (land.width, land.height, land.cell_meters) != (frame.width, frame.height, story.cell_meters) {
+    return false
+  }
+
+  for i, ground in land.cells {
+    if (ground.cover is :firebreak) != (frame.cells[i] is :firebreak) { return false }
+  }
+
+  true
+}
 
 pub fn draw_comparison(compared: Comparison, hour: Int, language: Language) -> Text fails Refusal {
   frame = compared.frame(hour)
@@ -122,12 +192,13 @@ fn NamedWind.draw(self, edit page: Sheet, language: Language) {
 }
 
 fn Entry.draw(self, edit page: Sheet, language: Language) {
-  stripe = swatch_width / F64(@colors.size)
   top = px(page.y + 2.0)
   for i, color in @colors {
+    start = swatch_width * F64(i) / F64(@colors.size)
+
     // Each stripe runs on under the later ones, so that there are no seams.
-    page.add("<rect x=\"{px(sheet.left + stripe * F64(i))}\" y=\"{top}\" height=\"13\"")
-    page.add(" width=\"{px(swatch_width - stripe * F64(i))}\" fill=\"{hex(color)}\"/>")
+    page.add("<rect x=\"{px(sheet.left + start)}\" y=\"{top}\" height=\"13\"")
+    page.add(" width=\"{px(swatch_width - start)}\" fill=\"{hex(color)}\"/>")
   }
 
   page.add("<rect x=\"{px(sheet.left)}\" y=\"{top}\" height=\"13\" width=\"{px(swatch_width)}\"")

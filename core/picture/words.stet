@@ -7,13 +7,18 @@ pub table Language | code: Str {
   french           | "fr"
 }
 
-pub table Phrase | english: Str      | french: Str {
-  hour           | "Hour"            | "Heure"
+pub table Phrase | english: Str                            | french: Str {
+  hour           | "Hour"                                  | "Heure"
+  story_map      | "Map of a made-up fire, with north up." | "Carte d’un feu fictif, le nord en haut."
   comparison_map | "Map of a made-up fire under two winds, with north up." | "Carte d’un feu fictif sous deux vents, le nord en haut."
-  firebreak      | "Firebreak"       | "Coupe-feu"
-  neither        | "Not reached"     | "Non atteint"
-  both           | "Reached in both" | "Atteint dans les deux cas"
-  only           | "Only in: "       | "Seulement avec\u{a0}: "
+  firebreak      | "Firebreak"                             | "Coupe-feu"
+  unburned       | "Unburned"                              | "Non brûlé"
+  unburned_fuels | "Unburned, by kind of fuel"             | "Non brûlé, selon le combustible"
+  burning        | "Burning, newest to oldest"             | "En feu, du plus récent au plus ancien"
+  burned         | "Burned"                                | "Brûlé"
+  neither        | "Not reached"                           | "Non atteint"
+  both           | "Reached in both"                       | "Atteint dans les deux cas"
+  only           | "Only in: "                             | "Seulement avec\u{a0}: "
 }
 
 pub fn Phrase.said_in(self, language: Language) -> Str {
