@@ -85,12 +85,17 @@ pub fn comparison_to_json(compared: Comparison) -> Text { comparison_data.to_jso
 
 // A story's map after `hour` hours, as SVG that stands alone or goes in a page. `land` is the
 // terrain that it was told on, whose fuels are shaded.
-pub fn draw_story(land: Terrain, story: Illustration, hour: Int, language: Language) -> Text
-    fails Refusal {
-  picture.draw_story(land, story, hour, language)
+pub fn draw_story(
+  land: Terrain,
+  story: Illustration,
+  hour: Int,
+  language: Language,
+  places: [Place] = [],
+) -> Text fails Refusal {
+  picture.draw_story(land, story, hour, language, places)
 }
 
-// A comparison's map after `hour` hours, as SVG.
+// A comparison's map after `hour` hours, with its places, as SVG.
 pub fn draw_comparison(compared: Comparison, hour: Int, language: Language) -> Text fails Refusal {
   picture.draw_comparison(compared, hour, language)
 }

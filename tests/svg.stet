@@ -176,3 +176,72 @@ pub fn lightness(color: Str) -> F64 {
 
   116.0 * luminance.pow(1.0 / 3.0) - 16.0
 }
+
+// DejaVu Sans is among the widest fonts that a reader may have. These are its characters' widths in
+// percent of its size, rounded up. Its bold is under a fifth wider.
+const widths: List<(Int, Text)> = [
+  (30, "'IJijl"),
+  (35, " ,./:;\\|\u{a0}’"),
+  (40, "()-[]ft"),
+  (45, "!r"),
+  (50, "\"*_`"),
+  (55, "?csz"),
+  (60, "FLkvxy"),
+  (65, "$0123456789EPSTYabdeghnopqu\{}éèàûÉ«»"),
+  (70, "ABCKRVXZ"),
+  (75, "NU"),
+  (80, "&DGHOQ"),
+  (85, "#+<=>^w~"),
+  (90, "M"),
+  (100, "%@Wm"),
+  (105, "œ"),
+  (110, "Œ"),
+]
+
+data Extent { left: F64, top: F64, right: F64, bottom: F64 }
+
+fn extent_of(line: Element) -> Extent {
+  size = line.number("font-size")
+  var width = 0.0
+  if line.attributes.has("textLength") {
+    width = line.number("textLength")
+  } else {
+    for c in line.text.chars {
+      (percent, _) = widths.first_where(((_, chars)) => chars.contains("{c}"))
+        else fail Malformed { at: "a character of unknown width in {line.text}" }
+      width += size * F64(percent) / if line.get("font-weight") == "bold" { 83.0 } else { 100.0 }
+    }
+  }
+
+  left = line.number("x")
+    - width * match line.get("text-anchor") {
+      "middle" => 0.5
+      "end" => 1.0
+      else => 0.0
+    }
+
+  baseline = line.number("y")
+  Extent { left, top: baseline - size, right: left + width, bottom: baseline + 0.3 * size }
+}
+
+// The first line that would be under 12 pixels high in a picture 360 wide, or that leaves the
+// picture or runs into another line.
+pub fn Picture.unreadable_line(self) -> Text? {
+  [_, _, width, height] = @elements[0].numbers("viewBox") else fail Malformed { at: "the size" }
+  lines = @named("text")
+  extents = lines.map(extent_of)
+  for i, it in extents {
+    is_small = lines[i].number("font-size") * 360.0 / width < 12.0
+    is_inside = 0.0 <= it.left and it.right <= width and 0.0 <= it.top and it.bottom <= height
+    is_crowded = extents[..i].any(other => {
+      it.left < other.right
+        and other.left < it.right
+        and it.top < other.bottom
+        and other.top < it.bottom
+    })
+
+    if is_small or not is_inside or is_crowded { return lines[i].text }
+  }
+
+  none
+}

@@ -6,12 +6,14 @@ import ../frame { Frame }
 import ../heat { seconds_per_hour }
 import ../illustration { Illustration }
 import ../label { notice }
-import ../refusal { Refusal, check_hour }
+import ../place { Place }
+import ../refusal { Refusal, check_hour, check_places }
 import ../terrain { CellMeters, Side, Terrain }
 import ../wind { Wind }
 import ./colors
 import ./lettering { line_of }
 import ./map
+import ./place_marks
 import ./sheet { Color, Sheet, hex, px }
 import ./words { Language, Phrase, hectares, wind_words }
 
@@ -24,6 +26,7 @@ data Scene {
   height: Side,
   cell_meters: CellMeters,
   winds: List<NamedWind>,
+  places: List<Place>,
   legend: List<Entry>,
 }
 
@@ -33,11 +36,17 @@ data NamedWind { name: Text?, wind: Wind }
 // A line of the legend. A firebreak's has no area.
 data Entry { colors: List<Color>, words: Text, square_meters: Size? = none }
 
-pub fn draw_story(land: Terrain, story: Illustration, hour: Int, language: Language) -> Text
-    fails Refusal {
+pub fn draw_story(
+  land: Terrain,
+  story: Illustration,
+  hour: Int,
+  language: Language,
+  places: [Place],
+) -> Text fails Refusal {
   check_hour(hour, story.hours)
   frame = story.frame(hour)
   if not could_be_of(land, story, frame) { fail :not_the_storys_terrain }
+  check_places(land, places)
 
   shades = colors.fuel_shades(land)
   var greens = shades.values()
@@ -71,6 +80,7 @@ pub fn draw_story(land: Terrain, story: Illustration, hour: Int, language: Langu
     height: frame.height,
     cell_meters: story.cell_meters,
     winds: wind_before(hour, story, none),
+    places,
     legend,
   }
 
@@ -124,6 +134,7 @@ pub fn draw_comparison(compared: Comparison, hour: Int, language: Language) -> T
     cell_meters: compared.first.cell_meters,
     winds: wind_before(hour, compared.first, compared.first_name)
       + wind_before(hour, compared.second, compared.second_name),
+    places: compared.places.map(report => report.place),
     legend,
   }
 
@@ -147,9 +158,11 @@ fn Scene.draw(self, color_at: fn(Size) -> Color) -> Text {
     page.part("wind", (edit part) => named.draw(edit part, @language))
   }
 
-  area = map.area_for(@width, @height, page.y + 6.0)
+  margin = if @places.is_empty() { 6.0 } else { place_marks.margin }
+  area = map.area_for(@width, @height, page.y + margin)
   map.draw_cells(edit page, area, color_at)
-  page.y = area.y(@height) + 4.0
+  page.y = area.y(@height) + margin
+  place_marks.draw_places(edit page, area, @places)
   page.part("scale", (edit part) => map.draw_scale_bar(edit part, area, @cell_meters, @language))
   page.y += 4.0
 

@@ -1,0 +1,152 @@
+// Outlines places on a map, and names them. If every name fits beside its outline, it goes there.
+// Otherwise the places are numbered, and their names are listed below the map.
+
+import ../place { Place }
+import ./lettering { Line, line_height, line_of }
+import ./map { Area }
+import ./sheet { Anchor, Sheet, px }
+
+// Between an outline and its tag.
+const gap = 2.0
+
+// A place at the map's north or south edge may have its tag outside the map.
+pub const margin = line_height + gap
+
+// A longer name would hide too much of the fire.
+const widest_tag = 170.0
+
+data Bounds { left: F64, top: F64, right: F64, bottom: F64 }
+
+fn Bounds.meets(self, other: Bounds) -> Bool {
+  @left < other.right and other.left < @right and @top < other.bottom and other.top < @bottom
+}
+
+fn Bounds.holds(self, other: Bounds) -> Bool {
+  @left <= other.left and other.right <= @right and @top <= other.top and other.bottom <= @bottom
+}
+
+fn outline_of(place: Place, area: Area) -> Bounds {
+  (northwest, southeast) = (place.northwest(), place.southeast())
+  Bounds {
+    left: area.x(northwest.x),
+    top: area.y(northwest.y),
+    right: area.x(southeast.x + 1),
+    bottom: area.y(southeast.y + 1),
+  }
+}
+
+// Words on the map. They may be narrower than their bounds, so they're anchored next to the place.
+data Tag { line: Line, bounds: Bounds, anchor: Anchor }
+
+fn tag_at(left: F64, top: F64, line: Line, anchor: Anchor) -> Tag {
+  Tag {
+    line,
+    bounds: Bounds { left, top, right: left + line.width, bottom: top + line_height },
+    anchor,
+  }
+}
+
+// Above, below, right and left of an outline.
+fn tags_around(outline: Bounds, line: Line) -> [Tag; 4] {
+  centered = (outline.left + outline.right - line.width) / 2.0
+  left = centered.clamp(sheet.left, sheet.right - line.width)
+  anchor: Anchor = if left > centered { :start } else if left < centered { :end } else { :middle }
+  top = (outline.top + outline.bottom - line_height) / 2.0
+  [
+    tag_at(left, outline.top - gap - line_height, line, anchor),
+    tag_at(left, outline.bottom + gap, line, anchor),
+    tag_at(outline.right + 2.0 * gap, top, line, :start),
+    tag_at(outline.left - 2.0 * gap - line.width, top, line, :end),
+  ]
+}
+
+// A tag for each outline, or none where it would cover an earlier tag or cross an outline.
+fn tags_for(outlines: [Bounds], lines: [Line]) -> List<Tag?> {
+  var taken = List<Bounds>(), tags = List<Tag?>()
+  for i, line in lines {
+    choices: List<Tag> = if line.width > widest_tag { [] } else { tags_around(outlines[i], line) }
+    tag = choices.first_where(choice => is_free(choice.bounds, taken, outlines))
+    if tag is some(found) { taken.push(found.bounds) }
+    tags.push(tag)
+  }
+
+  tags
+}
+
+fn is_free(bounds: Bounds, taken: [Bounds], outlines: [Bounds]) -> Bool {
+  gap <= bounds.left
+    and bounds.right <= sheet.width - gap
+    and not taken.any(other => other.meets(bounds))
+    and not outlines.any(outline => outline.meets(bounds) and not outline.holds(bounds))
+}
+
+// `page` is at the foot of the map's margin, and moves down past whatever goes below that.
+pub fn draw_places(edit page: Sheet, area: Area, places: [Place]) {
+  outlines = places.map(place => outline_of(place, area))
+  page.part("outlines", (edit part) => draw_outlines(edit part, outlines), " fill=\"none\"")
+
+  names = tags_for(outlines, places.map(place => line_of(place.name))).filter_map(tag => tag)
+  if names.size == places.size { return draw_tags(edit page, names) }
+
+  numbers = List.filled_by(places.size, i => line_of("{i + 1}"))
+  draw_tags(edit page, numbered(edit page, outlines, numbers))
+  indent = sheet.left + numbers[numbers.size - 1].width + 8.0
+  for i, place in places {
+    page.part("key", (edit part) => {
+      part.line_at(sheet.left, part.y, numbers[i])
+      part.write(place.name, indent)
+    })
+  }
+}
+
+// A number with no room beside its outline goes in a row below the map, with a line that leads to
+// it.
+fn numbered(edit page: Sheet, outlines: [Bounds], numbers: [Line]) -> List<Tag> {
+  var tags = List<Tag>(), left = sheet.right
+  for i, beside in tags_for(outlines, numbers) {
+    if beside is some(tag) {
+      tags.push(tag)
+      continue
+    }
+
+    if left + numbers[i].width > sheet.right {
+      left = sheet.left
+      page.y += line_height
+    }
+
+    top = page.y - line_height
+    tags.push(tag_at(left, top, numbers[i], :middle))
+    from = "{px((outlines[i].left + outlines[i].right) / 2.0)} {px(outlines[i].bottom)}"
+    to = "{px(left + numbers[i].width / 2.0)} {px(top + gap)}"
+    page.add("<path data-part=\"leader\" d=\"M{from}L{to}\" stroke=\"#777\" stroke-width=\"0.7\"/>")
+    left += numbers[i].width + 8.0
+  }
+
+  tags
+}
+
+// Each is dark on white, so that it shows on any ground.
+fn draw_outlines(edit page: Sheet, outlines: [Bounds]) {
+  for (color, thickness) in [("#fff", 3.0), (sheet.ink, 1.4)] {
+    for outline in outlines {
+      page.add("<rect x=\"{px(outline.left)}\" y=\"{px(outline.top)}\"")
+      page.add(" width=\"{px(outline.right - outline.left)}\"")
+      page.add(" height=\"{px(outline.bottom - outline.top)}\"")
+      page.add(" stroke=\"{color}\" stroke-width=\"{thickness}\"/>")
+    }
+  }
+}
+
+const halo = ` stroke="#fff" stroke-width="3" stroke-linejoin="round" paint-order="stroke"`
+
+fn draw_tags(edit page: Sheet, tags: [Tag]) {
+  for tag in tags {
+    x = match tag.anchor {
+      :start => tag.bounds.left
+      :middle => (tag.bounds.left + tag.bounds.right) / 2.0
+      :end => tag.bounds.right
+    }
+
+    page.part("tag", (edit part) => part.line_at(x, tag.bounds.top, tag.line, tag.anchor), halo)
+  }
+}
