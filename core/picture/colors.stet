@@ -13,7 +13,8 @@ pub table color_of(reached: Reached) -> Color {
   :firebreak   => 0x08183c
 }
 
-pub const firebreak: Color = 0x3d7fc1
+// It's pale, so that a thin line of it shows against any fuel.
+pub const firebreak: Color = 0xc4e4ff
 pub const burned: Color = 0x2e2927
 
 // From the newest to the oldest.
