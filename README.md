@@ -40,7 +40,7 @@ Hour 3
 ```
 Here `.` is unburned, `*` is burning, `x` is burned and `#` is a firebreak.
 
-For a page that shows why a wind shift matters, run `stet build demo/main.stet -o tmp/demo && tmp/demo > tmp/wind-shift.html`. demo/picture.stet shows how to draw a frame as SVG.
+For a page that shows why a wind shift matters, run `stet build demo/main.stet -o tmp/demo && tmp/demo > tmp/wind-shift.html`.
 
 ## Calls
 | Call | What it does |
