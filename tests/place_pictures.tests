@@ -33,6 +33,17 @@ test "a place is outlined and named exactly, on either kind of picture" {
   expect picture.unreadable_line() is none
 }
 
+test "a name is just outside the map if its place is at the edge, and otherwise just above it" {
+  places = [place("Shore", (3, 8), (5, 8)), place("Camp", (20, 4), (22, 6))]
+  picture = svg.parse(draw_comparison(meadow.compared(places), 3, :english))
+  (left, top, cell) = picture.map_position()
+  spots = picture.in_part("tag", "text").map(tag => {
+    (((tag.number("x") - left) / cell).floor(), ((tag.number("y") - top) / cell).floor())
+  })
+
+  expect spots == [(4.0, 10.0), (21.0, 3.0)]
+}
+
 test "when a name is too long for the map, the places are numbered and listed" {
   long = "Saint-Louis-du-Ha! Ha! et  Sainte-Madeleine-de-la-Rivière-Madeleine"
   places = [place("Camp", (20, 4), (22, 6)), place(long, (0, 0), (0, 0))]

@@ -60,12 +60,21 @@ fn tags_around(outline: Bounds, line: Line) -> [Tag; 4] {
   ]
 }
 
-// A tag for each outline, or none where it would cover an earlier tag or cross an outline.
-fn tags_for(outlines: [Bounds], lines: [Line]) -> List<Tag?> {
+// A tag for each outline, or none where it would cover an earlier tag or cross an outline. It's off
+// the map if it can be, so that it hides no cells.
+fn tags_for(area: Area, outlines: [Bounds], lines: [Line]) -> List<Tag?> {
+  cells = Bounds {
+    left: area.left,
+    top: area.top,
+    right: area.x(area.columns),
+    bottom: area.y(area.rows),
+  }
+
   var taken = List<Bounds>(), tags = List<Tag?>()
   for i, line in lines {
     choices: List<Tag> = if line.width > widest_tag { [] } else { tags_around(outlines[i], line) }
-    tag = choices.first_where(choice => is_free(choice.bounds, taken, outlines))
+    free = choices.filter(choice => is_free(choice.bounds, taken, outlines))
+    tag = free.first_where(choice => not choice.bounds.meets(cells)) else free.first()
     if tag is some(found) { taken.push(found.bounds) }
     tags.push(tag)
   }
@@ -85,11 +94,11 @@ pub fn draw_places(edit page: Sheet, area: Area, places: [Place]) {
   outlines = places.map(place => outline_of(place, area))
   page.part("outlines", (edit part) => draw_outlines(edit part, outlines), " fill=\"none\"")
 
-  names = tags_for(outlines, places.map(place => line_of(place.name))).filter_map(tag => tag)
+  names = tags_for(area, outlines, places.map(place => line_of(place.name))).filter_map(tag => tag)
   if names.size == places.size { return draw_tags(edit page, names) }
 
   numbers = List.filled_by(places.size, i => line_of("{i + 1}"))
-  draw_tags(edit page, numbered(edit page, outlines, numbers))
+  draw_tags(edit page, numbered(edit page, area, outlines, numbers))
   indent = sheet.left + numbers[numbers.size - 1].width + 8.0
   for i, place in places {
     page.part("key", (edit part) => {
@@ -97,13 +106,15 @@ pub fn draw_places(edit page: Sheet, area: Area, places: [Place]) {
       part.write(place.name, indent)
     })
   }
+
+  page.y += 2.0 * gap
 }
 
 // A number with no room beside its outline goes in a row below the map, with a line that leads to
 // it.
-fn numbered(edit page: Sheet, outlines: [Bounds], numbers: [Line]) -> List<Tag> {
+fn numbered(edit page: Sheet, area: Area, outlines: [Bounds], numbers: [Line]) -> List<Tag> {
   var tags = List<Tag>(), left = sheet.right
-  for i, beside in tags_for(outlines, numbers) {
+  for i, beside in tags_for(area, outlines, numbers) {
     if beside is some(tag) {
       tags.push(tag)
       continue
