@@ -6,15 +6,7 @@
 
 import wildfire { illustrate, to_json }
 import ../tests/explainer
-
-// Adds up the time that each part of the work takes.
-type Stopwatch { last: MonotonicTime, parts: Map<Text, Duration> = Map() }
-
-fn Stopwatch.lap(edit self, part: Str) {
-  now = Clock.monotonic()
-  @parts.get_or_insert(part, 0s) += now - @last
-  @last = now
-}
+import ./stopwatch { Stopwatch }
 
 fn main() -> u8 {
   rounds = Env.args().get(0)?.to_int() else 0
@@ -45,6 +37,6 @@ fn main() -> u8 {
     }
   }
 
-  for part, time in watch.parts { Log.line("{part}: {time.micros() / rounds} us a round") }
+  watch.log(rounds)
   0
 }

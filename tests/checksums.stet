@@ -3,7 +3,7 @@
 
 import crc
 import random
-import wildfire { illustrate, to_json }
+import wildfire { comparison_to_json, illustrate, to_json }
 import ./hills
 import ./stories { Story }
 
@@ -12,6 +12,14 @@ fn print_checksums(story: Story) {
   var of_frames: u32 = 0
   for frame in drawn.frames() { of_frames = crc.crc32(of_frames, "{frame} {frame.counts}") }
   Console.print("JSON {crc.crc32(0, to_json(drawn))}, frames {of_frames}")
+
+  compared = story.compared_with(story.turned_after(1), story.any_places(0, 3))
+  var of_compared = crc.crc32(0, comparison_to_json(compared))
+  for frame in compared.frames() {
+    of_compared = crc.crc32(of_compared, "{frame} {frame.counts}")
+  }
+
+  Console.print("comparison {of_compared}")
 }
 
 fn main() {

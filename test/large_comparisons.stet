@@ -1,0 +1,59 @@
+// Tries comparisons and pictures that are too large for the ordinary tests.
+
+import wildfire {
+  Fuel, Ground, NamedWinds, Place, Spot, Terrain, Wind, compare, comparison_to_json,
+  draw_comparison, draw_story,
+}
+import ../tests/plain_json
+import ../tests/prairie
+import ../tests/svg
+
+data Mismatch { what: Text }
+
+// Every picture of a million cells is small, and those of one hour are read back.
+fn check_the_prairie() {
+  land = prairie.land()
+  compared = compare(land, prairie.ignitions, prairie.holds, prairie.turns, prairie.places)
+  if comparison_to_json(compared) != plain_json.comparison_to_json(compared) {
+    fail Mismatch { what: "the plain JSON of the prairie's comparison" }
+  }
+
+  for hour in 0..=48 {
+    both = draw_comparison(compared, hour, :english)
+    turned = draw_story(land, compared.second, hour, :french, prairie.places)
+    steady = draw_story(land, compared.first, hour, :french)
+    if [both.size, turned.size, steady.size].any(size => size >= 500_000) {
+      fail Mismatch { what: "pictures of under 500 KB, at hour {hour}" }
+    }
+
+    if hour == 40
+        and (svg.parse(both).rows(1000, 1000, ".12=#") != compared.frame(hour).rows()
+          or svg.parse(turned).rows(1000, 1000, ".*x#") != compared.second.frame(hour).rows()) {
+      fail Mismatch { what: "the cells in the prairie's pictures" }
+    }
+  }
+}
+
+// The longest stories that are allowed, which part ways at the very end. The last cell that the
+// fire reaches in calm air is the 415th.
+fn check_a_comparison_of_a_million_hours() {
+  land = Terrain(420, 1, 1000, _ => Ground { cover: :fuel(Fuel { calm_rate: 1, wind_gain: 1000 }) })
+  calm = NamedWinds { name: "Calm", winds: List.filled(1_000_000, Wind { from: :w, kmh: 0 }) }
+  var gust = copy calm
+  gust.winds[999_999].kmh = 29
+  end = Place { name: "End", from: Spot { x: 419, y: 0 }, to: Spot { x: 419, y: 0 } }
+  compared = compare(land, [Spot { x: 0, y: 0 }], calm, gust, [end])
+  picture = svg.parse(draw_comparison(compared, 1_000_000, :french))
+  if picture.rows(420, 1, ".12=#") != ["=".repeat(415) + "22222"]
+      or picture.unreadable_line() is not none
+      or compared.frame(999_999).counts.second_only != 0
+      or compared.places[0].in_first is not none
+      or (compared.places[0].in_second else 0s) <= 1h * 999_999 {
+    fail Mismatch { what: "a gust in the millionth hour" }
+  }
+}
+
+fn main() {
+  check_the_prairie()
+  check_a_comparison_of_a_million_hours()
+}
