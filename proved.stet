@@ -99,3 +99,48 @@ pub proof fn frames_follow_the_arrivals(
       == model.Life { arrival: story.arrivals.seconds[i], burn_time }.state(hour)
   }
 }
+
+// Nothing is in one story only until the winds have differed.
+pub proof fn stories_agree_until_their_winds_differ(
+  land: Terrain,
+  ignitions: [Spot],
+  first: wildfire.NamedWinds,
+  second: wildfire.NamedWinds,
+  places: [wildfire.Place],
+  hour: illustration.Hour,
+) {
+  require hour <= first.winds.size, hour <= second.winds.size
+  require first.winds[..hour] == second.winds[..hour]
+  claim if wildfire.compare(land, ignitions, first, second, places) returns compared
+      and compared.frame(hour) returns drawn {
+    drawn.counts.first_only == 0 and drawn.counts.second_only == 0
+  }
+
+  a = Story { land, ignitions, winds: first.winds }
+  b = Story { land, ignitions, winds: second.winds }
+  prove every i in 0..land.cells.size { a.lives()[i].state(hour) == b.lives()[i].state(hour) } by {
+    (x, y) = (i % land.width, i / land.width)
+    model.life_at(a, x, y)
+    model.life_at(b, x, y)
+    model.later_winds_change_nothing(a, b, hour, x, y, hour * 3600)
+    model.arrivals_stay(a, x, y, hour * 3600, a.end())
+    model.arrivals_stay(b, x, y, hour * 3600, b.end())
+  }
+
+  if wildfire.compare(land, ignitions, first, second, places) returns compared
+      and compared.frame(hour) returns drawn {
+    prove every i in 0..land.cells.size {
+      compared.first.state(i, hour) == a.lives()[i].state(hour)
+    }
+
+    prove every i in 0..land.cells.size {
+      compared.second.state(i, hour) == b.lives()[i].state(hour)
+    }
+
+    prove every i in 0..drawn.cells.size {
+      compared.first.state(i, hour) == compared.second.state(i, hour)
+    }
+
+    prove every reached in drawn.cells { reached is not :first_only | :second_only }
+  }
+}

@@ -8,6 +8,17 @@ import ./terrain { CellMeters, Side, Spot }
 // Which of the stories have reached a cell, so that it's burning or burned.
 pub type Reached = firebreak | neither | both | first_only | second_only
 
+// Whether a cell is of this kind, given its state in each story.
+pub spec fn Reached.is_of(self, first: State, second: State) -> Bool {
+  match self {
+    :firebreak => first is :firebreak and second is :firebreak
+    :neither => first is :unburned and second is :unburned
+    :both => first is :burning | :burned and second is :burning | :burned
+    :first_only => first is :burning | :burned and second is :unburned
+    :second_only => first is :unburned and second is :burning | :burned
+  }
+}
+
 inline fn reached_of(first: State, second: State) -> Reached {
   if first is :firebreak { return :firebreak }
   if first is :unburned {
@@ -30,6 +41,15 @@ inline fn mark_of(reached: Reached) -> Ascii {
 // An amount for each kind of cell but firebreaks.
 pub data Totals { neither: Size, both: Size, first_only: Size, second_only: Size }
 
+pub spec fn Totals.are_of(self, cells: [Reached], per_cell: Int) -> Bool {
+  @neither == cells.count(reached => reached is :neither) * per_cell
+    and @both == cells.count(reached => reached is :both) * per_cell
+    and @first_only == cells.count(reached => reached is :first_only) * per_cell
+    and @second_only == cells.count(reached => reached is :second_only) * per_cell
+}
+
+pub spec fn Totals.sum(self) -> Int { @neither + @both + @first_only + @second_only }
+
 pub type ComparedFrame {
   pub readonly label: Text,
   // The number of hours since the start.
@@ -45,6 +65,17 @@ pub type ComparedFrame {
 
 pub simd fn overlay(first: Frame, second: Frame, cell_meters: CellMeters) -> ComparedFrame {
   require first.cells.size == second.cells.size
+  proved require every i, state in first.cells {
+    (state is :firebreak) == (second.cells[i] is :firebreak)
+  }
+
+  claim result.hour == first.hour and result.width == first.width and result.height == first.height
+  claim every i, reached in result.cells { reached.is_of(first.cells[i], second.cells[i]) }
+  claim result.counts.are_of(result.cells, 1)
+  claim result.square_meters.are_of(result.cells, cell_meters * cell_meters)
+  claim if first.counts.are_of(first.cells) {
+    result.counts.sum() == first.counts.unburned + first.counts.burning + first.counts.burned
+  }
 
   simd512.enable()
   cells = List.filled_by(first.cells.size, i => reached_of(first.cells[i], second.cells[i]))

@@ -22,6 +22,12 @@ pub type Comparison {
   pub readonly places: List<PlaceReport>,
 } where first.hours == hours and second.hours == hours
   claim @label == notice
+  // The stories are on the same ground.
+  claim @first.arrivals.width == @second.arrivals.width
+    and @first.arrivals.height == @second.arrivals.height
+    and @first.cell_meters == @second.cell_meters
+    and @first.burnable == @second.burnable
+  claim every i in 0..@first.arrivals.seconds.size { @first.can_burn(i) == @second.can_burn(i) }
 
 pub fn compare(
   land: Terrain,
@@ -30,6 +36,50 @@ pub fn compare(
   second: NamedWinds,
   places: [Place],
 ) -> Comparison fails Refusal {
+  // Each story is exactly as it would be alone, whatever the places.
+  claim if succeeds {
+    illustrate(land, ignitions, first.winds) returns alone and identical(result.first, alone)
+  }
+
+  claim if succeeds {
+    illustrate(land, ignitions, second.winds) returns alone and identical(result.second, alone)
+  }
+
+  claim if succeeds {
+    result.first_name == first.name and result.second_name == second.name
+  }
+
+  claim if succeeds {
+    result.places.size == places.size and every i, report in result.places {
+      report.place == places[i]
+        and places[i].is_reached_at(report.in_first, land, result.first.arrivals)
+        and places[i].is_reached_at(report.in_second, land, result.second.arrivals)
+    }
+  }
+
+  // It refuses these comparisons, and no others.
+  claim succeeds
+    == (first.winds.size == second.winds.size
+      and (every place in places { land.has(place.from) and land.has(place.to) })
+      and illustrate(land, ignitions, first.winds) returns _
+      and illustrate(land, ignitions, second.winds) returns _)
+
+  // A refusal names the place or the story that's at fault.
+  claim if fails Refusal(refusal) {
+    match refusal {
+      :different_lengths(winds) => winds.first == first.winds.size
+        and winds.second == second.winds.size
+        and winds.first != winds.second
+      :place_off_the_grid(place) =>
+        places.has(place) and not (land.has(place.from) and land.has(place.to))
+      :story_refused(story) => {
+        named = if story.which is :first { first } else { second }
+        story.name == named.name and story.problem.is_true_of(land, ignitions, named.winds)
+      }
+      else => false
+    }
+  }
+
   if first.winds.size != second.winds.size {
     fail :different_lengths(Lengths { first: first.winds.size, second: second.winds.size })
   }
@@ -56,20 +106,39 @@ fn story_of(land: Terrain, ignitions: [Spot], named: NamedWinds, which: Which) -
   }
 }
 
+// Whether a frame agrees with both stories cell by cell, and its counts and areas with its cells.
+pub spec fn Comparison.is_shown_by(self, drawn: ComparedFrame, hour: Int) -> Bool {
+  drawn.hour == hour
+    and drawn.width == @first.arrivals.width
+    and drawn.height == @first.arrivals.height
+    and (every i, reached in drawn.cells {
+      reached.is_of(@first.state(i, hour), @second.state(i, hour))
+    })
+    and drawn.counts.are_of(drawn.cells, 1)
+    and drawn.square_meters.are_of(drawn.cells, @first.cell_meters * @first.cell_meters)
+    and drawn.counts.sum() == @first.burnable
+}
+
 // Which stories have reached each cell after `hour` hours.
 pub fn Comparison.frame(self, hour: Int) -> ComparedFrame fails Refusal {
+  claim succeeds == (0 <= hour <= @hours)
+  claim if succeeds { @is_shown_by(result, hour) }
+
   check_hour(hour, @hours)
   @frame_at(hour)
 }
 
 // A frame for the start, and one for the end of each hour.
 pub fn Comparison.frames(self) -> List<ComparedFrame> {
+  claim result.size == @hours + 1, every hour, drawn in result { @is_shown_by(drawn, hour) }
+
   if @first.is_small() { return List.filled_by(@hours + 1, hour => @frame_at(hour)) }
   parallel.filled_by(@hours + 1, hour => @frame_at(hour))
 }
 
 internal fn Comparison.frame_at(self, hour: Hour) -> ComparedFrame {
   require hour <= @hours
+  claim @is_shown_by(result, hour)
 
   overlay(@first.frame(hour), @second.frame(hour), @first.cell_meters)
 }

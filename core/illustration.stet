@@ -2,7 +2,7 @@
 
 import parallel
 import ./fire { Fire }
-import ./frame { BurnedArea, Frame, burned_area_of, frame_of }
+import ./frame { BurnedArea, Frame, State, burned_area_of, frame_of }
 import ./heat { seconds_per_hour }
 import ./label { notice }
 import ./model { Life, Story }
@@ -94,6 +94,11 @@ pub spec fn Illustration.can_burn(self, i: Int) -> Bool {
   @lives.get(i) is some(life) and life.burn_time > 0
 }
 
+// What the frame for `hour` shows at this index.
+pub spec fn Illustration.state(self, i: Int, hour: Int) -> State {
+  if @lives.get(i) is some(life) { life.state(hour) } else { :firebreak }
+}
+
 pub type Hour = Int where 0 <= it <= max_hours
 
 pub fn illustrate(land: Terrain, ignitions: [Spot], winds: [Wind]) -> Illustration fails Problem {
@@ -162,7 +167,7 @@ pub fn illustrate(land: Terrain, ignitions: [Spot], winds: [Wind]) -> Illustrati
   }
 }
 
-spec fn Problem.is_true_of(self, land: Terrain, ignitions: [Spot], winds: [Wind]) -> Bool {
+internal spec fn Problem.is_true_of(self, land: Terrain, ignitions: [Spot], winds: [Wind]) -> Bool {
   match self {
     :ignition_off_the_grid(spot) => ignitions.has(spot) and not land.has(spot)
     :ignition_on_a_firebreak(spot) => ignitions.has(spot) and land.get(spot)?.cover == :firebreak
@@ -244,6 +249,8 @@ pub fn Illustration.frame(self, hour: Hour) -> Frame {
   claim every i, state in result.cells {
     state == Life { arrival: @arrivals.seconds[i], burn_time: @lives[i].burn_time }.state(hour)
   }
+
+  claim every i, state in result.cells { state == @state(i, hour) }
 
   cells = @timeline.states(@arrivals.seconds, hour)
   proof model.counts_of_states(@timeline.counts[hour], @lives, hour, cells)

@@ -15,6 +15,53 @@ internal fn Place.southeast(self) -> Spot {
   Spot { x: max(@from.x, @to.x), y: max(@from.y, @to.y) }
 }
 
+// Whether a cell is one of the place's, or touches one of them other than at a corner that two
+// firebreak cells close.
+pub spec fn Place.is_touched_by(self, x: Int, y: Int, land: Terrain) -> Bool {
+  any near_y in y - 1..y + 2 {
+    any near_x in x - 1..x + 2 {
+      (@from.x <= near_x <= @to.x or @to.x <= near_x <= @from.x)
+        and (@from.y <= near_y <= @to.y or @to.y <= near_y <= @from.y)
+        and (near_x == x
+          or near_y == y
+          or land.has_fuel_at(near_x, y)
+          or land.has_fuel_at(x, near_y))
+    }
+  }
+}
+
+// Whether one of those cells ignites at `time`, and none before it. With no time, none ever does.
+pub spec fn Place.is_reached_at(self, time: Duration?, land: Terrain, arrivals: Arrivals) -> Bool {
+  second = time?.seconds()
+  @is_first_before(0, land.height, second, land, arrivals)
+    and (second is none or time == Duration.from_seconds(second else 0))
+}
+
+// The same in seconds, of the cells that come before (`end_x`, `end_y`) when the rows are read.
+spec fn Place.is_first_before(
+  self,
+  end_x: Int,
+  end_y: Int,
+  first: Int?,
+  land: Terrain,
+  arrivals: Arrivals,
+) -> Bool {
+  (every y in 0..land.height {
+    every x in 0..land.width {
+      if (y < end_y or y == end_y and x < end_x)
+          and @is_touched_by(x, y, land)
+          and arrivals.second(x, y) is some(second) {
+        first is some(reported) and reported <= second
+      }
+    }
+  })
+    and (first is none or any y in 0..land.height {
+      any x in 0..land.width {
+        @is_touched_by(x, y, land) and arrivals.second(x, y) == first
+      }
+    })
+}
+
 // When each story's fire reaches a place, if it does.
 pub type PlaceReport {
   pub readonly label: Text,
@@ -41,25 +88,38 @@ pub fn report_on(place: Place, land: Terrain, first: Arrivals, second: Arrivals)
 fn time_reached(place: Place, land: Terrain, arrivals: Arrivals) -> Duration? {
   require land.has(place.from), land.has(place.to)
   require arrivals.width == land.width, arrivals.height == land.height
+  claim place.is_reached_at(result, land, arrivals)
 
   (northwest, southeast) = (place.northwest(), place.southeast())
-  var earliest: u32? = none
+  var earliest: Int? = none
   for y in max(northwest.y - 1, 0)..min(southeast.y + 2, land.height) {
+    invariant place.is_first_before(0, y, earliest, land, arrivals)
+
     for x in max(northwest.x - 1, 0)..min(southeast.x + 2, land.width) {
+      invariant place.is_first_before(x, y, earliest, land, arrivals)
+
       second = arrivals.seconds[y * land.width + x] else continue
       if earliest is some(so_far) and so_far <= second { continue }
-      nearest = Spot { x: x.clamp(northwest.x, southeast.x), y: y.clamp(northwest.y, southeast.y) }
-      if not is_closed_corner(land, Spot { x, y }, nearest) { earliest = second }
+      if not is_cut_off(place, Spot { x, y }, land) { earliest = Int(second) }
     }
   }
 
   Duration.from_seconds(try earliest)
 }
 
-// Whether two neighbors meet only at a corner, with a firebreak on each side of it.
-fn is_closed_corner(land: Terrain, a: Spot, b: Spot) -> Bool {
-  a.x != b.x
-    and a.y != b.y
-    and land.get(Spot { x: a.x, y: b.y })?.cover == :firebreak
-    and land.get(Spot { x: b.x, y: a.y })?.cover == :firebreak
+// Whether a spot in or beside a place meets it only at a corner, with a firebreak on each side.
+fn is_cut_off(place: Place, spot: Spot, land: Terrain) -> Bool {
+  spec northwest = place.northwest()
+  spec southeast = place.southeast()
+  proved require land.has(place.from), land.has(place.to), land.has(spot)
+  proved require northwest.x - 1 <= spot.x <= southeast.x + 1,
+    northwest.y - 1 <= spot.y <= southeast.y + 1
+  claim result == not place.is_touched_by(spot.x, spot.y, land)
+
+  nearest_x = spot.x.clamp(place.northwest().x, place.southeast().x)
+  nearest_y = spot.y.clamp(place.northwest().y, place.southeast().y)
+  nearest_x != spot.x
+    and nearest_y != spot.y
+    and land.get(Spot { x: nearest_x, y: spot.y })?.cover == :firebreak
+    and land.get(Spot { x: spot.x, y: nearest_y })?.cover == :firebreak
 }

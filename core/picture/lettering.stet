@@ -60,6 +60,8 @@ pub fn lines_of(text: Str, room: F64) -> List<Line> {
 
 // `text` as the content of an element.
 pub fn escaped(text: Str) -> Text {
+  claim not result.bytes.has('<')
+
   var allowed = "", out = ""
   for c in text.chars {
     allowed.push_char(match c {

@@ -112,6 +112,8 @@ fn could_be_of(land: Terrain, story: Illustration, frame: Frame) -> Bool {
 }
 
 pub fn draw_comparison(compared: Comparison, hour: Int, language: Language) -> Text fails Refusal {
+  claim succeeds == (0 <= hour <= compared.hours)
+
   frame = compared.frame(hour)
   areas = frame.square_meters
   only = Phrase.only.said_in(language)
