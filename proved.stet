@@ -129,18 +129,6 @@ pub proof fn stories_agree_until_their_winds_differ(
 
   if wildfire.compare(land, ignitions, first, second, places) returns compared
       and compared.frame(hour) returns drawn {
-    prove every i in 0..land.cells.size {
-      compared.first.state(i, hour) == a.lives()[i].state(hour)
-    }
-
-    prove every i in 0..land.cells.size {
-      compared.second.state(i, hour) == b.lives()[i].state(hour)
-    }
-
-    prove every i in 0..drawn.cells.size {
-      compared.first.state(i, hour) == compared.second.state(i, hour)
-    }
-
     prove every reached in drawn.cells { reached is not :first_only | :second_only }
   }
 }

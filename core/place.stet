@@ -93,8 +93,6 @@ fn time_reached(place: Place, land: Terrain, arrivals: Arrivals) -> Duration? {
   (northwest, southeast) = (place.northwest(), place.southeast())
   var earliest: Int? = none
   for y in max(northwest.y - 1, 0)..min(southeast.y + 2, land.height) {
-    invariant place.is_first_before(0, y, earliest, land, arrivals)
-
     for x in max(northwest.x - 1, 0)..min(southeast.x + 2, land.width) {
       invariant place.is_first_before(x, y, earliest, land, arrivals)
 
