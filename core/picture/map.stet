@@ -61,11 +61,11 @@ pub fn draw_scale_bar(edit page: Sheet, area: Area, cell_meters: CellMeters, lan
   page.write(words.distance(meters, language), sheet.left + length + 6.0)
 }
 
-// The greatest of 1, 2, 5, 10, 20 and so on that's no more than `most`.
+// 1, 2, 5, 10, 20 and so on, to past the width of any grid.
+const round_lengths: List<Size> = List.filled_by(27, i => [1, 2, 5][i % 3] * 10.pow(i / 3))
+
 fn round_length(most: F64) -> Size {
-  var power = 1
-  while F64(10 * power) <= most { power *= 10 }
-  [5 * power, 2 * power].first_where(length => F64(length) <= most) else power
+  round_lengths.last_where(length => F64(length) <= most) else panic("a bar can be a cell long")
 }
 
 expect [1.0, 1.9, 2.0, 9.9, 10.0, 847.0].map(round_length) == [1, 1, 2, 5, 10, 500]
