@@ -100,6 +100,28 @@ pub proof fn frames_follow_the_arrivals(
   }
 }
 
+// At every hour, a comparison agrees with its two stories' frames, cell by cell, and its four
+// counts total the terrain's burnable cells.
+pub proof fn a_comparison_agrees_with_its_stories(
+  land: Terrain,
+  ignitions: [Spot],
+  first: wildfire.NamedWinds,
+  second: wildfire.NamedWinds,
+  places: [wildfire.Place],
+  hour: illustration.Hour,
+  i: Size,
+) {
+  require hour <= first.winds.size, i < land.cells.size
+  claim if wildfire.compare(land, ignitions, first, second, places) returns compared {
+    compared.frame(hour) returns drawn
+      and drawn.cells[i].is_of(
+        compared.first.frame(hour).cells[i],
+        compared.second.frame(hour).cells[i],
+      )
+      and drawn.counts.sum() == land.cells.count(ground => ground.cover is :fuel(_))
+  }
+}
+
 // Nothing is in one story only until the winds have differed.
 pub proof fn stories_agree_until_their_winds_differ(
   land: Terrain,

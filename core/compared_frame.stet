@@ -65,12 +65,17 @@ pub type ComparedFrame {
 
 pub simd fn overlay(first: Frame, second: Frame, cell_meters: CellMeters) -> ComparedFrame {
   require first.cells.size == second.cells.size
-  proved require every i, state in first.cells {
+
+  // This isn't a `proved require`, which each program that uses the package would have to prove.
+  spec is_same_ground = every i, state in first.cells {
     (state is :firebreak) == (second.cells[i] is :firebreak)
   }
 
   claim result.hour == first.hour and result.width == first.width and result.height == first.height
-  claim every i, reached in result.cells { reached.is_of(first.cells[i], second.cells[i]) }
+  claim if is_same_ground {
+    every i, reached in result.cells { reached.is_of(first.cells[i], second.cells[i]) }
+  }
+
   claim result.counts.are_of(result.cells, 1)
   claim result.square_meters.are_of(result.cells, cell_meters * cell_meters)
   claim if first.counts.are_of(first.cells) {

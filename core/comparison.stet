@@ -22,12 +22,16 @@ pub type Comparison {
   pub readonly places: List<PlaceReport>,
 } where first.hours == hours and second.hours == hours
   claim @label == notice
-  // The stories are on the same ground.
-  claim @first.arrivals.width == @second.arrivals.width
+
+// This is true of every comparison. It isn't a claim on the type, since each program that uses the
+// package has to prove those again, and can't prove this one.
+pub spec fn Comparison.is_on_one_ground(self) -> Bool {
+  @first.arrivals.width == @second.arrivals.width
     and @first.arrivals.height == @second.arrivals.height
     and @first.cell_meters == @second.cell_meters
     and @first.burnable == @second.burnable
-  claim every i in 0..@first.arrivals.seconds.size { @first.can_burn(i) == @second.can_burn(i) }
+    and every i in 0..@first.arrivals.seconds.size { @first.can_burn(i) == @second.can_burn(i) }
+}
 
 pub fn compare(
   land: Terrain,
@@ -45,6 +49,7 @@ pub fn compare(
     illustrate(land, ignitions, second.winds) returns alone and identical(result.second, alone)
   }
 
+  claim if succeeds { result.is_on_one_ground() }
   claim if succeeds {
     result.first_name == first.name and result.second_name == second.name
   }
@@ -87,14 +92,27 @@ pub fn compare(
   check_places(land, places)
   first_story = story_of(land, ignitions, first, :first)
   second_story = story_of(land, ignitions, second, :second)
-  reports = places.map(place => report_on(place, land, first_story.arrivals, second_story.arrivals))
+  comparison_of(land, places, first.name, first_story, second.name, second_story)
+}
+
+// Each program that uses the package proves the claim on Comparison again, and that fails if the
+// function that builds one also calls `illustrate`. So this is apart from `compare`.
+fn comparison_of(
+  land: Terrain,
+  places: [Place],
+  first_name: Str,
+  take first: Illustration,
+  second_name: Str,
+  take second: Illustration,
+) -> Comparison {
+  reports = places.map(place => report_on(place, land, first.arrivals, second.arrivals))
   Comparison {
     label: notice,
-    hours: first_story.hours,
-    first_name: first.name,
-    second_name: second.name,
-    first: first_story,
-    second: second_story,
+    hours: first.hours,
+    first_name,
+    second_name,
+    first,
+    second,
     places: reports,
   }
 }
@@ -122,7 +140,7 @@ pub spec fn Comparison.is_shown_by(self, drawn: ComparedFrame, hour: Int) -> Boo
 // Which stories have reached each cell after `hour` hours.
 pub fn Comparison.frame(self, hour: Int) -> ComparedFrame fails Refusal {
   claim succeeds == (0 <= hour <= @hours)
-  claim if succeeds { @is_shown_by(result, hour) }
+  claim if succeeds and @is_on_one_ground() { @is_shown_by(result, hour) }
 
   check_hour(hour, @hours)
   @frame_at(hour)
@@ -130,7 +148,10 @@ pub fn Comparison.frame(self, hour: Int) -> ComparedFrame fails Refusal {
 
 // A frame for the start, and one for the end of each hour.
 pub fn Comparison.frames(self) -> List<ComparedFrame> {
-  claim result.size == @hours + 1, every hour, drawn in result { @is_shown_by(drawn, hour) }
+  claim result.size == @hours + 1
+  claim if @is_on_one_ground() {
+    every hour, drawn in result { @is_shown_by(drawn, hour) }
+  }
 
   if @first.is_small() { return List.filled_by(@hours + 1, hour => @frame_at(hour)) }
   parallel.filled_by(@hours + 1, hour => @frame_at(hour))
@@ -138,7 +159,7 @@ pub fn Comparison.frames(self) -> List<ComparedFrame> {
 
 internal fn Comparison.frame_at(self, hour: Hour) -> ComparedFrame {
   require hour <= @hours
-  claim @is_shown_by(result, hour)
+  claim if @is_on_one_ground() { @is_shown_by(result, hour) }
 
   overlay(@first.frame(hour), @second.frame(hour), @first.cell_meters)
 }

@@ -107,11 +107,9 @@ fn time_reached(place: Place, land: Terrain, arrivals: Arrivals) -> Duration? {
 
 // Whether a spot in or beside a place meets it only at a corner, with a firebreak on each side.
 fn is_cut_off(place: Place, spot: Spot, land: Terrain) -> Bool {
-  spec northwest = place.northwest()
-  spec southeast = place.southeast()
-  proved require land.has(place.from), land.has(place.to), land.has(spot)
-  proved require northwest.x - 1 <= spot.x <= southeast.x + 1,
-    northwest.y - 1 <= spot.y <= southeast.y + 1
+  require land.has(place.from), land.has(place.to), land.has(spot)
+  require place.northwest().x - 1 <= spot.x <= place.southeast().x + 1
+  require place.northwest().y - 1 <= spot.y <= place.southeast().y + 1
   claim result == not place.is_touched_by(spot.x, spot.y, land)
 
   nearest_x = spot.x.clamp(place.northwest().x, place.southeast().x)
