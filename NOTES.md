@@ -31,7 +31,5 @@
 - With no ignitions nothing burns, and with no winds there's only the frame for hour 0. An ignition may be listed twice.
 - A comparison checks its lists' lengths, then its places in order, then its first story and its second. So a fault that both stories share, such as a bad ignition, is reported of the first.
 - Names may be empty, or the same as each other.
-- A negative hour is refused, like one past the end.
-- A story's picture is refused with a terrain of another size, or with other firebreaks.
 - Two fuels are different if any of their numbers is. The slowest in calm air is darkest, and a terrain's shades are the same at every hour. A flame's color goes by its age alone, and is the same in every picture.
 - A character that SVG can't hold, such as most control characters, is drawn as U+FFFD. A tab or a line break in a name is drawn as a space.

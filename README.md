@@ -1,6 +1,6 @@
 # wildfire
 
-A Stet package that spreads fire across made-up terrain, for pages that explain how fires move. Give it fuels, slopes, firebreaks and a wind for each hour, and it returns hourly frames, arrival times and burned areas. **Its results are illustrations, and never forecasts,** and each has a `label` that says so in English and French. Show that label beside whatever you draw.
+A Stet package that spreads fire across made-up terrain, for pages that explain how fires move. Give it fuels, slopes, firebreaks and a wind for each hour, and it returns hourly frames, arrival times and burned areas. It also compares two lists of winds, and draws any hour as SVG. **Its results are illustrations, and never forecasts,** and each has a `label` that says so in English and French. The pictures carry it. Show it beside whatever you draw yourself.
 
 Add it to a program with `stet add path/to/this/folder local/wildfire`.
 
@@ -40,6 +40,42 @@ Hour 3
 ```
 Here `.` is unburned, `*` is burning, `x` is burned and `#` is a firebreak.
 
+## Comparing, and drawing
+With the same `land` and `west`:
+
+```stet
+holds = NamedWinds { name: "Holds", winds: [west, west, west] }
+turns = NamedWinds { name: "Turns", winds: [west, west, Wind { from: :n, kmh: 20 }] }
+farm = Place { name: "Farm", from: Spot { x: 1, y: 7 }, to: Spot { x: 0, y: 6 } }
+compared = compare(land, [Spot { x: 2, y: 2 }], holds, turns, [farm])
+
+Console.print("{compared.frame(3)}")
+if compared.places[0].sooner_by() is some(time) { Console.print("{time} sooner at the farm") }
+io.save("difference.svg", draw_comparison(compared, 3, :english))
+io.save("virage.svg", draw_story(land, compared.second, 3, :french, [farm]))
+```
+```text
+Illustration, not a forecast / Illustration, pas une prévision
+Hour 3
+.==========1111.#.......
+2===========111#........
+============11#.........
+2===========1#..........
+2===========#...........
+22=========#............
+222=======#.............
+222222222#..............
+.2222222#...............
+1936s sooner at the farm
+```
+Here the fire has reached `=` in both stories, `1` or `2` in that one only, and `.` in neither. A cell is reached once it's burning or burned.
+
+**A place** is a rectangle, which includes both of its corners and may hold firebreaks. Fire reaches it when one of its cells, or a cell touching it, ignites. A corner counts unless two firebreak cells close it.
+
+**A picture** has the map, any places, the hour, the wind of the hour just ended, a scale bar, a legend with areas, the label and a description for screen readers. It fills the width that it's given, and its text is 13 pixels high when that's 360. A story's map has up to 133 shades for its fuels, and flames that fade with age. Places are named on the map if all of their names fit, and are otherwise numbered and listed below it.
+
+A picture is `Text`, since a package that made it as `Html` would have to be trusted. Save it as a file, or put it in a page with `markup.any_html`, as the demo does. Names are escaped for you. It has no ids, classes or styles, so several can share a page.
+
 For a page that shows why a wind shift matters, run `stet build demo/main.stet -o tmp/demo && tmp/demo > tmp/wind-shift.html`.
 
 ## Calls
@@ -49,9 +85,16 @@ For a page that shows why a wind shift matters, run `stet build demo/main.stet -
 | `land.cut_firebreak(from, to)` | Clears a straight line that fire can't cross. |
 | `illustrate(land, ignitions, winds)` | Lights the ignitions, and burns for an hour under each wind. A wind is named for which of the 16 compass points it comes from. |
 | `story.frames()`, `story.frame(hour)` | The cells and their counts, at the start and after each hour. An hour past `story.hours` panics. |
+| `story.winds` | The winds that it was given. |
 | `story.arrivals` | The second at which each cell ignited, if it did. |
 | `story.burned_areas()` | The area that the fire has reached in each frame, including what's still burning. |
 | `to_json(story)` | All three, as below. Cells go row by row from the north. |
+| `compare(land, ignitions, first, second, places)` | Tells the story under each of two `NamedWinds`. They're in `compared.first` and `compared.second`. `places` may be left out. |
+| `compared.frames()`, `compared.frame(hour)` | Which stories have reached each cell, with the `counts` and `square_meters` of `neither`, `both`, `first_only` and `second_only`. |
+| `compared.places` | For each place, when it's reached `in_first` and `in_second`, if ever. If it is in both, `sooner_by()` is how much sooner the second is, and negative if that's later. |
+| `comparison_to_json(compared)` | All of the comparison, as below. |
+| `draw_comparison(compared, hour, language)` | A picture of the comparison and its places, in `:english` or `:french`. |
+| `draw_story(land, story, hour, language, places)` | A picture of any story. Pass the terrain that it was told on, since a story doesn't keep the fuels. `places` may be left out. |
 
 ```text
 {"label", "width", "height", "cell_meters", "burnable",
@@ -59,8 +102,19 @@ For a page that shows why a wind shift matters, run `stet build demo/main.stet -
  "arrivals": {"label", "seconds": [0, 2393, null, …]},
  "burned_areas": [{"label", "hour", "square_meters", "still_burning_square_meters"}, …]}
 ```
+A comparison's JSON holds one of those for each story:
+```text
+{"label", "width", "height", "cell_meters", "burnable",
+ "first": {"label", "name", "winds": [{"from": "wnw", "kmh"}, …], "story"}, "second": the same,
+ "frames": [{"label", "hour", "counts": {"neither", "both", "first_only", "second_only"},
+             "square_meters": the same four, "rows": ["=1.", "2##"]}, …],
+ "places": [{"label", "name", "from": {"x", "y"}, "to": {"x", "y"},
+             "seconds": {"in_first", "in_second", "sooner_by"}, each a number or null}, …]}
+```
 
 `illustrate` fails with a `Problem` if an ignition is off the grid or on a firebreak, if there are over a million winds, or if a fuel's rate in the strongest wind is over 30 km/h or would cross a cell in under 5 seconds. The other limits are types, such as `Side` (1 to 65,535 cells), `CellMeters` (1 to 1,000) and `Elevation` (10 km up or down). A number outside one panics, so check outside input with the type's `of`, as in `Side.of(n)`.
+
+Comparisons and pictures fail with a `Refusal`: for lists of winds of different lengths, a place with a corner off the grid, an hour that the story doesn't have, or either story's `Problem`. It names the place or the story. `draw_story` also refuses a terrain whose size or firebreaks aren't the story's, but can't tell if only its fuels differ.
 
 ## How the fire moves
 Each second, a cell gathers heat from those of its eight neighbors that are burning. It ignites when it has enough, and burns until its fuel is used up.
@@ -85,6 +139,8 @@ These times are for an EPYC with AVX-512. Without that, spreading takes about 40
 
 The first three are from `stet build bench/main.stet -o tmp/bench && tmp/bench 1000 24`, and their memory includes the terrain and every frame. The last is a round of `stet build bench/explainer.stet -o tmp/explainer && tmp/explainer 40`.
 
+On 1,000 by 1,000 cells of one fuel for 48 hours, a comparison and all its frames take 71 ms on four cores, as do the two stories and their frames. Its JSON takes 100 ms, and is 160 MB. Its picture takes 3 ms and 60 KB, and a story's 15 ms and 160 KB. Those are from `stet build bench/comparison.stet -o tmp/comparison && tmp/comparison 30`. A picture takes about 18 bytes for each run of one color in a row, so a large terrain whose fuel changes at every cell takes megabytes.
+
 For each cell, a terrain takes 12 bytes and a story 10, or 12 if it's over 253 hours. Each frame takes one more, and so does each frame in the JSON. While it runs, `illustrate` needs about 30 bytes for each cell of the area that the fire reaches. That's counted in whole tiles of 128 by 64 cells, so a thin grid or scattered ignitions need more: up to 230 MB for 1 by 65,535.
 
 ## What's proved, and what's tested
@@ -97,18 +153,24 @@ These are proved for every terrain, set of ignitions and list of winds:
 - **Each frame shows each cell as its arrival time and its fuel say,** however long the story is. `frames()` has the frame for each hour, at the terrain's size.
 - **There's one burned area for each frame,** with its hour, the area of its burning and burned cells, and the area of those that are still burning.
 - **`cut_firebreak` leaves no gap.** It clears a chain of touching cells from one end to the other, and changes nothing else.
-- Every illustration, frame, set of arrival times and burned area has the label.
+- **A comparison holds both stories exactly as they'd be alone,** whatever its places.
+- **A comparison agrees with its two stories, cell by cell.** Its four counts and areas are those of its cells, the counts total the burnable cells, and nothing is in one story only until the winds have differed.
+- **Each place is reported in order, with the first second at which fire touches it** in each story, or with none if it never does.
+- Every illustration, frame, set of arrival times, burned area, comparison, compared frame and report on a place has the label.
 - `illustrate` fails with a `Problem` in the cases listed above, and in no others. The spot and the rate that it names are really at fault.
+- `compare` fails in the cases listed above, and in no others, and the place or the story that it names is really at fault. A comparison's frames and pictures are refused for just the hours that it doesn't have.
 - The function that writes a frame's rows for the JSON writes the marks of that frame's cells.
 
-proved.stet states the rules on spreading, core/illustration.stet those on the results, and tests/proofs/plain.stet the match. They go by way of core/model.stet, which says what a fire does in each second. The lemmas are in core/plot.stet and core/proofs/. A program that uses the package proves part of this again, which adds about half a minute to its first `stet prove`.
+proved.stet states the rules on spreading, core/illustration.stet, core/comparison.stet and core/place.stet those on the results, and tests/proofs/plain.stet the match. They go by way of core/model.stet, which says what a fire does in each second. The lemmas are in core/plot.stet and core/proofs/. A program that uses the package proves part of this again, which adds about half a minute to its first `stet prove`. slow/as_a_caller.sh tests that it passes.
 
 Where the proofs stop:
-- **They're about calls that return.** It's only tested that a story which is accepted finishes, and doesn't panic. Indexes, sums and limits that aren't proved safe are checked at run time.
+- **They're about calls that return.** It's only tested that a story, a comparison or a picture which is accepted finishes, and doesn't panic. Indexes, sums and limits that aren't proved safe are checked at run time.
 - **They take a parallel loop to give what a plain one would,** as Stet promises. test/cores.sh tests that the built package gives the same answers on 1, 2, 3, 4 and 16 cores.
 - **They don't say that the model is a good one.** It's only tested that a front moves at the rate that was given, that a wind blows from the point that it's named for, and that wind and slope speed a front as described above.
 
 These are only tested too:
-- The rest of the JSON, against the standard encoder. That's its labels, its numbers, and where each frame's rows go.
+- **What's in a picture.** Tests read the SVG back, and check every cell's color, the label, the winds, the scale bar, the outlines and the names. They check that text is inside the picture by the widths of DejaVu Sans. No test uses a browser.
+- What `draw_story` refuses, `sooner_by()`, and a comparison's JSON.
+- The rest of a story's JSON, against the standard encoder. That's its labels, its numbers, and where each frame's rows go.
 - Making a terrain, and that a firebreak's line is straight.
-- The words of a `Problem`, `hectares()`, and reading a frame by `at` or `rows`, or as text.
+- The words of a `Problem` or a `Refusal`, `hectares()`, and reading a frame by `at` or `rows`, or as text.
