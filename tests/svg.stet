@@ -139,7 +139,8 @@ pub fn Picture.rows(self, width: Int, height: Int, marks: Str) -> List<Text> {
       row => row
         .map(color => {
           line = swatches.find_where(colors => colors.has(color)) else fail Malformed { at: color }
-          marks[line..line + 1]
+          marks.slice(line, line + 1)
+            else fail Malformed { at: "a line of the legend with no mark" }
         })
         .join("")
     )
@@ -170,7 +171,7 @@ pub fn Picture.map_position(self) -> (F64, F64, F64) {
 pub fn lightness(color: Str) -> F64 {
   var luminance = 0.0
   for i, weight in [0.2126, 0.7152, 0.0722] {
-    level = color[1 + 2 * i..3 + 2 * i].parse_digits(16) else fail Malformed { at: color }
+    level = color.slice(1 + 2 * i, 3 + 2 * i)?.parse_digits(16) else fail Malformed { at: color }
     luminance += weight * (F64(level) / 255.0).pow(2.2)
   }
 
