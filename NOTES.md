@@ -1,8 +1,7 @@
 # Notes
 
 ## Open questions about the spec
-- **Should `story.frame(hour)` refuse an hour past the end?** It still panics, since a refusal would change a call that pages already make. A comparison's frames and all pictures refuse one.
-- **Should a calm wind show its compass point?** It doesn't, since calm air comes from nowhere. A picture says "Calm, 0 km/h".
+- **May a picture that's short of room lose its label?** The ticket on heights leaves out what's below the map from the bottom up, and the label is at the bottom. But rules 6 and 12 say that every picture carries it, so it's never left out. The least height includes the label, which makes it 42 pixels more than the hour, the winds and the smallest map would need.
 
 ## Rules that must always hold
 1. A cell ignites only beside a burning one, unless the caller lit it.
@@ -17,6 +16,8 @@
 10. A comparison holds each story exactly as it would be alone, whatever its places, and agrees with the two cell by cell.
 11. A comparison's four counts total the burnable cells, and nothing is in one story only until the winds have differed.
 12. A picture shows every cell as its frame or comparison has it, and carries the label.
+13. A picture that's given a height is exactly that tall, and nothing in it is cut off.
+14. Given the same height, language and places, a picture's map stays put from one hour to the next.
 
 ## Other rules
 - Only the caller's ignitions start a fire, all at hour 0.
@@ -33,3 +34,8 @@
 - Names may be empty, or the same as each other.
 - Two fuels are different if any of their numbers is. The slowest in calm air is darkest, and a terrain's shades are the same at every hour. A flame's color goes by its age alone, and is the same in every picture.
 - A character that SVG can't hold, such as most control characters, is drawn as U+FFFD. A tab or a line break in a name is drawn as a space.
+- A calm wind has no compass point. A picture says "Calm, 0 km/h".
+- Given a height, the map is sized for the hour whose legend is tallest, so other hours may have room to spare. A map that shrinks is the tallest whole number of pixels at which everything fits.
+- Given a height, hour 0 leaves the winds' room blank, unless there are no winds at all. So the least height is the same at every hour.
+- The items that can be left out are, from the bottom up: each entry of the legend, the scale bar, each place in the list of names, and each row of numbers that had no room on the map, with their leading lines. Each hour leaves out only what it must, and the map doesn't grow back into the room that's freed.
+- A picture's height is checked last, after its hour, terrain and places.
