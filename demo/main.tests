@@ -1,3 +1,5 @@
+import crc
+
 fn burned_spots(story: Illustration) -> List<Spot> {
   width = story.arrivals.width
   spots = List.filled_by(story.arrivals.seconds.size, i => Spot { x: i % width, y: i / width })
@@ -35,4 +37,13 @@ test "the page leads with the comparison, and every picture has the label" {
   expect pictures.size == 10
   expect pictures[0].contains("Hour 8") and pictures[0].contains("Only in: The wind turns")
   expect pictures.all(picture => picture.contains("Illustration, not a forecast"))
+}
+
+test "the pictures, which are given no height, haven't changed by a byte" {
+  var checksum: u32 = 0
+  for rest in page().text().split_text("<svg ").list()[1..] {
+    checksum = crc.crc32(checksum, rest.cut_text("</svg>").0)
+  }
+
+  expect checksum == 2_507_655_149
 }
