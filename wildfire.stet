@@ -59,6 +59,7 @@ pub type Lengths = refusal.Lengths
 pub type RefusedStory = refusal.RefusedStory
 pub type Which = refusal.Which
 pub type NoSuchHour = refusal.NoSuchHour
+pub type TooShort = refusal.TooShort
 
 // Lights the cells at `ignitions`, and lets the fire run for an hour under each of `winds` in turn.
 pub fn illustrate(land: Terrain, ignitions: [Spot], winds: [Wind]) -> Illustration fails Problem {
@@ -84,18 +85,25 @@ pub fn compare(
 pub fn comparison_to_json(compared: Comparison) -> Text { comparison_data.to_json(compared) }
 
 // A story's map after `hour` hours, as SVG that stands alone or goes in a page. `land` is the
-// terrain that it was told on, whose fuels are shaded.
+// terrain that it was told on, whose fuels are shaded. Given a `height`, in pixels when it's 360
+// wide, the picture is exactly that tall, and its map is in the same position at every hour.
 pub fn draw_story(
   land: Terrain,
   story: Illustration,
   hour: Int,
   language: Language,
   places: [Place] = [],
+  height: Int? = none,
 ) -> Text fails Refusal {
-  picture.draw_story(land, story, hour, language, places)
+  picture.draw_story(land, story, hour, language, places, height)
 }
 
-// A comparison's map after `hour` hours, with its places, as SVG.
-pub fn draw_comparison(compared: Comparison, hour: Int, language: Language) -> Text fails Refusal {
-  picture.draw_comparison(compared, hour, language)
+// A comparison's map after `hour` hours, with its places, as SVG. `height` is as for a story.
+pub fn draw_comparison(
+  compared: Comparison,
+  hour: Int,
+  language: Language,
+  height: Int? = none,
+) -> Text fails Refusal {
+  picture.draw_comparison(compared, hour, language, height)
 }

@@ -10,6 +10,7 @@ pub type Refusal =
   | story_refused(RefusedStory)
   | no_such_hour(NoSuchHour)
   | not_the_storys_terrain
+  | too_short(TooShort)
 
 // The number of winds in each list.
 pub data Lengths { first: Size, second: Size }
@@ -22,6 +23,9 @@ pub data RefusedStory { which: Which, name: Text, problem: Problem }
 
 pub data NoSuchHour { hour: Int, last: Size }
 
+// The height that a picture was given, and the least that would do, in pixels.
+pub data TooShort { height: Int, least: Size }
+
 Refusal is Shown {
   fn text(self) -> Text {
     match self {
@@ -32,6 +36,8 @@ Refusal is Shown {
       :story_refused(story) => "in the {story.which.name} story, \"{story.name}\", {story.problem}"
       :no_such_hour(asked) => "there's no hour {asked.hour}, since the last is {asked.last}"
       :not_the_storys_terrain => "the terrain isn't the one that the story was told on"
+      :too_short(asked) =>
+        "a height of {asked.height} is too short, since the picture needs {asked.least} pixels"
     }
   }
 }

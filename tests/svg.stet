@@ -167,6 +167,12 @@ pub fn Picture.map_position(self) -> (F64, F64, F64) {
   (left, top, cell)
 }
 
+// Its width and its height.
+pub fn Picture.size(self) -> (F64, F64) {
+  [_, _, width, height] = @elements[0].numbers("viewBox") else fail Malformed { at: "the size" }
+  (width, height)
+}
+
 // From 0 for black to 100 for white, in even steps to the eye. This is CIE's L*.
 pub fn lightness(color: Str) -> F64 {
   var luminance = 0.0
@@ -228,7 +234,7 @@ fn extent_of(line: Element) -> Extent {
 // The first line that would be under 12 pixels high in a picture 360 wide, or that leaves the
 // picture or runs into another line.
 pub fn Picture.unreadable_line(self) -> Text? {
-  [_, _, width, height] = @elements[0].numbers("viewBox") else fail Malformed { at: "the size" }
+  (width, height) = @size()
   lines = @named("text")
   extents = lines.map(extent_of)
   for i, it in extents {

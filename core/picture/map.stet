@@ -5,18 +5,25 @@ import ./lettering { line_height }
 import ./sheet { Color, Sheet, hex, px }
 import ./words { Language }
 
+const widest = sheet.whole_pixels(sheet.right - sheet.left)
+
 // A tall grid is drawn narrower than the picture, so that the map fits on a phone's screen.
-const tallest = 440.0
+const tallest = 440
 
 // No cell is drawn wider than this either, so a scale bar is never under a meter.
-const longest_bar = 120.0
+const longest_bar = 120
 
 // Where the map is on the sheet. `cell` is the length of a cell's side.
 pub data Area { left: F64, top: F64, cell: F64, columns: Side, rows: Side }
 
 pub fn area_for(columns: Side, rows: Side, top: F64) -> Area {
-  cell = min(min((sheet.right - sheet.left) / F64(columns), tallest / F64(rows)), longest_bar)
+  cell = min(min(F64(widest) / F64(columns), F64(tallest) / F64(rows)), F64(longest_bar))
   Area { left: (sheet.width - cell * F64(columns)) / 2.0, top, cell, columns, rows }
+}
+
+// The height of that area, rounded up to a whole pixel.
+pub fn full_height(columns: Side, rows: Side) -> Size {
+  min(min((widest * rows).ceil_div(columns), tallest), longest_bar * rows)
 }
 
 // The west edge of a column, and the north edge of a row.
@@ -54,7 +61,7 @@ pub fn draw_cells(edit page: Sheet, area: Area, color_at: fn(Size) -> Color) {
 }
 
 pub fn draw_scale_bar(edit page: Sheet, area: Area, cell_meters: CellMeters, language: Language) {
-  meters = round_length(longest_bar / area.cell * F64(cell_meters))
+  meters = round_length(F64(longest_bar) / area.cell * F64(cell_meters))
   length = F64(meters) / F64(cell_meters) * area.cell
   page.add("<rect x=\"{px(sheet.left)}\" y=\"{px(page.y + line_height / 2.0 - 2.0)}\"")
   page.add(" width=\"{px(length)}\" height=\"4\"/>")

@@ -15,6 +15,7 @@ import ./lettering { line_of }
 import ./map
 import ./place_marks
 import ./sheet { Color, Sheet, hex, px }
+import ./slot { Needs, Slot, slot_for }
 import ./words { Language, Phrase, hectares, wind_words }
 
 // All that a picture shows, apart from its cells.
@@ -42,6 +43,7 @@ pub fn draw_story(
   hour: Int,
   language: Language,
   places: [Place],
+  height: Int?,
 ) -> Text fails Refusal {
   check_hour(hour, story.hours)
   frame = story.frame(hour)
@@ -84,7 +86,14 @@ pub fn draw_story(
     legend,
   }
 
-  scene.draw(i => match frame.cells[i] {
+  slot: Slot? = if height is some(given) {
+    needs = needs_of(story.hours, wind_before(story.hours, story, none), language, places)
+    slot_for(given, needs, frame.width, frame.height)
+  } else {
+    none
+  }
+
+  scene.draw(slot, i => match frame.cells[i] {
     :firebreak => colors.firebreak
     :unburned => {
       :fuel(fuel) = land.cells[i].cover else panic("an unburned cell has fuel")
@@ -111,8 +120,10 @@ fn could_be_of(land: Terrain, story: Illustration, frame: Frame) -> Bool {
   true
 }
 
-pub fn draw_comparison(compared: Comparison, hour: Int, language: Language) -> Text fails Refusal {
-  claim succeeds == (0 <= hour <= compared.hours)
+pub fn draw_comparison(compared: Comparison, hour: Int, language: Language, height: Int?) -> Text
+    fails Refusal {
+  claim if height is none { succeeds == (0 <= hour <= compared.hours) }
+  claim (fails :no_such_hour(_)) == not (0 <= hour <= compared.hours)
 
   frame = compared.frame(hour)
   areas = frame.square_meters
@@ -134,13 +145,24 @@ pub fn draw_comparison(compared: Comparison, hour: Int, language: Language) -> T
     width: frame.width,
     height: frame.height,
     cell_meters: compared.first.cell_meters,
-    winds: wind_before(hour, compared.first, compared.first_name)
-      + wind_before(hour, compared.second, compared.second_name),
+    winds: winds_before(hour, compared),
     places: compared.places.map(report => report.place),
     legend,
   }
 
-  scene.draw(i => colors.color_of(frame.cells[i]))
+  slot: Slot? = if height is some(given) {
+    needs = needs_of(compared.hours, winds_before(compared.hours, compared), language, scene.places)
+    slot_for(given, needs, frame.width, frame.height)
+  } else {
+    none
+  }
+
+  scene.draw(slot, i => colors.color_of(frame.cells[i]))
+}
+
+fn winds_before(hour: Size, compared: Comparison) -> List<NamedWind> {
+  wind_before(hour, compared.first, compared.first_name)
+    + wind_before(hour, compared.second, compared.second_name)
 }
 
 // The wind of the hour just ended, which hour 0 doesn't have.
@@ -152,29 +174,69 @@ fn entry_of(reached: Reached, words: Str, square_meters: Size?) -> Entry {
   Entry { colors: [colors.color_of(reached)], words, square_meters }
 }
 
-fn Scene.draw(self, color_at: fn(Size) -> Color) -> Text {
-  var page = Sheet()
-  hour = "{Phrase.hour.said_in(@language)} {@hour}"
-  page.part("hour", (edit part) => part.write(hour), " font-weight=\"bold\"")
-  for named in @winds {
-    page.part("wind", (edit part) => named.draw(edit part, @language))
-  }
+// Only a story's name can take more than a line above the map, so no hour needs more room there
+// than the last.
+fn needs_of(
+  last_hour: Size,
+  last_winds: [NamedWind],
+  language: Language,
+  places: [Place],
+) -> Needs {
+  heading = sheet.height_of((edit page) => draw_heading(edit page, last_hour, last_winds, language))
+  margin = sheet.whole_pixels(margin_for(places))
+  Needs { above_the_map: sheet.edge + heading + margin, below_the_map: margin + foot_height() }
+}
 
-  margin = if @places.is_empty() { 6.0 } else { place_marks.margin }
-  area = map.area_for(@width, @height, page.y + margin)
+// Above and below the map.
+fn margin_for(places: [Place]) -> F64 {
+  if places.is_empty() { 6.0 } else { place_marks.margin }
+}
+
+fn foot_height() -> Size { sheet.height_of(draw_foot) + sheet.edge }
+
+fn Scene.draw(self, slot: Slot?, color_at: fn(Size) -> Color) -> Text {
+  var page = Sheet(slot.map(given => given.height - foot_height()))
+  draw_heading(edit page, @hour, @winds, @language)
+
+  margin = margin_for(@places)
+  area = map.area_for(
+    @width,
+    @height,
+    if slot is some(given) { F64(given.map_top) } else { page.y + margin },
+  )
   map.draw_cells(edit page, area, color_at)
   page.y = area.y(@height) + margin
   place_marks.draw_places(edit page, area, @places)
-  page.part("scale", (edit part) => map.draw_scale_bar(edit part, area, @cell_meters, @language))
-  page.y += 4.0
+  page.item((edit item) => {
+    item.part("scale", (edit part) => map.draw_scale_bar(edit part, area, @cell_meters, @language))
+  })
 
-  for entry in @legend {
-    page.part("legend", (edit part) => entry.draw(edit part, @language))
+  draw_legend(edit page, @legend, @language)
+  draw_foot(edit page)
+  title = "{hour_words(@hour, @language)}. {notice}"
+  page.finish(@language.code, title, @description(), slot?.height)
+}
+
+fn hour_words(hour: Size, language: Language) -> Text { "{Phrase.hour.said_in(language)} {hour}" }
+
+fn draw_heading(edit page: Sheet, hour: Size, winds: [NamedWind], language: Language) {
+  page.part("hour", (edit part) => part.write(hour_words(hour, language)), " font-weight=\"bold\"")
+  for named in winds {
+    page.part("wind", (edit part) => named.draw(edit part, language))
   }
+}
 
+fn draw_legend(edit page: Sheet, legend: [Entry], language: Language) {
+  page.skip(4.0)
+  for entry in legend {
+    page.item((edit item) => item.part("legend", (edit part) => entry.draw(edit part, language)))
+  }
+}
+
+// This isn't an item that can be left out, since every picture must carry the label.
+fn draw_foot(edit page: Sheet) {
   page.y += 6.0
   page.part("label", draw_label, " font-weight=\"bold\"")
-  page.finish(@language.code, "{hour}. {notice}", @description())
 }
 
 fn Scene.description(self) -> Text {

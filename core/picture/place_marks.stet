@@ -101,17 +101,17 @@ pub fn draw_places(edit page: Sheet, area: Area, places: [Place]) {
   draw_tags(edit page, numbered(edit page, area, outlines, numbers))
   indent = sheet.left + numbers[numbers.size - 1].width + 8.0
   for i, place in places {
-    page.part("key", (edit part) => {
+    page.item((edit item) => item.part("key", (edit part) => {
       part.line_at(sheet.left, part.y, numbers[i])
       part.write(place.name, indent)
-    })
+    }))
   }
 
-  page.y += 2.0 * gap
+  page.skip(2.0 * gap)
 }
 
 // A number with no room beside its outline goes in a row below the map, with a line that leads to
-// it.
+// it. It's left out if there's no room for that row either.
 fn numbered(edit page: Sheet, area: Area, outlines: [Bounds], numbers: [Line]) -> List<Tag> {
   var tags = List<Tag>(), left = sheet.right
   for i, beside in tags_for(area, outlines, numbers) {
@@ -122,9 +122,10 @@ fn numbered(edit page: Sheet, area: Area, outlines: [Bounds], numbers: [Line]) -
 
     if left + numbers[i].width > sheet.right {
       left = sheet.left
-      page.y += line_height
+      page.skip(line_height)
     }
 
+    if page.is_full { continue }
     top = page.y - line_height
     tags.push(tag_at(left, top, numbers[i], :middle))
     from = "{px((outlines[i].left + outlines[i].right) / 2.0)} {px(outlines[i].bottom)}"

@@ -1,4 +1,4 @@
-// An SVG picture that's filled in from the top, and is as tall as it needs to be.
+// An SVG picture that's filled in from the top, and is as tall as it needs to be unless it's told.
 //
 // It's written as Text, since a package whose Html has shapes must be trusted by every program that
 // adds it. So all words go in through `lettering.escaped`. Nothing has an id, a class or a style,
@@ -16,10 +16,33 @@ pub type Color = u32
 
 pub const ink = "#1a1a1a"
 
-// `y` is where the next thing goes.
-pub type Sheet { body: Text = "", pub y: F64 = 8.0 }
+// It's left blank at the top and at the foot.
+pub const edge = 8
 
-pub fn Sheet.new() -> Sheet { Sheet {} }
+pub type Sheet {
+  body: Text = "",
+  // Where the next thing goes.
+  pub y: F64 = F64(edge),
+  // No item may end below this.
+  limit: Int?,
+  // Whether an item has been left out.
+  pub readonly is_full: Bool = false,
+}
+
+pub fn Sheet.new(limit: Int? = none) -> Sheet { Sheet { limit } }
+
+// Rounds up, but not for a float's error. A map's true height is never that near to a whole number
+// without being one.
+pub fn whole_pixels(length: F64) -> Size {
+  (length - 0.000_001).ceil().to_int(0, 1 << 50) else panic("no picture is that tall")
+}
+
+// How far `draw` moves down a sheet.
+pub fn height_of(draw: fn(edit Sheet)) -> Size {
+  var scratch = Sheet { y: 0.0, limit: none }
+  draw(edit scratch)
+  whole_pixels(scratch.y)
+}
 
 pub fn px(length: F64) -> Text { length.to_fixed(3).without_trailing_zeros() }
 pub fn hex(color: Color) -> Text { "#{color.hex(6)}" }
@@ -31,6 +54,24 @@ pub fn Sheet.part(edit self, name: Str, draw: fn(edit Sheet), attributes: Str = 
   @add("<g data-part=\"{name}\"{attributes}>")
   draw(edit self)
   @add("</g>\n")
+}
+
+// Keeps whatever `draw` adds only if all of it is within the limit. Once one item is left out, so
+// are all the later ones.
+pub fn Sheet.item(edit self, draw: fn(edit Sheet)) {
+  if @is_full { return }
+  (size, top) = (@body.size, @y)
+  draw(edit self)
+  if @limit is some(limit) and whole_pixels(@y) > limit {
+    @body.truncate(size)
+    @y = top
+    @is_full = true
+  }
+}
+
+// An item that's blank.
+pub fn Sheet.skip(edit self, length: F64) {
+  @item((edit item) => { item.y += length })
 }
 
 // Which point of a line is at its `x`.
@@ -56,8 +97,8 @@ pub fn Sheet.write(edit self, words: Str, from: F64 = left, to: F64 = right) {
 
 // `title` and `description` are for screen readers. What text would inherit from a page is set
 // here, so that a page can't make it wider.
-pub fn Sheet.finish(self, language: Str, title: Str, description: Str) -> Text {
-  height = px(@y + 8.0)
+pub fn Sheet.finish(self, language: Str, title: Str, description: Str, given_height: Int?) -> Text {
+  height = if given_height is some(given) { "{given}" } else { px(@y + F64(edge)) }
   """
     <svg xmlns="http://www.w3.org/2000/svg" viewBox="0 0 {px(width)} {height}" role="img" lang="{language}" xml:lang="{language}">
     <title>{escaped(title)}</title><desc>{escaped(description)}</desc>
