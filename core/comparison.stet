@@ -1,7 +1,8 @@
 // Burns one terrain under two lists of winds, and says what differs.
 
 import parallel
-import ./compared_frame { ComparedFrame, overlay }
+import ./compared_frame { ComparedFrame, Totals, overlay }
+import ./heat { seconds_per_hour }
 import ./illustration { Hour, Illustration, illustrate }
 import ./label { notice }
 import ./place { Place, PlaceReport, report_on }
@@ -155,6 +156,32 @@ pub fn Comparison.frames(self) -> List<ComparedFrame> {
 
   if @first.is_small() { return List.filled_by(@hours + 1, hour => @frame_at(hour)) }
   parallel.filled_by(@hours + 1, hour => @frame_at(hour))
+}
+
+// The `square_meters` of each frame, in one pass over the cells and without making the frames.
+internal fn Comparison.areas_by_hour(self) -> List<Totals> {
+  var newly_in_both = List<Size>.filled(@hours + 1, 0)
+  for i, arrival in @first.arrivals.seconds {
+    if arrival is some(in_first) and @second.arrivals.seconds[i] is some(in_second) {
+      newly_in_both[Int(max(in_first, in_second)).ceil_div(seconds_per_hour)] += 1
+    }
+  }
+
+  cell_area = @first.cell_meters * @first.cell_meters
+  var both: Size = 0, areas = List<Totals>()
+  for hour, newly in newly_in_both {
+    both += newly
+    first_only = @first.burnable - @first.timeline.counts[hour].unburned - both
+    second_only = @second.burnable - @second.timeline.counts[hour].unburned - both
+    areas.push(Totals {
+      neither: (@first.burnable - both - first_only - second_only) * cell_area,
+      both: both * cell_area,
+      first_only: first_only * cell_area,
+      second_only: second_only * cell_area,
+    })
+  }
+
+  areas
 }
 
 internal fn Comparison.frame_at(self, hour: Hour) -> ComparedFrame {
