@@ -46,18 +46,19 @@ test "with no winds at all, no room is kept for them" {
 
 test "the legend and then the scale bar are left out from the bottom up, but never the label" {
   (height, entries, bars) = each(
-    (408, 5, 1),
-    (407, 4, 1),
-    (390, 4, 1),
-    (389, 3, 1),
-    (336, 1, 1),
-    (335, 0, 1),
-    (314, 0, 1),
-    (313, 0, 0),
-    (296, 0, 0),
+    (400, 5, 1),
+    (399, 4, 1),
+    (382, 4, 1),
+    (381, 3, 1),
+    (328, 1, 1),
+    (327, 0, 1),
+    (306, 0, 1),
+    (305, 0, 0),
+    (288, 0, 0),
   )
 
   (picture, whole) = (meadow_at(3, height), meadow_at(3, none))
+  expect picture.map_position() == (20.0, 112.0, 120.0 / 9.0)
   expect picture.words("legend") == whole.words("legend")[..entries]
   expect picture.swatches() == whole.swatches()[..entries]
   expect picture.words("scale").size == bars and picture.in_part("scale", "rect").size == bars
@@ -69,7 +70,7 @@ test "the legend and then the scale bar are left out from the bottom up, but nev
 test "an entry of two lines goes whole, and so do the shorter ones below it" {
   long = NamedWinds { ..holds, name: "The wind turns to the north-northwest" }
   compared = compare(meadow.land(), ignitions, holds, long)
-  (height, entries) = each((390, 3), (389, 2))
+  (height, entries) = each((382, 3), (381, 2))
   picture = svg.parse(draw_comparison(compared, 3, :english, height))
   expect picture.words("legend")
     == svg.parse(draw_comparison(compared, 3, :english)).words("legend")[..entries]
@@ -78,7 +79,7 @@ test "an entry of two lines goes whole, and so do the shorter ones below it" {
 test "listed names are left out next, and then rows of numbers with their leading lines" {
   compared = meadow.compared(List.filled_by(20, i => place("Shed {i}", (12, 4), (12, 4))))
   (height, numbers, names) =
-    each((720, 20, 20), (719, 20, 19), (360, 20, 0), (359, 19, 0), (342, 19, 0), (341, 4, 0))
+    each((712, 20, 20), (711, 20, 19), (352, 20, 0), (351, 19, 0), (334, 19, 0), (333, 4, 0))
   picture = svg.parse(draw_comparison(compared, 3, :english, height))
   expect picture.words("key") == List.filled_by(names, i => "{i + 1}Shed {i}")
   expect picture.words("tag") == List.filled_by(numbers, i => "{i + 1}")
@@ -88,18 +89,18 @@ test "listed names are left out next, and then rows of numbers with their leadin
 }
 
 test "a height with no room is refused at every hour, with the least that would do" {
-  (height, hour) = (each(295, 100, 0, -5, Int.min_value()), each(0..=3))
+  (height, hour) = (each(287, 100, 0, -5, Int.min_value()), each(0..=3))
   compared = meadow.compared()
   expect draw_comparison(compared, hour, :english, height) fails :too_short(short)
-    and short == TooShort { height, least: 296 }
-  expect meadow_at(hour, 296).size() == (360.0, 296.0)
+    and short == TooShort { height, least: 288 }
+  expect meadow_at(hour, 288).size() == (360.0, 288.0)
 }
 
 test "a story's picture is refused a height too, but a bad hour is reported first" {
   story = meadow.compared().first
   expect draw_story(meadow.land(), story, 3, :english, height: 100) fails :too_short(TooShort {
     height: 100,
-    least: 238,
+    least: 230,
   })
 
   expect draw_story(meadow.land(), story, 4, :english, height: 100) fails :no_such_hour(_)

@@ -16,12 +16,13 @@ const longest_bar = 120
 // Where the map is on the sheet. `cell` is the length of a cell's side.
 pub data Area { left: F64, top: F64, cell: F64, columns: Side, rows: Side }
 
-pub fn area_for(columns: Side, rows: Side, top: F64) -> Area {
-  cell = min(min(F64(widest) / F64(columns), F64(tallest) / F64(rows)), F64(longest_bar))
+// The largest map that's no more than `most` pixels tall.
+pub fn area_for(columns: Side, rows: Side, top: F64, most: Size = tallest) -> Area {
+  cell = min(min(F64(widest) / F64(columns), F64(most) / F64(rows)), F64(longest_bar))
   Area { left: (sheet.width - cell * F64(columns)) / 2.0, top, cell, columns, rows }
 }
 
-// The height of that area, rounded up to a whole pixel.
+// The height of a map that hasn't been shrunk, rounded up to a whole pixel.
 pub fn full_height(columns: Side, rows: Side) -> Size {
   min(min((widest * rows).ceil_div(columns), tallest), longest_bar * rows)
 }

@@ -1,8 +1,8 @@
 // Lays out a picture of one hour.
 
-import ../compared_frame { Reached }
+import ../compared_frame { Reached, Totals }
 import ../comparison { Comparison }
-import ../frame { Frame }
+import ../frame { Counts, Frame }
 import ../heat { seconds_per_hour }
 import ../illustration { Illustration }
 import ../label { notice }
@@ -11,7 +11,7 @@ import ../refusal { Refusal, check_hour, check_places }
 import ../terrain { CellMeters, Side, Terrain }
 import ../wind { Wind }
 import ./colors
-import ./lettering { line_of }
+import ./lettering { line_height, line_of }
 import ./map
 import ./place_marks
 import ./sheet { Color, Sheet, hex, px }
@@ -54,26 +54,6 @@ pub fn draw_story(
   var greens = shades.values()
   greens.dedup()
   cell_area = story.cell_meters * story.cell_meters
-  unburned: Phrase = if greens.size > 1 { :unburned_fuels } else { :unburned }
-  legend: List<Entry> = [
-    Entry {
-      colors: greens,
-      words: unburned.said_in(language),
-      square_meters: frame.counts.unburned * cell_area,
-    },
-    Entry {
-      colors: colors.flames,
-      words: Phrase.burning.said_in(language),
-      square_meters: frame.counts.burning * cell_area,
-    },
-    Entry {
-      colors: [colors.burned],
-      words: Phrase.burned.said_in(language),
-      square_meters: frame.counts.burned * cell_area,
-    },
-    Entry { colors: [colors.firebreak], words: Phrase.firebreak.said_in(language) },
-  ]
-
   scene = Scene {
     language,
     subject: :story_map,
@@ -83,12 +63,17 @@ pub fn draw_story(
     cell_meters: story.cell_meters,
     winds: wind_before(hour, story, none),
     places,
-    legend,
+    legend: story_legend(frame.counts, cell_area, greens, language),
   }
 
   slot: Slot? = if height is some(given) {
-    needs = needs_of(story.hours, wind_before(story.hours, story, none), language, places)
-    slot_for(given, needs, frame.width, frame.height)
+    legend = tallest_legend(
+      story.timeline.counts,
+      language,
+      counts => story_legend(counts, cell_area, greens, language),
+    )
+    needs = needs_of(story.hours, wind_before(story.hours, story, none), legend, language, places)
+    slot_for(given, needs, frame.width, frame.height, places)
   } else {
     none
   }
@@ -105,6 +90,33 @@ pub fn draw_story(
     }
     :burned => colors.burned
   })
+}
+
+fn story_legend(
+  counts: Counts,
+  cell_area: Size,
+  greens: [Color],
+  language: Language,
+) -> List<Entry> {
+  unburned: Phrase = if greens.size > 1 { :unburned_fuels } else { :unburned }
+  [
+    Entry {
+      colors: greens,
+      words: unburned.said_in(language),
+      square_meters: counts.unburned * cell_area,
+    },
+    Entry {
+      colors: colors.flames,
+      words: Phrase.burning.said_in(language),
+      square_meters: counts.burning * cell_area,
+    },
+    Entry {
+      colors: [colors.burned],
+      words: Phrase.burned.said_in(language),
+      square_meters: counts.burned * cell_area,
+    },
+    Entry { colors: [colors.firebreak], words: Phrase.firebreak.said_in(language) },
+  ]
 }
 
 // A story doesn't keep its terrain's fuels, which would double its size. So this can't check those.
@@ -126,18 +138,6 @@ pub fn draw_comparison(compared: Comparison, hour: Int, language: Language, heig
   claim (fails :no_such_hour(_)) == not (0 <= hour <= compared.hours)
 
   frame = compared.frame(hour)
-  areas = frame.square_meters
-  only = Phrase.only.said_in(language)
-
-  // A name comes last in its line, so that one which changes the direction of text changes no more.
-  legend: List<Entry> = [
-    entry_of(:neither, Phrase.neither.said_in(language), areas.neither),
-    entry_of(:first_only, "{only}{compared.first_name}", areas.first_only),
-    entry_of(:second_only, "{only}{compared.second_name}", areas.second_only),
-    entry_of(:both, Phrase.both.said_in(language), areas.both),
-    entry_of(:firebreak, Phrase.firebreak.said_in(language), none),
-  ]
-
   scene = Scene {
     language,
     subject: :comparison_map,
@@ -147,17 +147,39 @@ pub fn draw_comparison(compared: Comparison, hour: Int, language: Language, heig
     cell_meters: compared.first.cell_meters,
     winds: winds_before(hour, compared),
     places: compared.places.map(report => report.place),
-    legend,
+    legend: comparison_legend(frame.square_meters, compared, language),
   }
 
   slot: Slot? = if height is some(given) {
-    needs = needs_of(compared.hours, winds_before(compared.hours, compared), language, scene.places)
-    slot_for(given, needs, frame.width, frame.height)
+    comparison_slot(compared, language, given)
   } else {
     none
   }
 
   scene.draw(slot, i => colors.color_of(frame.cells[i]))
+}
+
+fn comparison_slot(compared: Comparison, language: Language, height: Int) -> Slot fails Refusal {
+  legend = tallest_legend(
+    compared.areas_by_hour(),
+    language,
+    areas => comparison_legend(areas, compared, language),
+  )
+  places = compared.places.map(report => report.place)
+  needs = needs_of(compared.hours, winds_before(compared.hours, compared), legend, language, places)
+  slot_for(height, needs, compared.first.arrivals.width, compared.first.arrivals.height, places)
+}
+
+// A name comes last in its line, so that one which changes the direction of text changes no more.
+fn comparison_legend(areas: Totals, compared: Comparison, language: Language) -> List<Entry> {
+  only = Phrase.only.said_in(language)
+  [
+    entry_of(:neither, Phrase.neither.said_in(language), areas.neither),
+    entry_of(:first_only, "{only}{compared.first_name}", areas.first_only),
+    entry_of(:second_only, "{only}{compared.second_name}", areas.second_only),
+    entry_of(:both, Phrase.both.said_in(language), areas.both),
+    entry_of(:firebreak, Phrase.firebreak.said_in(language), none),
+  ]
 }
 
 fn winds_before(hour: Size, compared: Comparison) -> List<NamedWind> {
@@ -179,12 +201,37 @@ fn entry_of(reached: Reached, words: Str, square_meters: Size?) -> Entry {
 fn needs_of(
   last_hour: Size,
   last_winds: [NamedWind],
+  legend_height: Size,
   language: Language,
   places: [Place],
 ) -> Needs {
   heading = sheet.height_of((edit page) => draw_heading(edit page, last_hour, last_winds, language))
   margin = sheet.whole_pixels(margin_for(places))
-  Needs { above_the_map: sheet.edge + heading + margin, below_the_map: margin + foot_height() }
+  Needs {
+    above_the_map: sheet.edge + heading + margin,
+    scale_and_legend: sheet.whole_pixels(line_height) + legend_height,
+    rest_below_the_map: margin + foot_height(),
+  }
+}
+
+// An entry's words wrap at its area, so the legend's height can change from hour to hour. Of the
+// legends whose words have the same room, just one is laid out.
+fn tallest_legend<T: Owned + Equal>(
+  take amounts_by_hour: List<T>,
+  language: Language,
+  legend_for: fn(T) -> List<Entry>,
+) -> Size {
+  amounts_by_hour.dedup()
+  var seen = Set<List<u64>>(), tallest: Size = 0
+  for amounts in amounts_by_hour {
+    legend = legend_for(amounts)
+    if seen.add(legend.map(entry => line_of(entry.amount(language)).width.bits())) {
+      tallest =
+        max(tallest, sheet.height_of((edit page) => draw_legend(edit page, legend, language)))
+    }
+  }
+
+  tallest
 }
 
 // Above and below the map.
@@ -199,11 +246,12 @@ fn Scene.draw(self, slot: Slot?, color_at: fn(Size) -> Color) -> Text {
   draw_heading(edit page, @hour, @winds, @language)
 
   margin = margin_for(@places)
-  area = map.area_for(
-    @width,
-    @height,
-    if slot is some(given) { F64(given.map_top) } else { page.y + margin },
-  )
+  area = if slot is some(given) {
+    map.area_for(@width, @height, F64(given.map_top), given.map_height)
+  } else {
+    map.area_for(@width, @height, page.y + margin)
+  }
+
   map.draw_cells(edit page, area, color_at)
   page.y = area.y(@height) + margin
   place_marks.draw_places(edit page, area, @places)
@@ -268,6 +316,10 @@ fn NamedWind.draw(self, edit page: Sheet, language: Language) {
   page.add(" transform=\"translate({center}) rotate({22.5 * F64(Int(@wind.from))})\"/>")
 }
 
+fn Entry.amount(self, language: Language) -> Text {
+  if @square_meters is some(area) { hectares(area, language) } else { "" }
+}
+
 fn Entry.draw(self, edit page: Sheet, language: Language) {
   top = px(page.y + 2.0)
   for i, color in @colors {
@@ -281,7 +333,7 @@ fn Entry.draw(self, edit page: Sheet, language: Language) {
   page.add("<rect x=\"{px(sheet.left)}\" y=\"{top}\" height=\"13\" width=\"{px(swatch_width)}\"")
   page.add(" fill=\"none\" stroke=\"#999\" stroke-width=\"0.5\"/>")
 
-  amount = if @square_meters is some(area) { hectares(area, language) } else { "" }
+  amount = @amount(language)
   first_line = page.y
   page.write(@words, indent, sheet.right - line_of(amount).width - 8.0)
   if not amount.is_empty() { page.line_at(sheet.right, first_line, line_of(amount), :end) }

@@ -89,13 +89,26 @@ fn is_free(bounds: Bounds, taken: [Bounds], outlines: [Bounds]) -> Bool {
     and not outlines.any(outline => outline.meets(bounds) and not outline.holds(bounds))
 }
 
+// Returns none unless every name fits beside its outline.
+fn name_tags(area: Area, places: [Place]) -> List<Tag>? {
+  outlines = places.map(place => outline_of(place, area))
+  names = tags_for(area, outlines, places.map(place => line_of(place.name))).filter_map(tag => tag)
+  if names.size == places.size { names } else { none }
+}
+
+// Whether what `draw_places` puts below the map's margin takes no more than `room` pixels.
+pub fn fit_within(room: Int, area: Area, places: [Place]) -> Bool {
+  // A list takes at least a line for each place, so a long one needn't be drawn to find out.
+  if F64(places.size) * line_height > F64(room) { return name_tags(area, places) is not none }
+  sheet.height_of((edit page) => draw_places(edit page, area, places)) <= room
+}
+
 // `page` is at the foot of the map's margin, and moves down past whatever goes below that.
 pub fn draw_places(edit page: Sheet, area: Area, places: [Place]) {
   outlines = places.map(place => outline_of(place, area))
   page.part("outlines", (edit part) => draw_outlines(edit part, outlines), " fill=\"none\"")
 
-  names = tags_for(area, outlines, places.map(place => line_of(place.name))).filter_map(tag => tag)
-  if names.size == places.size { return draw_tags(edit page, names) }
+  if name_tags(area, places) is some(names) { return draw_tags(edit page, names) }
 
   numbers = List.filled_by(places.size, i => line_of("{i + 1}"))
   draw_tags(edit page, numbered(edit page, area, outlines, numbers))
