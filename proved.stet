@@ -154,3 +154,25 @@ pub proof fn stories_agree_until_their_winds_differ(
     prove every reached in drawn.cells { reached is not :first_only | :second_only }
   }
 }
+
+// The height that a refusal names is the least that would do, at every hour of the comparison.
+pub proof fn the_least_height_would_do(
+  compared: wildfire.Comparison,
+  language: wildfire.Language,
+  hour: Int,
+  height: Int,
+  other_hour: Int,
+  other_height: Int,
+) {
+  claim if wildfire.draw_comparison(compared, hour, language, height) fails :too_short(short)
+      and wildfire.draw_comparison(compared, other_hour, language, other_height) returns _ {
+    other_height >= short.least
+  }
+
+  claim if wildfire.draw_comparison(compared, hour, language, height) fails :too_short(short)
+      and wildfire.draw_comparison(compared, other_hour, language, other_height) fails :too_short(
+        other
+      ) {
+    other_height < short.least and other.least == short.least
+  }
+}

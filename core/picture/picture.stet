@@ -136,6 +136,9 @@ pub fn draw_comparison(compared: Comparison, hour: Int, language: Language, heig
     fails Refusal {
   claim if height is none { succeeds == (0 <= hour <= compared.hours) }
   claim (fails :no_such_hour(_)) == not (0 <= hour <= compared.hours)
+  claim if fails and 0 <= hour <= compared.hours {
+    fails :too_short(short) and height == short.height and short.height < short.least
+  }
 
   frame = compared.frame(hour)
   scene = Scene {

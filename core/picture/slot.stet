@@ -19,6 +19,28 @@ pub data Slot { height: Int, map_top: Size, map_height: Size }
 
 pub fn slot_for(height: Int, needs: Needs, columns: Side, rows: Side, places: [Place]) -> Slot
     fails Refusal {
+  spec around = needs.above_the_map + needs.rest_below_the_map
+  spec unshrunk = map.full_height(columns, rows)
+
+  claim succeeds == (height >= around + min(unshrunk, 120))
+  claim if fails {
+    fails :too_short(short)
+      and short.height == height
+      and short.least == around + min(unshrunk, 120)
+  }
+
+  claim if succeeds {
+    result.height == height and result.map_top == needs.above_the_map
+  }
+
+  claim if succeeds { min(unshrunk, 120) <= result.map_height <= unshrunk }
+
+  // The map crowds out nothing that has to stay, and only the smallest one crowds out the legend.
+  claim if succeeds { around + result.map_height <= height }
+  claim if succeeds and result.map_height > 120 {
+    around + result.map_height + needs.scale_and_legend <= height
+  }
+
   full = map.full_height(columns, rows)
   smallest = min(full, shortest_map)
   always_kept = needs.above_the_map + needs.rest_below_the_map
