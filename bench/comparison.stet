@@ -30,9 +30,14 @@ fn main() -> u8 {
     watch.lap("its picture")
     story_picture = draw_story(land, compared.second, 48, :english, places).size
     watch.lap("a story's picture")
+    fitted = draw_comparison(compared, 48, :english, 500).size
+    watch.lap("its picture, given a height")
+    fitted_story = draw_story(land, compared.second, 48, :english, places, 500).size
+    watch.lap("a story's picture, given a height")
     if round == 0 {
       Console.print("{burning} burning, {in_both} in both, {json} bytes of JSON")
       Console.print("pictures of {picture} and {story_picture} bytes")
+      Console.print("given a height, {fitted} and {fitted_story} bytes")
     }
   }
 

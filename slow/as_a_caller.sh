@@ -21,6 +21,8 @@ fn main() {
   Console.print(wildfire.comparison_to_json(compared))
   Console.print(wildfire.draw_comparison(compared, 0, :english))
   Console.print(wildfire.draw_story(land, compared.first, 0, :french))
+  Console.print(wildfire.draw_comparison(compared, 0, :english, height: 500))
+  Console.print(wildfire.draw_story(land, compared.first, 0, :french, height: 500))
 }
 END
 

@@ -34,6 +34,24 @@ fn check_the_prairie() {
   }
 }
 
+// Given a height, every hour has that height, the whole legend and the map in one position.
+fn check_the_prairie_in_a_slot() {
+  land = prairie.land()
+  compared = compare(land, prairie.ignitions, prairie.holds, prairie.turns, prairie.places)
+  positions = List.filled_by(49, hour => {
+    both = svg.parse(draw_comparison(compared, hour, :english, 540))
+    turned = svg.parse(draw_story(land, compared.second, hour, :french, prairie.places, 540))
+    if [both, turned].any(it => it.size() != (360.0, 540.0) or it.unreadable_line() is not none)
+        or (both.words("legend").size, turned.words("legend").size) != (5, 4) {
+      fail Mismatch { what: "the prairie's pictures in a slot, at hour {hour}" }
+    }
+
+    (both.map_position(), turned.map_position())
+  })
+
+  if positions.any(it => it != positions[0]) { fail Mismatch { what: "maps that stay put" } }
+}
+
 // The longest stories that are allowed, which part ways at the very end. The last cell that the
 // fire reaches in calm air is the 415th.
 fn check_a_comparison_of_a_million_hours() {
@@ -51,9 +69,16 @@ fn check_a_comparison_of_a_million_hours() {
       or (compared.places[0].in_second else 0s) <= 1h * 999_999 {
     fail Mismatch { what: "a gust in the millionth hour" }
   }
+
+  fitted = [0, 1_000_000].map(hour => svg.parse(draw_comparison(compared, hour, :french, 300)))
+  if fitted[0].map_position() != fitted[1].map_position()
+      or fitted[1].unreadable_line() is not none {
+    fail Mismatch { what: "the first and the millionth hours in a slot" }
+  }
 }
 
 fn main() {
   check_the_prairie()
+  check_the_prairie_in_a_slot()
   check_a_comparison_of_a_million_hours()
 }
