@@ -74,6 +74,12 @@ Here the fire has reached `=` in both stories, `1` or `2` in that one only, and 
 
 **A picture** has the map, any places, the hour, the wind of the hour just ended, a scale bar, a legend with areas, the label and a description for screen readers. It fills the width that it's given, and its text is 13 pixels high when that's 360. A story's map has up to 133 shades for its fuels, and flames that fade with age. Places are named on the map if all of their names fit, and are otherwise numbered and listed below it.
 
+**Give a picture a height** to fit it to a slot, as in `draw_comparison(compared, 3, :english, height: 500)`. That's in pixels when it's 360 wide. It's then exactly that tall, and with the same height, language and places, its map has the same position and size at every hour.
+- Spare room is left white, at the foot.
+- If it's too tall, its map shrinks, but not to under 120 pixels tall. Text never shrinks.
+- If it's still too tall, what's below the map is left out from the bottom up, a whole item at a time: the legend's entries, the scale bar, and then any listed places. **The label is never left out,** and the description for screen readers stays whole.
+- A height with no room for the hour, the winds, the smallest map and the label is refused with `:too_short`, whose `least` is the least that would do.
+
 A picture is `Text`, since a package that made it as `Html` would have to be trusted. Save it as a file, or put it in a page with `markup.any_html`, as the demo does. Names are escaped for you. It has no ids, classes or styles, so several can share a page.
 
 For a page that shows why a wind shift matters, run `stet build demo/main.stet -o tmp/demo && tmp/demo > tmp/wind-shift.html`.
@@ -93,8 +99,8 @@ For a page that shows why a wind shift matters, run `stet build demo/main.stet -
 | `compared.frames()`, `compared.frame(hour)` | Which stories have reached each cell, with the `counts` and `square_meters` of `neither`, `both`, `first_only` and `second_only`. |
 | `compared.places` | For each place, when it's reached `in_first` and `in_second`, if ever. If it is in both, `sooner_by()` is how much sooner the second is, and negative if that's later. |
 | `comparison_to_json(compared)` | All of the comparison, as below. |
-| `draw_comparison(compared, hour, language)` | A picture of the comparison and its places, in `:english` or `:french`. |
-| `draw_story(land, story, hour, language, places)` | A picture of any story. Pass the terrain that it was told on, since a story doesn't keep the fuels. `places` may be left out. |
+| `draw_comparison(compared, hour, language, height)` | A picture of the comparison and its places, in `:english` or `:french`. `height` may be left out. |
+| `draw_story(land, story, hour, language, places, height)` | A picture of any story. Pass the terrain that it was told on, since a story doesn't keep the fuels. `places` and `height` may be left out. |
 
 ```text
 {"label", "width", "height", "cell_meters", "burnable",
@@ -114,7 +120,7 @@ A comparison's JSON holds one of those for each story:
 
 `illustrate` fails with a `Problem` if an ignition is off the grid or on a firebreak, if there are over a million winds, or if a fuel's rate in the strongest wind is over 30 km/h or would cross a cell in under 5 seconds. The other limits are types, such as `Side` (1 to 65,535 cells), `CellMeters` (1 to 1,000) and `Elevation` (10 km up or down). A number outside one panics, so check outside input with the type's `of`, as in `Side.of(n)`.
 
-Comparisons and pictures fail with a `Refusal`: for lists of winds of different lengths, a place with a corner off the grid, an hour that the story doesn't have, or either story's `Problem`. It names the place or the story. `draw_story` also refuses a terrain whose size or firebreaks aren't the story's, but can't tell if only its fuels differ.
+Comparisons and pictures fail with a `Refusal`: for lists of winds of different lengths, a place with a corner off the grid, an hour that the story doesn't have, a height that's too short, or either story's `Problem`. It names the place or the story. `draw_story` also refuses a terrain whose size or firebreaks aren't the story's, but can't tell if only its fuels differ.
 
 ## How the fire moves
 Each second, a cell gathers heat from those of its eight neighbors that are burning. It ignites when it has enough, and burns until its fuel is used up.
@@ -141,6 +147,8 @@ The first three are from `stet build bench/main.stet -o tmp/bench && tmp/bench 1
 
 On 1,000 by 1,000 cells of one fuel for 48 hours, a comparison and all its frames take 71 ms on four cores, as do the two stories and their frames. Its JSON takes 100 ms, and is 160 MB. Its picture takes 3 ms and 60 KB, and a story's 15 ms and 160 KB. Those are from `stet build bench/comparison.stet -o tmp/comparison && tmp/comparison 30`. A picture takes about 18 bytes for each run of one color in a row, so a large terrain whose fuel changes at every cell takes megabytes.
 
+A picture that's given a height has to allow for every hour's legend. That adds about 2 ms to that comparison's picture, and 0.2 s for a story of a million hours in which 65,535 cells ignite one by one. It may also try its places on each size of map, which takes 3 ms for 40 places and up to a second for 1,000.
+
 For each cell, a terrain takes 12 bytes and a story 10, or 12 if it's over 253 hours. Each frame takes one more, and so does each frame in the JSON. While it runs, `illustrate` needs about 30 bytes for each cell of the area that the fire reaches. That's counted in whole tiles of 128 by 64 cells, so a thin grid or scattered ignitions need more: up to 230 MB for 1 by 65,535.
 
 ## What's proved, and what's tested
@@ -158,10 +166,12 @@ These are proved for every terrain, set of ignitions and list of winds:
 - **Each place is reported in order, with the first second at which fire touches it** in each story, or with none if it never does.
 - Every illustration, frame, set of arrival times, burned area, comparison, compared frame and report on a place has the label.
 - `illustrate` fails with a `Problem` in the cases listed above, and in no others. The spot and the rate that it names are really at fault.
-- `compare` fails in the cases listed above, and in no others, and the place or the story that it names is really at fault. A comparison's frames and pictures are refused for just the hours that it doesn't have.
+- `compare` fails in the cases listed above, and in no others, and the place or the story that it names is really at fault. A comparison's frames, and its pictures with no height, are refused for just the hours that it doesn't have.
+- **The height that a comparison's picture asks for is the least that it accepts,** and is the same at every hour. At an hour that it has, being too short is the only refusal.
+- **The room that's set aside for a map** is no more than its full height, and no less than 120 pixels or its full height if that's less. It leaves the room that was measured for the hour, the winds and the label, and for the scale bar and the legend too if it's over 120. Measuring those, and drawing within that room, are only tested.
 - The function that writes a frame's rows for the JSON writes the marks of that frame's cells.
 
-proved.stet states the rules on spreading, core/illustration.stet, core/comparison.stet and core/place.stet those on the results, and tests/proofs/plain.stet the match. They go by way of core/model.stet, which says what a fire does in each second. The lemmas are in core/plot.stet and core/proofs/. A program that uses the package proves part of this again, which adds about half a minute to its first `stet prove`. slow/as_a_caller.sh tests that it passes.
+proved.stet states the rules on spreading, core/illustration.stet, core/comparison.stet and core/place.stet those on the results, core/picture/slot.stet those on a map's room, and tests/proofs/plain.stet the match. They go by way of core/model.stet, which says what a fire does in each second. The lemmas are in core/plot.stet and core/proofs/. A program that uses the package proves part of this again, which adds about half a minute to its first `stet prove`. slow/as_a_caller.sh tests that it passes.
 
 Where the proofs stop:
 - **They're about calls that return.** It's only tested that a story, a comparison or a picture which is accepted finishes, and doesn't panic. Indexes, sums and limits that aren't proved safe are checked at run time.
@@ -170,6 +180,7 @@ Where the proofs stop:
 
 These are only tested too:
 - **What's in a picture.** Tests read the SVG back, and check every cell's color, the label, the winds, the scale bar, the outlines and the names. They check that text is inside the picture by the widths of DejaVu Sans. No test uses a browser.
+- **That a picture is as tall as it's told, with nothing cut off, and that its map stays put.** The same goes for how far a map shrinks, what's left out, and that pictures with no height haven't changed.
 - What `draw_story` refuses, `sooner_by()`, and a comparison's JSON.
 - The rest of a story's JSON, against the standard encoder. That's its labels, its numbers, and where each frame's rows go.
 - Making a terrain, and that a firebreak's line is straight.
