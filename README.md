@@ -157,7 +157,7 @@ These are proved for every terrain, set of ignitions and list of winds:
 - **Fire never slips diagonally** between two touching firebreak cells. A firebreak never burns, and a frame's firebreaks are exactly the terrain's.
 - **No cell ignites twice.** A later hour never moves an arrival from an earlier one, and two stories have the same arrivals until their winds differ. From one frame to any later one, no cell goes back.
 - **The counts** of each frame are those of its cells, and total `burnable`, which is the number of the terrain's cells that have fuel.
-- **The arrival times, frames and counts match a plain integer version,** tests/plain.stet. That covers the vector code's sums that wrap around, its arithmetic in floating point, the strips that it skips and the edges between tiles.
+- **The arrival times, frames and counts match a plain integer version,** tests/plain.stet. So none of the shortcuts that make it fast changes an answer.
 - **Each frame shows each cell as its arrival time and its fuel say,** however long the story is. `frames()` has the frame for each hour, at the terrain's size.
 - **There's one burned area for each frame,** with its hour, the area of its burning and burned cells, and the area of those that are still burning.
 - **`cut_firebreak` leaves no gap.** It clears a chain of touching cells from one end to the other, and changes nothing else.
@@ -167,21 +167,21 @@ These are proved for every terrain, set of ignitions and list of winds:
 - Every illustration, frame, set of arrival times, burned area, comparison, compared frame and report on a place has the label.
 - `illustrate` fails with a `Problem` in the cases listed above, and in no others. The spot and the rate that it names are really at fault.
 - `compare` fails in the cases listed above, and in no others, and the place or the story that it names is really at fault. A comparison's frames, and its pictures with no height, are refused for just the hours that it doesn't have.
-- **The height that a comparison's picture asks for is the least that it accepts,** and is the same at every hour. At an hour that it has, being too short is the only refusal.
-- **The room that's set aside for a map** is no more than its full height, and no less than 120 pixels or its full height if that's less. It leaves the room that was measured for the hour, the winds and the label, and for the scale bar and the legend too if it's over 120. Measuring those, and drawing within that room, are only tested.
-- The function that writes a frame's rows for the JSON writes the marks of that frame's cells.
+- **When a comparison's picture is refused as too short, `least` is right.** That height and any greater are accepted at every hour of the comparison, and no lesser one is. For a story's picture, this is only tested.
+- **Fitting a picture to a height never gives its map more room than its usual height, or less than 120 pixels** unless it was already shorter. It keeps room for the hour, the winds and the label, and for the scale bar and the legend whenever the map gets over 120. Only this sharing out is proved. Measuring each part, the map's usual height included, making room for a list of places, and drawing within the room are only tested.
+- In a story's JSON, a frame's rows are written from that frame's cells, in order. Which mark stands for which state, and where the rows go in the JSON, are only tested.
 
 proved.stet states the rules on spreading, core/illustration.stet, core/comparison.stet and core/place.stet those on the results, core/picture/slot.stet those on a map's room, and tests/proofs/plain.stet the match. They go by way of core/model.stet, which says what a fire does in each second. The lemmas are in core/plot.stet and core/proofs/. A program that uses the package proves part of this again, which adds about half a minute to its first `stet prove`. slow/as_a_caller.sh tests that it passes.
 
 Where the proofs stop:
 - **They're about calls that return.** It's only tested that a story, a comparison or a picture which is accepted finishes, and doesn't panic. Indexes, sums and limits that aren't proved safe are checked at run time.
 - **They take a parallel loop to give what a plain one would,** as Stet promises. test/cores.sh tests that the built package gives the same answers on 1, 2, 3, 4 and 16 cores.
-- **They don't say that the model is a good one.** It's only tested that a front moves at the rate that was given, that a wind blows from the point that it's named for, and that wind and slope speed a front as described above.
+- **They don't say that the model is a good one.** It's only tested that a front moves at the rate that was given, that a wind blows from the point that it's named for, and that wind and slope speed a front as described above. A fire's flanks and back are tested only in a west wind, and REVIEWS.md has winds in which they're faster than described.
 
 These are only tested too:
-- **What's in a picture.** Tests read the SVG back, and check every cell's color, the label, the winds, the scale bar, the outlines and the names. They check that text is inside the picture by the widths of DejaVu Sans. No test uses a browser.
+- **What's in a picture.** Tests read the SVG back, and check every cell's color, the label, the winds, the scale bar, the outlines and the names. They check that text is inside the picture by the widths of DejaVu Sans. No test uses a browser, or checks that a name or a number can't be taken for another place's. REVIEWS.md has cases where it can.
 - **That a picture is as tall as it's told, with nothing cut off, and that its map stays put.** The same goes for how far a map shrinks, what's left out, and that pictures with no height haven't changed.
 - What `draw_story` refuses, `sooner_by()`, and a comparison's JSON.
-- The rest of a story's JSON, against the standard encoder. That's its labels, its numbers, and where each frame's rows go.
+- The rest of a story's JSON, against the standard encoder. That includes its labels and its numbers.
 - Making a terrain, and that a firebreak's line is straight.
 - The words of a `Problem` or a `Refusal`, `hectares()`, and reading a frame by `at` or `rows`, or as text.
