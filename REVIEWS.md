@@ -36,3 +36,44 @@ These are as README.md or NOTES.md describes, but could hurt a reader or a calle
 - **A place is "reached" though its firebreak holds,** if its rectangle includes the firebreak. On the square, cut a closed ring through (54, 48), (58, 48), (58, 52) and (54, 52). A place with those corners is reached after 3,281 s, though none of its cells ever burns. One that's drawn just inside the ring is never reached.
 - **A fast fire on a steep hill can run at half its rate, with no refusal.** On cells of 5 m with a `calm_rate` of 3,500 and a grade of 80%, a front should climb at 17,500 m/h, and it climbs at 9,000. README.md says "up to 17% … or more uphill".
 - **`draw_story` accepts a terrain with the wrong fuels,** and shades the map by fuels that the fire never met.
+
+## 2027-01-07, a second look, of a12c212
+Four more bugs: three where a picture's cells are in its SVG but can't be seen, and a small one in the rates. The code hasn't changed since the review above, so its three still stand.
+
+### What I tried
+- Pictures as pixels, through librsvg at 320 to 1,440 wide, with places beside fires and firebreaks, and names in Tłı̨chǫ, Inuktitut and Cyrillic. This machine has no browser, so I saw none in one.
+- 120 generated comparisons built four ways: with AVX-512, without it, as JavaScript and as WebAssembly. Their JSON and pictures had the same checksums. The meadow is also right in a Stet web page, in the simulated browser.
+- Fires from one cell, in winds from the W, WNW and NW. Each one's center lay within 0.1 degrees of downwind.
+- Fronts in three directions, going up, down and across slopes of 5% to 140%.
+- Grids of a million cells or more, with 500,000 ignitions, a million fuels, a year of winds, 500 nested places, or rough and steep ground. No comparison took over 5 s. A story's JSON of 4.7 GB had no gaps, and its last frame's burning cells matched its count.
+- Both stories of 108 comparisons, drawn side by side at one height. Each pair had maps of the same size.
+
+### Bugs, worst first
+The square, its grass, Holds and Turns are as above. The first three break NOTES.md's rule 12, that a picture shows every cell. No page warns of them.
+
+**1. A place's name is written over the fire, and can hide nearly all of it.**
+- Input: compare Holds and Turns on the square, with the one place "Fort McMurray" from (50, 60) to (59, 67). Then `draw_comparison(compared, 3, :english)`, with no height, and with 480 and 428.
+- Right answer: the reader sees the 41 ha that burn only when the wind turns, running south toward the town. That's what the picture is for. The ground just south of the town is empty in both stories, and has room for the name.
+- What it did: it put the name north of the town, on the fire. With no height, the letters and their white edge cover 66% of "Only in: Turns". At 480 they cover 62% of that, and 56% of "Reached in both". At 428 they cover 91% of "Reached in both" and 89% of "Only in: Holds", so all that's left of the fire is a few specks between the letters.
+
+**2. A place's outline hides the firebreak that saves it.**
+- Input: 300 by 300 level cells of 30 m, of the same grass, lit at (100, 150). Cut a closed ring through (140, 130), (170, 130), (170, 170) and (140, 170), and put "Town" just inside it, from (141, 131) to (169, 169). Draw hour 3 of Holds, or of its comparison with Turns, with no height.
+- Right answer: the ring shows, as it does when there's no place. It's why the fire stops, and why neither story reaches Town.
+- What it did: not one pixel of the map has the firebreak's color, at 360 or at 1,440 wide. With no place, 160 and 2,676 do. So the fire seems to stop by itself at the town's edge. This is how a caller has to draw a guarded town, since one that includes its ring counts as reached.
+
+**3. A whole firebreak can vanish when a picture is shown under 360 wide.**
+- Input: 200 by 200 level cells of 30 m, of the same grass, lit at (100, 100), with a firebreak from (122, 0) to (122, 199). Compare Holds and Turns, and show `draw_comparison(compared, 3, :english, height: 480)` 320 pixels wide.
+- Right answer: a line down the map, as at 360, if a little fainter. README.md says that a picture "fills the width that it's given", and gives no least width.
+- What it did: there's no line at all, and the fire has a straight east edge with nothing to explain it. Of 30 columns that I tried for the line on a grid of this size, 4 vanished at 320 wide, and 1 at 343. With no height, 3 of 30 vanished on a grid of 330 by 330 at 320 wide. These are real pixels, so a dense phone screen should be spared, but not a narrow column on a monitor, or a thumbnail.
+
+**4. Small: on a hillside, a front that's going downhill can be faster than on level ground.**
+- Input: 161 by 161 cells of 100 m, all `Fuel { calm_rate: 100, wind_gain: 20 }`, with an `elevation_cm` of 4000y - 500x. So the ground falls 5% to the east, and rises 40% to the south. Light all of the column x = 65, give it 48 calm hours, and time the front from (75, 80) to (85, 80).
+- Right answer: under 100 m/h, since the front moves east, and README.md says of the rate that "Downhill it falls". Without the 4000y it's 75.
+- What it did: 126 m/h. Without the 500x, so that the front neither climbs nor falls, it's 144 for 100, or 115 if the hillside is 20%. README.md gives nothing for a slope across a front. The fault may be in the words and not the model.
+
+### For the owner to decide
+- **The first bug of the review above is worse with numbers.** Give the square's comparison nine touching places of 6 by 6 cells, three by three from (40, 60), listed row by row. Each number is drawn a row too far north, so the boxes of places 1 to 6 say 4 to 9, and the last three are empty.
+- **White shows through a map whose cells are under a pixel.** On the benchmark's explainer, the edges between fuels become faint pale lines, a little like its firebreaks. With five fuels that change at every cell, a map of 340 by 340 averages (110, 148, 96), and one of 341 by 341 averages (154, 181, 142). That's paler than four of the legend's five shades.
+- **A very large picture may not open.** README.md says that one can take megabytes. Those five fuels on 1,000 by 1,000 cells take 15.8 MB, and librsvg, with its default limits, stops reading at 10 MB. At 700 by 700 it opens.
+- **README.md's times don't hold in JavaScript,** which is what a Stet web page runs. Making the explainer's terrain and one of its stories takes 7 s there, and 0.6 s as WebAssembly.
+- **A screen reader is told nothing of the places.** The picture is one image, and its description has only the winds and the areas.
