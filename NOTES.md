@@ -1,7 +1,7 @@
 # Notes
 
 ## Open questions about the spec
-- **May a picture that's short of room lose its label?** The ticket on heights leaves out what's below the map from the bottom up, and the label is at the bottom. But rules 6 and 12 say that every picture carries it, so it's never left out. The least height includes the label, which makes it 42 pixels more than the hour, the winds and the smallest map would need.
+None.
 
 ## Rules that must always hold
 1. A cell ignites only beside a burning one, unless the caller lit it.
