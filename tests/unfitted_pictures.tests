@@ -1,14 +1,14 @@
-// With no height given, pictures are byte for byte what they were before they could be given one.
+// Pins the bytes of pictures that are given no height, so that none changes by accident.
 
 import crc
 import wildfire { Language, draw_comparison, draw_story }
 import ./stories { any_story }
 
-test "pictures with no height haven't changed" {
+fn checksum_of_pictures(place_counts: [Size]) -> u32 {
   var checksum: u32 = 0
   for seed in 0..24 {
     story = any_story(u32(seed))
-    places = story.any_places(u32(seed), [0, 1, 3, 30][seed % 4])
+    places = story.any_places(u32(seed), place_counts[seed % place_counts.size])
     compared = story.compared_with(story.turned_after(0), places)
     language = Language.all[seed / 4 % 2]
     for hour in 0..=compared.hours {
@@ -17,5 +17,13 @@ test "pictures with no height haven't changed" {
     }
   }
 
-  expect checksum == 2_998_891_004
+  checksum
+}
+
+test "pictures with no places haven't changed" {
+  expect checksum_of_pictures([0]) == 1_924_528_584
+}
+
+test "pictures with places haven't changed" {
+  expect checksum_of_pictures([0, 1, 3, 30]) == 2_998_891_004
 }
