@@ -205,7 +205,34 @@ const widths: List<(Int, Text)> = [
   (110, "Œ"),
 ]
 
-data Extent { left: F64, top: F64, right: F64, bottom: F64 }
+pub data Extent { left: F64, top: F64, right: F64, bottom: F64 }
+
+pub fn Extent.meets(self, other: Extent) -> Bool {
+  @left < other.right and other.left < @right and @top < other.bottom and other.top < @bottom
+}
+
+pub fn Extent.holds(self, other: Extent) -> Bool {
+  @left <= other.left and other.right <= @right and @top <= other.top and other.bottom <= @bottom
+}
+
+// By this much on each side.
+pub fn Extent.grown(self, across: F64, down: F64) -> Extent {
+  Extent { left: @left - across, top: @top - down, right: @right + across, bottom: @bottom + down }
+}
+
+// Where the cells from one corner to the opposite one are on the map.
+pub fn Picture.extent_of_cells(self, from: (Int, Int), to: (Int, Int)) -> Extent {
+  (left, top, cell) = @map_position()
+  Extent {
+    left: left + cell * F64(min(from.0, to.0)),
+    top: top + cell * F64(min(from.1, to.1)),
+    right: left + cell * F64(max(from.0, to.0) + 1),
+    bottom: top + cell * F64(max(from.1, to.1) + 1),
+  }
+}
+
+// The names or numbers that mark places.
+pub fn Picture.tags(self) -> List<Extent> { @in_part("tag", "text").map(extent_of) }
 
 fn extent_of(line: Element) -> Extent {
   size = line.number("font-size")
@@ -240,13 +267,7 @@ pub fn Picture.unreadable_line(self) -> Text? {
   for i, it in extents {
     is_small = lines[i].number("font-size") * 360.0 / width < 12.0
     is_inside = 0.0 <= it.left and it.right <= width and 0.0 <= it.top and it.bottom <= height
-    is_crowded = extents[..i].any(other => {
-      it.left < other.right
-        and other.left < it.right
-        and it.top < other.bottom
-        and other.top < it.bottom
-    })
-
+    is_crowded = extents[..i].any(other => it.meets(other))
     if is_small or not is_inside or is_crowded { return lines[i].text }
   }
 
