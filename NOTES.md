@@ -18,6 +18,7 @@ None.
 12. A picture shows every cell as its frame or comparison has it, and carries the label.
 13. A picture that's given a height is exactly that tall, and nothing in it is cut off.
 14. Given the same height, language and places, a picture's map stays put from one hour to the next.
+15. A name or number is never in or across another place's outline, unless its own place is wholly within that one.
 
 ## Other rules
 - Only the caller's ignitions start a fire, all at hour 0.
@@ -34,6 +35,7 @@ None.
 - Names may be empty, or the same as each other.
 - Two fuels are different if any of their numbers is. The slowest in calm air is darkest, and a terrain's shades are the same at every hour. A flame's color goes by its age alone, and is the same in every picture.
 - A character that SVG can't hold, such as most control characters, is drawn as U+FFFD. A tab or a line break in a name is drawn as a space.
+- Two places with the same rectangle are each within the other.
 - A calm wind has no compass point. A picture says "Calm, 0 km/h".
 - Given a height, the map is sized for the hour whose legend is tallest, so other hours may have room to spare. A map that shrinks is the tallest whole number of pixels at which everything fits.
 - Given a height, hour 0 leaves the winds' room blank, unless there are no winds at all. So the least height is the same at every hour.

@@ -35,3 +35,10 @@ test "each of nine touching blocks has its number in or beside its own box, and 
     expect tag.grown(5.0, 5.0).meets(outline(picture, blocks[i]))
   }
 }
+
+test "a place that's within another is named within it" {
+  county = place("County", (5, 5), (94, 94))
+  picture = on_the_square([county, farm])
+  expect picture.words("tag") == ["County", "Farm"]
+  expect outline(picture, county).holds(picture.tags()[1])
+}

@@ -1,5 +1,5 @@
-// Outlines places on a map, and names them. If every name fits beside its outline, it goes there.
-// Otherwise the places are numbered, and their names are listed below the map.
+// Outlines places on a map, and names them. If every name has a spot in or beside its outline, it
+// goes there. Otherwise the places are numbered, and their names are listed below the map.
 
 import ../place { Place }
 import ./lettering { Line, line_height, line_of }
@@ -25,6 +25,10 @@ fn Bounds.holds(self, other: Bounds) -> Bool {
   @left <= other.left and other.right <= @right and @top <= other.top and other.bottom <= @bottom
 }
 
+fn Bounds.widened(self, each_side: F64) -> Bounds {
+  Bounds { ..self, left: @left - each_side, right: @right + each_side }
+}
+
 fn outline_of(place: Place, area: Area) -> Bounds {
   (northwest, southeast) = (place.northwest(), place.southeast())
   Bounds {
@@ -38,6 +42,9 @@ fn outline_of(place: Place, area: Area) -> Bounds {
 // Words on the map. They may be narrower than their bounds, so they're anchored next to the place.
 data Tag { line: Line, bounds: Bounds, anchor: Anchor }
 
+// What its letters and their white edge may hide. A line's height already has room for that edge.
+fn Tag.cover(self) -> Bounds { @bounds.widened(halo_width / 2.0) }
+
 fn tag_at(left: F64, top: F64, line: Line, anchor: Anchor) -> Tag {
   Tag {
     line,
@@ -46,23 +53,28 @@ fn tag_at(left: F64, top: F64, line: Line, anchor: Anchor) -> Tag {
   }
 }
 
-// Above, below, right and left of an outline.
-fn tags_around(outline: Bounds, line: Line) -> [Tag; 4] {
+// Above, below, right of and left of an outline, and then inside it if the words fit there.
+fn spots_at(outline: Bounds, line: Line) -> List<Tag> {
   centered = (outline.left + outline.right - line.width) / 2.0
   left = centered.clamp(sheet.left, sheet.right - line.width)
   anchor: Anchor = if left > centered { :start } else if left < centered { :end } else { :middle }
   top = (outline.top + outline.bottom - line_height) / 2.0
-  [
+  var spots: List<Tag> = [
     tag_at(left, outline.top - gap - line_height, line, anchor),
     tag_at(left, outline.bottom + gap, line, anchor),
     tag_at(outline.right + 2.0 * gap, top, line, :start),
     tag_at(outline.left - 2.0 * gap - line.width, top, line, :end),
   ]
+
+  inside = tag_at(centered, top, line, :middle)
+  if outline.holds(inside.cover()) { spots.push(inside) }
+  spots
 }
 
-// A tag for each outline, or none where it would cover an earlier tag or cross an outline. It's off
-// the map if it can be, so that it hides no cells.
-fn tags_for(area: Area, outlines: [Bounds], lines: [Line]) -> List<Tag?> {
+// The spots that are on the sheet, and in no other outline but one that holds `own`. Those that
+// cross no outline come first, and of them those that are off the map, where they hide no cells.
+fn spots_for(own: Bounds, line: Line, area: Area, outlines: [Bounds]) -> List<Tag> {
+  if line.width > widest_tag { return [] }
   cells = Bounds {
     left: area.left,
     top: area.top,
@@ -70,11 +82,25 @@ fn tags_for(area: Area, outlines: [Bounds], lines: [Line]) -> List<Tag?> {
     bottom: area.y(area.rows),
   }
 
+  allowed = spots_at(own, line).filter(spot => {
+    cover = spot.cover()
+    gap <= spot.bounds.left
+      and spot.bounds.right <= sheet.width - gap
+      and outlines.all(other => not other.meets(cover) or other.holds(own))
+  })
+
+  allowed.sorted_by(spot => {
+    is_across = outlines.any(other => other.meets(spot.bounds) and not other.holds(spot.bounds))
+    (is_across, spot.bounds.meets(cells))
+  })
+}
+
+// A tag for each outline, or none where all of its spots would cover an earlier tag.
+fn tags_for(area: Area, outlines: [Bounds], lines: [Line]) -> List<Tag?> {
   var taken = List<Bounds>(), tags = List<Tag?>()
   for i, line in lines {
-    choices: List<Tag> = if line.width > widest_tag { [] } else { tags_around(outlines[i], line) }
-    free = choices.filter(choice => is_free(choice.bounds, taken, outlines))
-    tag = free.first_where(choice => not choice.bounds.meets(cells)) else free.first()
+    spots = spots_for(outlines[i], line, area, outlines)
+    tag = spots.first_where(spot => not taken.any(other => other.meets(spot.bounds)))
     if tag is some(found) { taken.push(found.bounds) }
     tags.push(tag)
   }
@@ -82,14 +108,7 @@ fn tags_for(area: Area, outlines: [Bounds], lines: [Line]) -> List<Tag?> {
   tags
 }
 
-fn is_free(bounds: Bounds, taken: [Bounds], outlines: [Bounds]) -> Bool {
-  gap <= bounds.left
-    and bounds.right <= sheet.width - gap
-    and not taken.any(other => other.meets(bounds))
-    and not outlines.any(outline => outline.meets(bounds) and not outline.holds(bounds))
-}
-
-// Returns none unless every name fits beside its outline.
+// Returns none unless every name has a spot.
 fn name_tags(area: Area, places: [Place]) -> List<Tag>? {
   outlines = places.map(place => outline_of(place, area))
   names = tags_for(area, outlines, places.map(place => line_of(place.name))).filter_map(tag => tag)
@@ -123,8 +142,8 @@ pub fn draw_places(edit page: Sheet, area: Area, places: [Place]) {
   page.skip(2.0 * gap)
 }
 
-// A number with no room beside its outline goes in a row below the map, with a line that leads to
-// it. It's left out if there's no room for that row either.
+// A number with no spot goes in a row below the map, with a line that leads to it. It's left out if
+// there's no room for that row either.
 fn numbered(edit page: Sheet, area: Area, outlines: [Bounds], numbers: [Line]) -> List<Tag> {
   var tags = List<Tag>(), left = sheet.right
   for i, beside in tags_for(area, outlines, numbers) {
@@ -162,7 +181,10 @@ fn draw_outlines(edit page: Sheet, outlines: [Bounds]) {
   }
 }
 
-const halo = ` stroke="#fff" stroke-width="3" stroke-linejoin="round" paint-order="stroke"`
+const halo_width = 3.0
+
+const halo = " stroke=\"#fff\" stroke-width=\"{px(halo_width)}\""
+  + ` stroke-linejoin="round" paint-order="stroke"`
 
 fn draw_tags(edit page: Sheet, tags: [Tag]) {
   for tag in tags {
