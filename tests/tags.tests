@@ -42,3 +42,11 @@ test "a place that's within another is named within it" {
   expect picture.words("tag") == ["County", "Farm"]
   expect outline(picture, county).holds(picture.tags()[1])
 }
+
+test "houses 1 and 2 don't read as house 12" {
+  far = List.filled_by(10, i => place("House {i + 3}", (5 + 9 * i, 15), (6 + 9 * i, 16)))
+  near = [place("House 1", (52, 59), (53, 60)), place("House 2", (55, 59), (56, 60))]
+  picture = on_the_square(near + far, each(820, none))
+  expect picture.words("tag") == List.filled_by(12, i => "{i + 1}")
+  expect not picture.tags()[0].grown(8.0, 0.0).meets(picture.tags()[1])
+}
