@@ -7,6 +7,9 @@ import wildfire {
 import ./meadow { holds, place, turns }
 import ./svg { Extent, Picture }
 
+// A picture gives its positions to a thousandth of a pixel.
+const rounding = 0.002
+
 // The pictures of a comparison, or of its second story.
 data Series { land: Terrain, compared: Comparison, is_story: Bool, height: Int? }
 
@@ -69,5 +72,13 @@ test "no name or number is in another place's outline, unless its own place is w
   if series.height is none { expect tags.size == outlines.size }
   for i, owner in owners(picture) {
     expect not is_in_anothers_outline(tags[i], outlines[owner], outlines)
+  }
+}
+
+test "names or numbers that are side by side have 8 pixels between them" (seed: u32) {
+  set_time_limit(120s)
+  tags = any_series(seed).picture(3).tags()
+  for i, tag in tags {
+    expect tags[..i].all(other => not tag.grown(8.0 - rounding, 0.0).meets(other))
   }
 }
