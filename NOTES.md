@@ -19,6 +19,7 @@ None.
 13. A picture that's given a height is exactly that tall, and nothing in it is cut off.
 14. Given the same height, language and places, a picture's map stays put from one hour to the next.
 15. A name or number is never in or across another place's outline, unless its own place is wholly within that one.
+16. A name or number never runs into another, and those that are side by side are at least 8 pixels apart.
 
 ## Other rules
 - Only the caller's ignitions start a fire, all at hour 0.
@@ -35,6 +36,7 @@ None.
 - Names may be empty, or the same as each other.
 - Two fuels are different if any of their numbers is. The slowest in calm air is darkest, and a terrain's shades are the same at every hour. A flame's color goes by its age alone, and is the same in every picture.
 - A character that SVG can't hold, such as most control characters, is drawn as U+FFFD. A tab or a line break in a name is drawn as a space.
+- Names or numbers are side by side if their lines, which are 18 pixels tall, are level by any amount.
 - Two places with the same rectangle are each within the other.
 - A calm wind has no compass point. A picture says "Calm, 0 km/h".
 - Given a height, the map is sized for the hour whose legend is tallest, so other hours may have room to spare. A map that shrinks is the tallest whole number of pixels at which everything fits.

@@ -79,11 +79,11 @@ test "an entry of two lines goes whole, and so do the shorter ones below it" {
 test "listed names are left out next, and then rows of numbers with their leading lines" {
   compared = meadow.compared(List.filled_by(20, i => place("Shed {i}", (12, 4), (12, 4))))
   (height, numbers, names) =
-    each((712, 20, 20), (711, 20, 19), (352, 20, 0), (351, 19, 0), (334, 19, 0), (333, 4, 0))
+    each((712, 20, 20), (711, 20, 19), (352, 20, 0), (351, 18, 0), (334, 18, 0), (333, 2, 0))
   picture = svg.parse(draw_comparison(compared, 3, :english, height))
   expect picture.words("key") == List.filled_by(names, i => "{i + 1}Shed {i}")
   expect picture.words("tag") == List.filled_by(numbers, i => "{i + 1}")
-  expect picture.in_part("leader", "path").size == numbers - 4
+  expect picture.in_part("leader", "path").size == numbers - 2
   expect picture.words("scale") == [] and picture.words("label") == [meadow.label]
   expect picture.unreadable_line() is none
 }

@@ -9,6 +9,9 @@ import ./sheet { Anchor, Sheet, px }
 // Between an outline and its tag.
 const gap = 2.0
 
+// Between tags that are side by side, so that 1 and 2 aren't read as 12.
+const spacing = 8.0
+
 // A place at the map's north or south edge may have its tag outside the map.
 pub const margin = line_height + gap
 
@@ -44,6 +47,8 @@ data Tag { line: Line, bounds: Bounds, anchor: Anchor }
 
 // What its letters and their white edge may hide. A line's height already has room for that edge.
 fn Tag.cover(self) -> Bounds { @bounds.widened(halo_width / 2.0) }
+
+fn Tag.crowds(self, other: Tag) -> Bool { @bounds.widened(spacing).meets(other.bounds) }
 
 fn tag_at(left: F64, top: F64, line: Line, anchor: Anchor) -> Tag {
   Tag {
@@ -95,13 +100,13 @@ fn spots_for(own: Bounds, line: Line, area: Area, outlines: [Bounds]) -> List<Ta
   })
 }
 
-// A tag for each outline, or none where all of its spots would cover an earlier tag.
+// A tag for each outline, or none where all of its spots would crowd an earlier tag.
 fn tags_for(area: Area, outlines: [Bounds], lines: [Line]) -> List<Tag?> {
-  var taken = List<Bounds>(), tags = List<Tag?>()
+  var taken = List<Tag>(), tags = List<Tag?>()
   for i, line in lines {
     spots = spots_for(outlines[i], line, area, outlines)
-    tag = spots.first_where(spot => not taken.any(other => other.meets(spot.bounds)))
-    if tag is some(found) { taken.push(found.bounds) }
+    tag = spots.first_where(spot => not taken.any(other => spot.crowds(other)))
+    if tag is some(found) { taken.push(found) }
     tags.push(tag)
   }
 
@@ -163,7 +168,7 @@ fn numbered(edit page: Sheet, area: Area, outlines: [Bounds], numbers: [Line]) -
     from = "{px((outlines[i].left + outlines[i].right) / 2.0)} {px(outlines[i].bottom)}"
     to = "{px(left + numbers[i].width / 2.0)} {px(top + gap)}"
     page.add("<path data-part=\"leader\" d=\"M{from}L{to}\" stroke=\"#777\" stroke-width=\"0.7\"/>")
-    left += numbers[i].width + 8.0
+    left += numbers[i].width + spacing
   }
 
   tags
