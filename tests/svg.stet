@@ -231,6 +231,22 @@ pub fn Picture.extent_of_cells(self, from: (Int, Int), to: (Int, Int)) -> Extent
   }
 }
 
+// The index of each cell that `extent` is over, even in part.
+pub fn Picture.cells_under(self, extent: Extent, width: Int, height: Int) -> List<Int> {
+  (left, top, cell) = @map_position()
+  var found = List<Int>()
+  for y in 0..height {
+    if top + cell * F64(y + 1) <= extent.top or extent.bottom <= top + cell * F64(y) { continue }
+    for x in 0..width {
+      if extent.left < left + cell * F64(x + 1) and left + cell * F64(x) < extent.right {
+        found.push(y * width + x)
+      }
+    }
+  }
+
+  found
+}
+
 // The names or numbers that mark places.
 pub fn Picture.tags(self) -> List<Extent> { @in_part("tag", "text").map(extent_of) }
 

@@ -1,6 +1,6 @@
 // Where a place's name or number goes.
 
-import wildfire { Place, draw_comparison }
+import wildfire { Place, draw_comparison, draw_story }
 import ./meadow { place }
 import ./square
 import ./svg { Extent, Picture }
@@ -11,6 +11,14 @@ fn on_the_square(places: [Place], height: Int? = none, hour: Int = 3) -> Picture
 
 fn outline(picture: Picture, of: Place) -> Extent {
   picture.extent_of_cells((of.from.x, of.from.y), (of.to.x, of.to.y))
+}
+
+// Whether any name, with its white edge, is over a cell that has one of the `marks` of fire.
+fn hides_fire(picture: Picture, legend: Str = ".12=#", marks: Str = "12=") -> Bool {
+  cells = picture.rows(100, 100, legend).join("")
+  picture.tags().any(tag => {
+    picture.cells_under(tag.grown(1.5, 0.0), 100, 100).any(i => marks.bytes.has(cells[i]))
+  })
 }
 
 const town = place("Town", (44, 58), (62, 65))
@@ -49,4 +57,31 @@ test "houses 1 and 2 don't read as house 12" {
   picture = on_the_square(near + far, each(820, none))
   expect picture.words("tag") == List.filled_by(12, i => "{i + 1}")
   expect not picture.tags()[0].grown(8.0, 0.0).meets(picture.tags()[1])
+}
+
+test "neither the town's name nor the farm's is on the fire" {
+  expect not hides_fire(on_the_square([town, farm]))
+}
+
+test "a town's name hides none of the fire, whether that's to its north or its south" {
+  north = each(60, 37)
+  fort = [place("Fort McMurray", (50, north), (59, north + 7))]
+  height = each(none, 480, 428)
+  compared = on_the_square(fort, height)
+  expect compared.words("tag") == ["Fort McMurray"] and not hides_fire(compared)
+
+  turns = square.compared([]).second
+  alone = svg.parse(draw_story(square.land(), turns, 3, :french, fort, height))
+  expect alone.words("tag") == ["Fort McMurray"] and not hides_fire(alone, ".*x#", "*x")
+}
+
+test "a name stays put from hour to hour, even with fire on every side" {
+  (named, height) = each(
+    (place("Fort McMurray", (50, 60), (59, 67)), 480),
+    (place("Camp", (52, 49), (54, 51)), 540),
+  )
+
+  last = on_the_square([named], height)
+  expect last.words("tag") == [named.name] and last.in_part("outlines", "rect").size == 2
+  expect on_the_square([named], height, each(0..3)).tags() == last.tags()
 }
