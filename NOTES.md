@@ -20,6 +20,7 @@ None.
 14. Given the same height, language and places, a picture's map stays put from one hour to the next.
 15. A name or number is never in or across another place's outline, unless its own place is wholly within that one.
 16. A name or number never runs into another, and those that are side by side are at least 8 pixels apart.
+17. No name or number covers fire while one of its free spots is clear. It has the same spot at every hour, and the fire never decides whether places are named or numbered.
 
 ## Other rules
 - Only the caller's ignitions start a fire, all at hour 0.
@@ -37,6 +38,9 @@ None.
 - Two fuels are different if any of their numbers is. The slowest in calm air is darkest, and a terrain's shades are the same at every hour. A flame's color goes by its age alone, and is the same in every picture.
 - A character that SVG can't hold, such as most control characters, is drawn as U+FFFD. A tab or a line break in a name is drawn as a space.
 - Names or numbers are side by side if their lines, which are 18 pixels tall, are level by any amount.
+- Fire reaches a spot when any cell under its words, or under their white edge, ignites at any hour of the story. A story that's drawn alone goes by its own fire only.
+- Of spots that the fire treats alike, one that crosses no outline is best, and then one that's off the map. After that the order is above, below, right, left and inside. A name that's inside is centered.
+- Places take their spots in the order given, as if there were no fire, and that decides whether they're numbered. Each then moves away from the fire as far as the others' spots let it.
 - Two places with the same rectangle are each within the other.
 - A calm wind has no compass point. A picture says "Calm, 0 km/h".
 - Given a height, the map is sized for the hour whose legend is tallest, so other hours may have room to spare. A map that shrinks is the tallest whole number of pixels at which everything fits.

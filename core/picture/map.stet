@@ -1,6 +1,8 @@
 // A picture's map, with north up and square cells.
 
+import ../place { Place }
 import ../terrain { CellMeters, Side }
+import ./bounds { Bounds }
 import ./lettering { line_height }
 import ./sheet { Color, Sheet, hex, px }
 import ./words { Language }
@@ -30,6 +32,36 @@ pub fn full_height(columns: Side, rows: Side) -> Size {
 // The west edge of a column, and the north edge of a row.
 pub fn Area.x(self, column: Int) -> F64 { @left + @cell * F64(column) }
 pub fn Area.y(self, row: Int) -> F64 { @top + @cell * F64(row) }
+
+pub fn Area.bounds_of(self, place: Place) -> Bounds {
+  (northwest, southeast) = (place.northwest(), place.southeast())
+  Bounds {
+    left: @x(northwest.x),
+    top: @y(northwest.y),
+    right: @x(southeast.x + 1),
+    bottom: @y(southeast.y + 1),
+  }
+}
+
+// A rectangle of cells, which stops short of the column `east` and the row `south`.
+pub data Block { west: Int, north: Int, east: Int, south: Int }
+
+// The cells that `bounds` is over, even in part. It may run off the map.
+pub fn Area.cells_under(self, bounds: Bounds) -> Block {
+  Block {
+    west: ((bounds.left - @left) / @cell).floor().to_int_clamped(0, @columns),
+    north: ((bounds.top - @top) / @cell).floor().to_int_clamped(0, @rows),
+    east: ((bounds.right - @left) / @cell).ceil().to_int_clamped(0, @columns),
+    south: ((bounds.bottom - @top) / @cell).ceil().to_int_clamped(0, @rows),
+  }
+}
+
+// Visits the index of each of a block's cells.
+pub fn Area.each_cell(self, block: Block, visit: fn(Size)) {
+  for y in block.north..block.south {
+    for x in block.west..block.east { visit(y * @columns + x) }
+  }
+}
 
 // `color_at` is given each cell's index, row by row from the north.
 pub fn draw_cells(edit page: Sheet, area: Area, color_at: fn(Size) -> Color) {

@@ -78,18 +78,22 @@ pub fn draw_story(
     none
   }
 
-  scene.draw(slot, i => match frame.cells[i] {
-    :firebreak => colors.firebreak
-    :unburned => {
-      :fuel(fuel) = land.cells[i].cover else panic("an unburned cell has fuel")
-      shades.get(fuel) else panic("each of the terrain's fuels has a shade")
-    }
-    :burning => {
-      ignited = story.arrivals.seconds[i] else panic("a burning cell has an arrival time")
-      colors.flame(hour * seconds_per_hour - ignited)
-    }
-    :burned => colors.burned
-  })
+  scene.draw(
+    slot,
+    i => story.arrivals.seconds[i],
+    i => match frame.cells[i] {
+      :firebreak => colors.firebreak
+      :unburned => {
+        :fuel(fuel) = land.cells[i].cover else panic("an unburned cell has fuel")
+        shades.get(fuel) else panic("each of the terrain's fuels has a shade")
+      }
+      :burning => {
+        ignited = story.arrivals.seconds[i] else panic("a burning cell has an arrival time")
+        colors.flame(hour * seconds_per_hour - ignited)
+      }
+      :burned => colors.burned
+    },
+  )
 }
 
 fn story_legend(
@@ -159,7 +163,12 @@ pub fn draw_comparison(compared: Comparison, hour: Int, language: Language, heig
     none
   }
 
-  scene.draw(slot, i => colors.color_of(frame.cells[i]))
+  scene.draw(slot, i => arrival_in_either(compared, i), i => colors.color_of(frame.cells[i]))
+}
+
+fn arrival_in_either(compared: Comparison, i: Size) -> u32? {
+  (first, second) = (compared.first.arrivals.seconds[i], compared.second.arrivals.seconds[i])
+  if first is some(one) and second is some(other) { min(one, other) } else { first else second }
 }
 
 fn comparison_slot(compared: Comparison, language: Language, height: Int) -> Slot fails Refusal {
@@ -244,7 +253,12 @@ fn margin_for(places: [Place]) -> F64 {
 
 fn foot_height() -> Size { sheet.height_of(draw_foot) + sheet.edge }
 
-fn Scene.draw(self, slot: Slot?, color_at: fn(Size) -> Color) -> Text {
+fn Scene.draw(
+  self,
+  slot: Slot?,
+  arrival_at: fn(Size) -> u32?,
+  color_at: fn(Size) -> Color,
+) -> Text {
   var page = Sheet(slot.map(given => given.height - foot_height()))
   draw_heading(edit page, @hour, @winds, @language)
 
@@ -257,7 +271,7 @@ fn Scene.draw(self, slot: Slot?, color_at: fn(Size) -> Color) -> Text {
 
   map.draw_cells(edit page, area, color_at)
   page.y = area.y(@height) + margin
-  place_marks.draw_places(edit page, area, @places)
+  place_marks.draw_places(edit page, area, @places, arrival_at)
   page.item((edit item) => {
     item.part("scale", (edit part) => map.draw_scale_bar(edit part, area, @cell_meters, @language))
   })
