@@ -1,14 +1,17 @@
 // What a screen shows of firebreaks.
 
-import wildfire { Ground, Side, Spot, Terrain, compare, draw_comparison }
+import random
+import wildfire { Fuel, Ground, Place, Side, Spot, Terrain, compare, draw_comparison, draw_story }
 import ./meadow { grass, holds, turns }
 import ./screen { Screen }
 import ./svg { Picture }
 
 fn grassland(side: Side) -> Terrain { Terrain(side, side, 30, _ => Ground { cover: :fuel(grass) }) }
 
-// It's the last line of the legend.
-fn firebreak_color(picture: Picture) -> Text { picture.swatches().reversed()[0][0] }
+// A short picture may have no legend to tell it by.
+fn firebreak_color(picture: Picture) -> Text {
+  if picture.words("wind").size == 2 { "#08183c" } else { "#c4e4ff" }
+}
 
 test "a firebreak shows in a narrow column, wherever it is" {
   set_time_limit(120s)
@@ -23,5 +26,82 @@ test "a firebreak shows in a narrow column, wherever it is" {
     shown = Screen(picture, width)
     length = (line.bottom - line.top) * shown.scale
     expect shown.shares(firebreak_color(picture), line).sum() > 0.6 * length
+  }
+}
+
+// A long, thin grid of two fuels and scattered firebreaks. Its cells may be drawn a small part of a
+// pixel wide, or several pixels.
+fn any_strip(edit rng: random.Rng) -> Terrain {
+  length = [40, 200, 340][rng.below(3)] + rng.below([150, 600][rng.below(2)])
+  (width, height) = if rng.below(2) == 0 { (length, 8) } else { (8, length) }
+  Terrain(width, height, 30, _ => Ground {
+    cover: match rng.below(40) {
+      0 => :firebreak
+      1..=9 => :fuel(Fuel { ..grass, calm_rate: 60 })
+      else => :fuel(grass)
+    },
+  })
+}
+
+fn spots_of(land: Terrain) -> List<Spot> {
+  List.filled_by(land.width * land.height, i => Spot { x: i % land.width, y: i / land.width })
+}
+
+fn is_firebreak(land: Terrain, spot: Spot) -> Bool { land.get(spot)?.cover == :firebreak }
+
+// Of a comparison or a story, with a height or without.
+fn any_picture(edit rng: random.Rng, land: Terrain, places: [Place] = []) -> Picture {
+  lit = spots_of(land).filter(spot => not is_firebreak(land, spot) and rng.below(500) == 0)
+  compared = compare(land, lit, holds, turns, places)
+  height: Int? = if rng.below(2) == 0 { none } else { 400 + rng.below(400) }
+  if rng.below(2) == 0 {
+    return svg.parse(draw_comparison(compared, 3, :english, height))
+  }
+
+  svg.parse(draw_story(land, compared.second, 3, :english, places, height))
+}
+
+test "from 240 wide up, each firebreak cell has all of its area, or a whole pixel" (seed: u32) {
+  set_time_limit(120s)
+  var rng = random.new(seed)
+  land = any_strip(edit rng)
+  picture = any_picture(edit rng, land)
+  (color, firebreaks) =
+    (firebreak_color(picture), spots_of(land).filter(it => is_firebreak(land, it)))
+  for width in [240, 241 + rng.below(119), 360 + rng.below(400)] {
+    shown = Screen(picture, width)
+    area = (picture.map_position().2 * shown.scale).powi(2)
+    for spot in firebreaks {
+      cell = picture.extent_of_cells((spot.x, spot.y), (spot.x, spot.y))
+      expect shown.shares(color, cell).sum() > 0.999 * min(area, 1.0)
+    }
+  }
+}
+
+test "cells of a pixel or more have no seams, and only a firebreak's edge is blended" (seed: u32) {
+  set_time_limit(120s)
+  var rng = random.new(seed)
+  land = any_strip(edit rng)
+  picture = any_picture(edit rng, land)
+  if picture.map_position().2 < 1.0 { return }
+
+  shown = Screen(picture, 240 + rng.below(300))
+  pixel = 1.0 / shown.scale
+  map = picture.extent_of_cells((0, 0), (land.width - 1, land.height - 1)).grown(-pixel, -pixel)
+  colors = Set.of(picture.cells(land.width, land.height)).keys()
+  (by_color, of_firebreak) =
+    (colors.map(it => shown.shares(it, map)), shown.shares(firebreak_color(picture), map))
+  for i, tint in of_firebreak {
+    expect by_color.sum(shares => shares[i]) > 0.999
+    expect tint > 0.0 or by_color.any(shares => shares[i] == 1.0)
+  }
+
+  // Nothing but a firebreak's own cells is drawn in its color.
+  cells = picture.cells(land.width, land.height)
+  for layer in shown.layers.filter(layer => layer.color == firebreak_color(picture)) {
+    for box in layer.boxes {
+      under = picture.cells_under(box.grown(-0.001, -0.001), land.width, land.height)
+      expect under.all(i => cells[i] == layer.color)
+    }
   }
 }
