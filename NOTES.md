@@ -21,6 +21,7 @@ None.
 15. A name or number is never in or across another place's outline, unless its own place is wholly within that one.
 16. A name or number never runs into another, and those that are side by side are at least 8 pixels apart.
 17. No name or number covers fire while one of its free spots is clear. It has the same spot at every hour, and the fire never decides whether places are named or numbered.
+18. A firebreak that shows when a picture is 360 pixels wide shows at any width down to 240.
 
 ## Other rules
 - Only the caller's ignitions start a fire, all at hour 0.

@@ -15,6 +15,10 @@ const tallest = 440
 // No cell is drawn wider than this either, so a scale bar is never under a meter.
 const longest_bar = 120
 
+// A picture may be shown as narrow as 240 pixels, where a cell of 1.5 is a pixel wide. Below that,
+// a crisp cell can fall between two pixels. This leaves a little over for a browser's rounding.
+const least_sure_cell = 1.6
+
 // Where the map is on the sheet. `cell` is the length of a cell's side.
 pub data Area { left: F64, top: F64, cell: F64, columns: Side, rows: Side }
 
@@ -64,7 +68,7 @@ pub fn Area.each_cell(self, block: Block, visit: fn(Size)) {
 }
 
 // `color_at` is given each cell's index, row by row from the north.
-pub fn draw_cells(edit page: Sheet, area: Area, color_at: fn(Size) -> Color) {
+pub fn draw_cells(edit page: Sheet, area: Area, firebreak: Color, color_at: fn(Size) -> Color) {
   // Each color is one path, with a rectangle for each run of cells in a row.
   var outlines = Map<Color, Text>()
   for y in 0..area.rows {
@@ -81,14 +85,33 @@ pub fn draw_cells(edit page: Sheet, area: Area, color_at: fn(Size) -> Color) {
   page.add(" width=\"{px(area.cell * F64(area.columns) + 1.0)}\"")
   page.add(" height=\"{px(area.cell * F64(area.rows) + 1.0)}\" fill=\"none\" stroke=\"#999\"/>")
 
-  // Smoothing would leave seams between large cells, but small ones need it to show at all.
-  rendering = if area.cell >= 1.0 { "crispEdges" } else { "auto" }
+  // Where smoothed cells share a pixel, the later ones thin the earlier. So firebreaks go last.
+  var shapes = outlines.map((color, outline) => Shape { color, outline })
+  if not area.is_crisp() { shapes.sort_by(shape => shape.color == firebreak) }
+  draw_shapes(edit page, "map", area, area.is_crisp(), shapes)
+
+  // A smoothed copy on top can't fall between pixels, and leaves the other cells crisp.
+  if area.is_crisp() and area.cell < least_sure_cell and outlines.get(firebreak) is some(outline) {
+    draw_shapes(edit page, "firebreaks", area, false, [Shape { color: firebreak, outline }])
+  }
+}
+
+// Smoothing would leave seams between large cells, but small ones need it to show at all.
+fn Area.is_crisp(self) -> Bool { @cell >= 1.0 }
+
+// Cells of one color. `outline` is a path, whose unit is a cell.
+data Shape { color: Color, outline: Text }
+
+fn draw_shapes(edit page: Sheet, name: Str, area: Area, is_crisp: Bool, shapes: [Shape]) {
+  rendering = if is_crisp { "crispEdges" } else { "auto" }
   placed = "translate({px(area.left)} {px(area.top)}) scale({area.cell})"
   page.part(
-    "map",
+    name,
     attributes: " transform=\"{placed}\" shape-rendering=\"{rendering}\"",
     draw: (edit part) => {
-      for color, outline in outlines { part.add("<path fill=\"{hex(color)}\" d=\"{outline}\"/>") }
+      for shape in shapes {
+        part.add("<path fill=\"{hex(shape.color)}\" d=\"{shape.outline}\"/>")
+      }
     },
   )
 }

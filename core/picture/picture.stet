@@ -26,6 +26,7 @@ data Scene {
   width: Side,
   height: Side,
   cell_meters: CellMeters,
+  firebreak: Color,
   winds: List<NamedWind>,
   places: List<Place>,
   legend: List<Entry>,
@@ -61,6 +62,7 @@ pub fn draw_story(
     width: frame.width,
     height: frame.height,
     cell_meters: story.cell_meters,
+    firebreak: colors.firebreak,
     winds: wind_before(hour, story, none),
     places,
     legend: story_legend(frame.counts, cell_area, greens, language),
@@ -152,6 +154,7 @@ pub fn draw_comparison(compared: Comparison, hour: Int, language: Language, heig
     width: frame.width,
     height: frame.height,
     cell_meters: compared.first.cell_meters,
+    firebreak: colors.color_of(:firebreak),
     winds: winds_before(hour, compared),
     places: compared.places.map(report => report.place),
     legend: comparison_legend(frame.square_meters, compared, language),
@@ -269,7 +272,7 @@ fn Scene.draw(
     map.area_for(@width, @height, page.y + margin)
   }
 
-  map.draw_cells(edit page, area, color_at)
+  map.draw_cells(edit page, area, @firebreak, color_at)
   page.y = area.y(@height) + margin
   place_marks.draw_places(edit page, area, @places, arrival_at)
   page.item((edit item) => {
