@@ -2,9 +2,9 @@
 
 import random
 import wildfire { Fuel, Ground, Place, Side, Spot, Terrain, compare, draw_comparison, draw_story }
-import ./meadow { grass, holds, turns }
+import ./meadow { grass, holds, place, turns }
 import ./screen { Screen }
-import ./svg { Picture }
+import ./svg { Extent, Picture }
 
 fn grassland(side: Side) -> Terrain { Terrain(side, side, 30, _ => Ground { cover: :fuel(grass) }) }
 
@@ -27,6 +27,43 @@ test "a firebreak shows in a narrow column, wherever it is" {
     length = (line.bottom - line.top) * shown.scale
     expect shown.shares(firebreak_color(picture), line).sum() > 0.6 * length
   }
+}
+
+// Whether a line that can't be taken for a firebreak runs along each side of a place.
+fn is_outlined(shown: Screen, firebreak: Str, own: Extent) -> Bool {
+  line = shown.layers.last_where(layer => layer.part == "outlines") else return false
+  (x, y) = ((own.left + own.right) / 2.0, (own.top + own.bottom) / 2.0)
+  middles = [(own.left, y), (own.right, y), (x, own.top), (x, own.bottom)]
+  (svg.lightness(line.color) - svg.lightness(firebreak)).abs() > 18.0
+    and middles.all(((left, top)) => {
+      near = Extent { left, top, right: left, bottom: top }.grown(2.0, 2.0)
+      shown.shares(line.color, near).sum() > 0.0
+    })
+}
+
+test "the ring that saves a town shows unbroken, beside the town's outline" {
+  set_time_limit(120s)
+  var land = grassland(300)
+  corners = [(140, 130), (170, 130), (170, 170), (140, 170)].map(((x, y)) => Spot { x, y })
+  for i, corner in corners { land.cut_firebreak(corner, corners[(i + 1) % 4]) }
+  town = [place("Town", (141, 131), (169, 169))]
+  compared = compare(land, [Spot { x: 100, y: 150 }], holds, turns, town)
+  picture = svg.parse(
+    each(
+      draw_comparison(compared, 3, :english),
+      draw_story(land, compared.first, 3, :english, town),
+    )
+  )
+
+  color = firebreak_color(picture)
+  shown = Screen(picture, each(360, 1440))
+  for spot in spots_of(land).filter(it => is_firebreak(land, it)) {
+    cell = picture.extent_of_cells((spot.x, spot.y), (spot.x, spot.y))
+    expect shown.shares(color, cell).has(1.0) and not picture.tags()[0].grown(1.5, 0.0).meets(cell)
+  }
+
+  expect picture.words("tag") == ["Town"]
+  expect is_outlined(shown, color, picture.extent_of_cells((141, 131), (169, 169)))
 }
 
 // A long, thin grid of two fuels and scattered firebreaks. Its cells may be drawn a small part of a
