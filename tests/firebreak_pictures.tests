@@ -142,3 +142,53 @@ test "cells of a pixel or more have no seams, and only a firebreak's edge is ble
     }
   }
 }
+
+// Places from a cell wide to many, most with a ring or a line of firebreak at or near their edge.
+fn any_guarded_places(edit rng: random.Rng, edit land: Terrain) -> List<Place> {
+  List.filled_by(1 + rng.below(4), _ => {
+    (west, north) = (3 + rng.below(30), 3 + rng.below(10))
+    most = [1, 4, 20][rng.below(3)]
+    (east, south) = (west + rng.below(most), north + rng.below(most))
+    out = [1, 1, 2, 3][rng.below(4)]
+    corners = [
+      Spot { x: west - out, y: north - out },
+      Spot { x: east + out, y: north - out },
+      Spot { x: east + out, y: south + out },
+      Spot { x: west - out, y: south + out },
+    ]
+
+    first = rng.below(4)
+    for i in first..first + [0, 1, 4, 4][rng.below(4)] {
+      land.cut_firebreak(corners[i % 4], corners[(i + 1) % 4])
+    }
+
+    place("Town", (west, north), (east, south))
+  })
+}
+
+test "an outline hides no firebreak outside its place, and both show" (seed: u32) {
+  set_time_limit(120s)
+  var rng = random.new(seed)
+  columns = [56, 150, 300][rng.below(3)] + rng.below([50, 500][rng.below(2)])
+  var land = Terrain(columns, 36, 30, _ => Ground { cover: :fuel(grass) })
+  places = any_guarded_places(edit rng, edit land)
+  picture = any_picture(edit rng, land, places)
+  color = firebreak_color(picture)
+  owns = places.map(it => picture.extent_of_cells((it.from.x, it.from.y), (it.to.x, it.to.y)))
+
+  // An outline may hide a firebreak that's just within its own place's edge.
+  cells = spots_of(land)
+    .filter(spot => is_firebreak(land, spot))
+    .map(spot => picture.extent_of_cells((spot.x, spot.y), (spot.x, spot.y)))
+    .filter(cell => owns.all(own => not own.holds(cell) or own.grown(-5.0, -5.0).holds(cell)))
+
+  // On a coarse screen, a firebreak may have to share a pixel with the outline beside it.
+  coarse = Screen(picture, 240 + rng.below(2) * rng.below(500))
+  area = (picture.map_position().2 * coarse.scale).powi(2)
+  expect cells.all(cell => coarse.shares(color, cell).sum() > 0.7 * min(area, 1.0))
+
+  fine = Screen(picture, 1440)
+  bare = Screen { ..fine, layers: fine.layers.filter(layer => layer.part == "map") }
+  expect cells.all(cell => fine.shares(color, cell).sum() > 0.999 * bare.shares(color, cell).sum())
+  expect owns.all(own => is_outlined(coarse, color, own) and is_outlined(fine, color, own))
+}
