@@ -22,6 +22,7 @@ None.
 16. A name or number never runs into another, and those that are side by side are at least 8 pixels apart.
 17. No name or number covers fire while one of its free spots is clear. It has the same spot at every hour, and the fire never decides whether places are named or numbered.
 18. A firebreak that shows when a picture is 360 pixels wide shows at any width down to 240.
+19. An outline hides no firebreak outside its place.
 
 ## Other rules
 - Only the caller's ignitions start a fire, all at hour 0.
@@ -42,6 +43,7 @@ None.
 - Fire reaches a spot when any cell under its words, or under their white edge, ignites at any hour of the story. A story that's drawn alone goes by its own fire only.
 - Of spots that the fire treats alike, one that crosses no outline is best, and then one that's off the map. After that the order is above, below, right, left and inside. A name that's inside is centered.
 - Places take their spots in the order given, as if there were no fire, and that decides whether they're numbered. Each then moves away from the fire as far as the others' spots let it.
+- A place that's under about 5 pixels across has no room for an outline within its edge, so the firebreaks around it are drawn over the outline. If it's under a pixel of the screen, a ring may hide all of it.
 - Two places with the same rectangle are each within the other.
 - A calm wind has no compass point. A picture says "Calm, 0 km/h".
 - Given a height, the map is sized for the hour whose legend is tallest, so other hours may have room to spare. A map that shrinks is the tallest whole number of pixels at which everything fits.

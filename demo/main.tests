@@ -45,5 +45,5 @@ test "the pictures, which are given no height, haven't changed by a byte" {
     checksum = crc.crc32(checksum, rest.cut_text("</svg>").0)
   }
 
-  expect checksum == 3_945_175_669
+  expect checksum == 149_788_055
 }

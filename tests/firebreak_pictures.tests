@@ -166,8 +166,7 @@ fn any_guarded_places(edit rng: random.Rng, edit land: Terrain) -> List<Place> {
   })
 }
 
-test "an outline hides no firebreak outside its place, and both show" (seed: u32) {
-  set_time_limit(120s)
+fn check_outlines_and_firebreaks(seed: u32) {
   var rng = random.new(seed)
   columns = [56, 150, 300][rng.below(3)] + rng.below([50, 500][rng.below(2)])
   var land = Terrain(columns, 36, 30, _ => Ground { cover: :fuel(grass) })
@@ -187,8 +186,22 @@ test "an outline hides no firebreak outside its place, and both show" (seed: u32
   area = (picture.map_position().2 * coarse.scale).powi(2)
   expect cells.all(cell => coarse.shares(color, cell).sum() > 0.7 * min(area, 1.0))
 
-  fine = Screen(picture, 1440)
-  bare = Screen { ..fine, layers: fine.layers.filter(layer => layer.part == "map") }
-  expect cells.all(cell => fine.shares(color, cell).sum() > 0.999 * bare.shares(color, cell).sum())
-  expect owns.all(own => is_outlined(coarse, color, own) and is_outlined(fine, color, own))
+  // On a fine one, it has all of each pixel that's within its cell.
+  fine = Screen(picture, 1800)
+  expect cells.all(cell => fine.shares(color, cell.grown(-0.2, -0.2)).all(share => share > 0.999))
+
+  // A ring may take every pixel of a place that's less than a pixel wide.
+  for own in owns {
+    has_a_pixel = min(own.right - own.left, own.bottom - own.top) * coarse.scale >= 1.0
+    expect is_outlined(fine, color, own) and (is_outlined(coarse, color, own) or not has_a_pixel)
+  }
+}
+
+test "an outline hides no firebreak outside its place, and both show" (seed: u32) {
+  set_time_limit(120s)
+  check_outlines_and_firebreaks(seed)
+}
+
+test "a small place's firebreak doesn't hide the outline of a larger place that it's in" {
+  check_outlines_and_firebreaks(3_897_556)
 }

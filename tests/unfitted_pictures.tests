@@ -23,5 +23,5 @@ fn checksum_of_pictures(place_counts: [Size]) -> u32 {
 test "pictures with no places haven't changed" { expect checksum_of_pictures([0]) == 1_924_528_584 }
 
 test "pictures with places haven't changed" {
-  expect checksum_of_pictures([0, 1, 3, 30]) == 2_453_838_379
+  expect checksum_of_pictures([0, 1, 3, 30]) == 2_559_555_081
 }

@@ -2,6 +2,9 @@
 
 pub data Bounds { left: F64, top: F64, right: F64, bottom: F64 }
 
+pub fn Bounds.width(self) -> F64 { @right - @left }
+pub fn Bounds.height(self) -> F64 { @bottom - @top }
+
 pub fn Bounds.meets(self, other: Bounds) -> Bool {
   @left < other.right and other.left < @right and @top < other.bottom and other.top < @bottom
 }

@@ -47,6 +47,11 @@ pub fn Area.bounds_of(self, place: Place) -> Bounds {
   }
 }
 
+pub fn Area.bounds_of_cell(self, i: Size) -> Bounds {
+  (x, y) = (i % @columns, i / @columns)
+  Bounds { left: @x(x), top: @y(y), right: @x(x + 1), bottom: @y(y + 1) }
+}
+
 // A rectangle of cells, which stops short of the column `east` and the row `south`.
 pub data Block { west: Int, north: Int, east: Int, south: Int }
 
@@ -94,6 +99,14 @@ pub fn draw_cells(edit page: Sheet, area: Area, firebreak: Color, color_at: fn(S
   if area.is_crisp() and area.cell < least_sure_cell and outlines.get(firebreak) is some(outline) {
     draw_shapes(edit page, "firebreaks", area, false, [Shape { color: firebreak, outline }])
   }
+}
+
+// Puts the firebreak cells with these indexes back on top of whatever has been drawn over them.
+pub fn draw_firebreaks_again(edit page: Sheet, area: Area, color: Color, cells: [Size]) {
+  outline = cells.map(i => "M{i % area.columns} {i / area.columns}h1v1h-1z").join("")
+  shapes = [Shape { color, outline }]
+  if area.is_crisp() { draw_shapes(edit page, "firebreaks", area, true, shapes) }
+  if area.cell < least_sure_cell { draw_shapes(edit page, "firebreaks", area, false, shapes) }
 }
 
 // Smoothing would leave seams between large cells, but small ones need it to show at all.

@@ -13,6 +13,7 @@ import ../wind { Wind }
 import ./colors
 import ./lettering { line_height, line_of }
 import ./map
+import ./outlines
 import ./place_marks
 import ./sheet { Color, Sheet, hex, px }
 import ./slot { Needs, Slot, slot_for }
@@ -273,8 +274,9 @@ fn Scene.draw(
   }
 
   map.draw_cells(edit page, area, @firebreak, color_at)
+  outlines.draw(edit page, area, @places, @firebreak, color_at)
   page.y = area.y(@height) + margin
-  place_marks.draw_places(edit page, area, @places, arrival_at)
+  place_marks.draw_names(edit page, area, @places, arrival_at)
   page.item((edit item) => {
     item.part("scale", (edit part) => map.draw_scale_bar(edit part, area, @cell_meters, @language))
   })

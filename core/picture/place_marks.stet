@@ -1,8 +1,7 @@
-// Outlines places on a map, and names them. If every name has a spot in or beside its outline, it
-// goes there. Otherwise the places are numbered, and their names are listed below the map.
+// Names the places on a map. If every name has a spot in or beside its outline, it goes there.
+// Otherwise the places are numbered, and their names are listed below the map.
 
 import ../place { Place }
-import ./bounds { Bounds }
 import ./lettering { Line, line_height, line_of }
 import ./map { Area, Block }
 import ./sheet { Sheet, px }
@@ -24,7 +23,7 @@ fn name_layout(area: Area, places: [Place]) -> Layout? {
   layout
 }
 
-// Whether what `draw_places` puts below the map's margin takes no more than `room` pixels.
+// Whether what `draw_names` puts below the map's margin takes no more than `room` pixels.
 pub fn fit_within(room: Int, area: Area, places: [Place]) -> Bool {
   // A list takes at least a line for each place, so a long one needn't be drawn to find out.
   if F64(places.size) * line_height > F64(room) { return name_layout(area, places) is not none }
@@ -34,9 +33,7 @@ pub fn fit_within(room: Int, area: Area, places: [Place]) -> Bool {
 // `page` is at the foot of the map's margin, and moves down past whatever goes below that.
 // `arrival_at` gives the second at which the cell at an index ignites, even if that's after the
 // hour that's drawn.
-pub fn draw_places(edit page: Sheet, area: Area, places: [Place], arrival_at: fn(Size) -> u32?) {
-  outlines = places.map(place => area.bounds_of(place))
-  page.part("outlines", (edit part) => draw_outlines(edit part, outlines), " fill=\"none\"")
+pub fn draw_names(edit page: Sheet, area: Area, places: [Place], arrival_at: fn(Size) -> u32?) {
   draw_words(edit page, area, places, block => {
     var first = unreached
     area.each_cell(block, i => {
@@ -100,18 +97,6 @@ fn numbered(
   }
 
   placed.filter_map(tag => tag)
-}
-
-// Each is dark on white, so that it shows on any ground.
-fn draw_outlines(edit page: Sheet, outlines: [Bounds]) {
-  for (color, thickness) in [("#fff", 3.0), (sheet.ink, 1.4)] {
-    for outline in outlines {
-      page.add("<rect x=\"{px(outline.left)}\" y=\"{px(outline.top)}\"")
-      page.add(" width=\"{px(outline.right - outline.left)}\"")
-      page.add(" height=\"{px(outline.bottom - outline.top)}\"")
-      page.add(" stroke=\"{color}\" stroke-width=\"{thickness}\"/>")
-    }
-  }
 }
 
 const halo = " stroke=\"#fff\" stroke-width=\"{px(halo_width)}\""
