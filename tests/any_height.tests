@@ -121,7 +121,13 @@ test "a map shrinks only as far as it must, and items go only then, from the bot
   (pictures, todays) = (series.pictures(height), series.pictures(none))
   (fitted, full) = (map_height(pictures[0], series.land), map_height(todays[0], series.land))
   expect min(full, 120.0) <= fitted <= full
-  if todays.all(today => today.size().1 <= F64(height)) { expect fitted == full }
+
+  // Given a height, hour 0 keeps room for the winds too.
+  lowest_top = todays[todays.size - 1].map_position().1
+  if todays.all(today => today.size().1 - today.map_position().1 + lowest_top <= F64(height)) {
+    expect fitted == full
+  }
+
   if not pictures.all(is_whole) { expect fitted == min(full, 120.0) }
   if fitted < full and series.compared.places.is_empty() and pictures.all(is_whole) {
     expect pictures.any(picture => spare_room(picture) == 0.0)
