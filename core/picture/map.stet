@@ -80,7 +80,7 @@ pub fn draw_cells(edit page: Sheet, area: Area, firebreak: Color, color_at: fn(S
     colors = List.filled_by(area.columns, x => color_at(y * area.columns + x))
     var x = 0
     for run in colors.chunks_by(color => color) {
-      outlines.get_or_insert(run[0], "").add("M{x} {y}h{run.size}v1h-{run.size}z")
+      add_run(edit outlines.get_or_insert(run[0], ""), x, y, run.size)
       x += run.size
     }
   }
@@ -102,8 +102,16 @@ pub fn draw_cells(edit page: Sheet, area: Area, firebreak: Color, color_at: fn(S
 }
 
 // Puts the firebreak cells with these indexes back on top of whatever has been drawn over them.
-pub fn draw_firebreaks_again(edit page: Sheet, area: Area, color: Color, cells: [Size]) {
-  outline = cells.map(i => "M{i % area.columns} {i / area.columns}h1v1h-1z").join("")
+pub fn draw_firebreaks_again(edit page: Sheet, area: Area, color: Color, take cells: List<Size>) {
+  cells.sort()
+  cells.dedup()
+  var outline = "", start = 0
+  for i, cell in cells {
+    if cells.get(i + 1) == cell + 1 and (cell + 1) % area.columns != 0 { continue }
+    add_run(edit outline, cells[start] % area.columns, cell / area.columns, i + 1 - start)
+    start = i + 1
+  }
+
   shapes = [Shape { color, outline }]
   if area.is_crisp() { draw_shapes(edit page, "firebreaks", area, true, shapes) }
   if area.cell < least_sure_cell { draw_shapes(edit page, "firebreaks", area, false, shapes) }
@@ -114,6 +122,10 @@ fn Area.is_crisp(self) -> Bool { @cell >= 1.0 }
 
 // Cells of one color. `outline` is a path, whose unit is a cell.
 data Shape { color: Color, outline: Text }
+
+fn add_run(edit outline: Text, x: Int, y: Int, length: Int) {
+  outline.add("M{x} {y}h{length}v1h-{length}z")
+}
 
 fn draw_shapes(edit page: Sheet, name: Str, area: Area, is_crisp: Bool, shapes: [Shape]) {
   rendering = if is_crisp { "crispEdges" } else { "auto" }

@@ -43,20 +43,23 @@ pub fn draw(
 
   // A small place's outline spills over its edge, so the firebreaks around it go on top. Those that
   // are under the line of a place that they're in don't, since they could hide all of that line.
-  var on_top = Set<Size>()
+  var on_top = List<Size>()
   for i, edge in edges {
-    if is_small(edge) { on_top.extend(nearby[i]) }
+    if nearby[i].is_empty() or not is_small(edge) { continue }
+    neighbors = edges.filter(other => other.meets(edge.grown(reach, reach)))
+    on_top.extend(
+      nearby[i].filter(cell => not is_under_a_line(area.bounds_of_cell(cell), neighbors))
+    )
   }
-
-  depth = clearance + line_width
-  on_top.retain(i => {
-    cell = area.bounds_of_cell(i)
-    edges.all(edge => not edge.holds(cell) or edge.grown(-depth, -depth).holds(cell))
-  })
 
   if not on_top.is_empty() {
-    map.draw_firebreaks_again(edit page, area, firebreak, on_top.keys())
+    map.draw_firebreaks_again(edit page, area, firebreak, on_top)
   }
+}
+
+fn is_under_a_line(cell: Bounds, edges: [Bounds]) -> Bool {
+  depth = clearance + line_width
+  edges.any(edge => edge.holds(cell) and not edge.grown(-depth, -depth).holds(cell))
 }
 
 // Whether a place has no room for an outline that's clear of its edge.
