@@ -44,6 +44,7 @@ None.
 - Of spots that the fire treats alike, one that crosses no outline is best, and then one that's off the map. After that the order is above, below, right, left and inside. A name that's inside is centered.
 - Places take their spots in the order given, as if there were no fire, and that decides whether they're numbered. Each then moves away from the fire as far as the others' spots let it.
 - A place that's under about 5 pixels across has no room for an outline within its edge, so the firebreaks around it are drawn over the outline. If it's under a pixel of the screen, a ring may hide all of it.
+- A name or number avoids the fire, but not firebreaks, and may cover part of one.
 - Two places with the same rectangle are each within the other.
 - A calm wind has no compass point. A picture says "Calm, 0 km/h".
 - Given a height, the map is sized for the hour whose legend is tallest, so other hours may have room to spare. A map that shrinks is the tallest whole number of pixels at which everything fits.

@@ -72,7 +72,12 @@ Here the fire has reached `=` in both stories, `1` or `2` in that one only, and 
 
 **A place** is a rectangle, which includes both of its corners and may hold firebreaks. Fire reaches it when one of its cells, or a cell touching it, ignites. A corner counts unless two firebreak cells close it.
 
-**A picture** has the map, any places, the hour, the wind of the hour just ended, a scale bar, a legend with areas, the label and a description for screen readers. It fills the width that it's given, and its text is 13 pixels high when that's 360. A story's map has up to 133 shades for its fuels, and flames that fade with age. Places are named on the map if all of their names fit, and are otherwise numbered and listed below it.
+**A picture** has the map, any places, the hour, the wind of the hour just ended, a scale bar, a legend with areas, the label and a description for screen readers. It fills the width that it's given, and its text is 13 pixels high when that's 360. A story's map has up to 133 shades for its fuels, and flames that fade with age. **Show it at least 240 pixels wide.** A firebreak that shows at 360 still shows at that width, if fainter.
+
+**Places are outlined in purple.** An outline that has a firebreak just outside it moves in a little, so that both show. It may hide one that's just inside its own place. Places are named on the map if all of their names fit, and are otherwise numbered and listed below it. The fire has no say in that.
+- A name or number goes above, below, left of, right of or inside its own outline. It's never in or across another place's, unless its own place is wholly within that one, and it keeps 8 pixels from any that's beside it.
+- Of the spots that are free, it takes one that the fire never reaches, or else reaches last, and keeps it at every hour. In a comparison, both stories' fire counts. **If fire reaches all of its free spots, it may be over the fire.**
+- A number with no free spot goes below the map, with a line that leads to its place.
 
 **Give a picture a height** to fit it to a slot, as in `draw_comparison(compared, 3, :english, height: 500)`. That's in pixels when it's 360 wide. It's then exactly that tall, and with the same height, language and places, its map has the same position and size at every hour.
 - Spare room is left white, at the foot.
@@ -179,8 +184,10 @@ Where the proofs stop:
 - **They don't say that the model is a good one.** It's only tested that a front moves at the rate that was given, that a wind blows from the point that it's named for, and that wind and slope speed a front as described above. A fire's flanks and back are tested only in a west wind, and REVIEWS.md has winds in which they're faster than described.
 
 These are only tested too:
-- **What's in a picture.** Tests read the SVG back, and check every cell's color, the label, the winds, the scale bar, the outlines and the names. They check that text is inside the picture by the widths of DejaVu Sans. No test uses a browser, or checks that a name or a number can't be taken for another place's. REVIEWS.md has cases where it can.
-- **That a picture is as tall as it's told, with nothing cut off, and that its map stays put.** The same goes for how far a map shrinks, what's left out, and that pictures with no height haven't changed.
+- **What's in a picture.** Tests read the SVG back, and check every cell's color, the label, the winds, the scale bar, the outlines and the names. They check that text is inside the picture by the widths of DejaVu Sans. No test uses a browser.
+- **Where names and numbers go,** on made-up fires and places: out of other outlines, apart from each other, off the fire, and in one spot at every hour.
+- **That firebreaks show,** from 240 pixels wide and beside outlines. That's judged by a model of a screen's pixels, tests/screen.stet.
+- **That a picture is as tall as it's told, with nothing cut off, and that its map stays put.** The same goes for how far a map shrinks, what's left out, and that pictures with no height don't change by accident.
 - What `draw_story` refuses, `sooner_by()`, and a comparison's JSON.
 - The rest of a story's JSON, against the standard encoder. That includes its labels and its numbers.
 - Making a terrain, and that a firebreak's line is straight.
