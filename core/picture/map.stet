@@ -123,7 +123,7 @@ fn Area.is_crisp(self) -> Bool { @cell >= 1.0 }
 // Cells of one color. `outline` is a path, whose unit is a cell.
 data Shape { color: Color, outline: Text }
 
-fn add_run(edit outline: Text, x: Int, y: Int, length: Int) {
+inline fn add_run(edit outline: Text, x: Int, y: Int, length: Int) {
   outline.add("M{x} {y}h{length}v1h-{length}z")
 }
 
