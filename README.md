@@ -181,7 +181,7 @@ proved.stet states the rules on spreading, core/illustration.stet, core/comparis
 Where the proofs stop:
 - **They're about calls that return.** It's only tested that a story, a comparison or a picture which is accepted finishes, and doesn't panic. Indexes, sums and limits that aren't proved safe are checked at run time.
 - **They take a parallel loop to give what a plain one would,** as Stet promises. test/cores.sh tests that the built package gives the same answers on 1, 2, 3, 4 and 16 cores.
-- **They don't say that the model is a good one.** It's only tested that a front moves at the rate that was given, that a wind blows from the point that it's named for, and that wind and slope speed a front as described above. A fire's flanks and back are tested only in a west wind, and REVIEWS.md has winds in which they're faster than described.
+- **They don't say that the model is a good one.** It's only tested that a front moves at the rate that was given, that a wind blows from the point that it's named for, and that wind and slope speed a front as described above. A fire's flanks and back are tested only in a west wind.
 
 These are only tested too:
 - **What's in a picture.** Tests read the SVG back, and check every cell's color, the label, the winds, the scale bar, the outlines and the names. They check that text is inside the picture by the widths of DejaVu Sans. No test uses a browser.
