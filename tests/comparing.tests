@@ -4,7 +4,7 @@ import wildfire {
   Fuel, Lengths, NamedWinds, NoSuchHour, Reached, Refusal, RefusedStory, Spot, Totals, Wind,
   compare, to_json,
 }
-import ./meadow { holds, ignitions, turns, west }
+import ./meadow { holds, ignitions, place, turns, west }
 import ./stories { any_story }
 
 test "the meadow's stories are the same until the wind turns" {
@@ -95,6 +95,22 @@ test "a refusal says which story it's of" {
   })
 
   expect compare(land, [Spot { x: 16, y: 0 }], holds, turns) fails :story_refused(RefusedStory {
+    which: :first,
+    name: "Holds",
+    problem: :ignition_on_a_firebreak(_),
+  })
+}
+
+test "the lengths are checked first, then the places in order, and then the stories" {
+  (land, on_the_firebreak) = (meadow.land(), [Spot { x: 16, y: 0 }])
+  farm = place("Farm", (0, 0), (1, 1))
+  places = [farm, place("Camp", (20, 4), (24, 6)), place("Mill", (0, 9), (0, 9))]
+  short = NamedWinds { name: "Short", winds: [west, west] }
+  expect compare(land, on_the_firebreak, holds, short, places) fails :different_lengths(lengths)
+    and lengths == Lengths { first: 3, second: 2 }
+  expect compare(land, on_the_firebreak, holds, turns, places) fails :place_off_the_grid(camp)
+    and camp == places[1]
+  expect compare(land, on_the_firebreak, holds, turns, [farm]) fails :story_refused(RefusedStory {
     which: :first,
     name: "Holds",
     problem: :ignition_on_a_firebreak(_),

@@ -1,6 +1,7 @@
 // What a caller may ask for, and what's refused.
 
 import wildfire { Fuel, Ground, Problem, Spot, Terrain, TooFast, Wind, illustrate }
+import ./row
 
 const grass = Fuel { calm_rate: 360, wind_gain: 36 }
 const corner = Spot { x: 0, y: 0 }
@@ -53,6 +54,19 @@ test "no fire may go faster than 30 km/h" {
     [corner],
     [gale],
   ) fails :too_fast(TooFast { rate: 30_001, limit: 30_000, .. })
+}
+
+test "the limit on rates goes by each fuel alone, even where fire never goes" {
+  land = row.land([
+    :fuel(Fuel { calm_rate: 7000 }),
+    :firebreak,
+    :fuel(Fuel { calm_rate: 100, wind_gain: 100 }),
+  ])
+
+  expect illustrate(land, [corner], [Wind { from: :w, kmh: 71 }]).arrivals.seconds
+    == [0, none, none]
+  expect illustrate(land, [corner], [Wind { from: :w, kmh: 72 }]) fails :too_fast(fault)
+    and fault == TooFast { spot: Spot { x: 2, y: 0 }, rate: 7300, limit: 7200 }
 }
 
 test "a story can't outlast the clock" {

@@ -4,6 +4,7 @@ import wildfire {
   Arrivals, Comparison, Ground, NamedWinds, Place, Refusal, Spot, Terrain, Wind, compare, to_json,
 }
 import ./meadow { holds, ignitions, place, turns }
+import ./square
 import ./stories { any_story }
 
 fn times(compared: Comparison) -> List<(Duration?, Duration?, Duration?)> {
@@ -56,6 +57,15 @@ test "two firebreak cells close a place's corner, and one doesn't" {
   expect closed.first.arrivals.at(Spot { x: 1, y: 1 }) == 1606s
   expect times(closed) == [(none, none, none)]
   expect times(at_a_corner(Spot { x: 2, y: 1 })) == [(1606s, none, none)]
+}
+
+test "a place that includes its ring is reached, though the ring holds" {
+  var land = square.land()
+  corners = [(54, 48), (58, 48), (58, 52), (54, 52)].map(((x, y)) => Spot { x, y })
+  for i, corner in corners { land.cut_firebreak(corner, corners[(i + 1) % 4]) }
+  places = [place("With the ring", (54, 48), (58, 52)), place("Within it", (55, 49), (57, 51))]
+  compared = compare(land, [Spot { x: 50, y: 50 }], holds, turns, places)
+  expect times(compared) == [(3281s, 3281s, 0s), (none, none, none)]
 }
 
 // Tries every neighbor of every cell of the place.
