@@ -1,8 +1,8 @@
 // Pictures that are given a height.
 
 import wildfire {
-  Compass, Language, NamedWinds, Refusal, TooShort, Wind, compare, draw_comparison, draw_story,
-  illustrate,
+  Compass, Ground, Language, NamedWinds, Refusal, Terrain, TooShort, Wind, compare, draw_comparison,
+  draw_story, illustrate,
 }
 import ./meadow { holds, ignitions, place }
 import ./svg { Picture }
@@ -105,6 +105,17 @@ test "a story's picture is refused a height too, but a bad hour is reported firs
 
   expect draw_story(meadow.land(), story, 4, :english, height: 100) fails :no_such_hour(_)
   expect draw_comparison(meadow.compared(), 4, :english, 100) fails :no_such_hour(_)
+}
+
+test "a story's picture checks its hour, its terrain, its places and then its height" {
+  (land, story) = (meadow.land(), meadow.compared().first)
+  uncut = Terrain(24, 9, 100, _ => Ground { cover: :fuel(meadow.grass) })
+  camp = [place("Camp", (20, 4), (24, 6))]
+  expect draw_story(uncut, story, 4, :english, camp, 100) fails :no_such_hour(_)
+  expect draw_story(uncut, story, 3, :english, camp, 100) fails :not_the_storys_terrain
+  expect draw_story(land, story, 3, :english, camp, 100) fails :place_off_the_grid(refused)
+    and refused == camp[0]
+  expect draw_story(land, story, 3, :english, [], 100) fails :too_short(TooShort { least: 230, .. })
 }
 
 expect "{Refusal.too_short(TooShort { height: 100, least: 288 })}"

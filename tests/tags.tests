@@ -85,3 +85,26 @@ test "a name stays put from hour to hour, even with fire on every side" {
   expect last.words("tag") == [named.name] and last.in_part("outlines", "rect").size == 2
   expect on_the_square([named], height, each(0..3)).tags() == last.tags()
 }
+
+fn is_above(tag: Extent, own: Extent) -> Bool { tag.bottom <= own.top }
+fn is_below(tag: Extent, own: Extent) -> Bool { tag.top >= own.bottom }
+
+test "a story that's drawn alone moves a name for its own fire only" {
+  camp = place("Camp", (48, 63), (57, 70))
+  compared = square.compared([camp])
+  both = on_the_square([camp])
+  holds = svg.parse(draw_story(square.land(), compared.first, 3, :english, [camp]))
+  turns = svg.parse(draw_story(square.land(), compared.second, 3, :english, [camp]))
+  expect [both, holds, turns].all(picture => picture.words("tag") == ["Camp"])
+  expect is_below(both.tags()[0], outline(both, camp))
+  expect is_below(turns.tags()[0], outline(turns, camp))
+  expect is_above(holds.tags()[0], outline(holds, camp))
+}
+
+test "two places with one rectangle are both named, the first above it and the second below" {
+  places = [place("Camp", (10, 10), (19, 19)), place("Mill", (10, 10), (19, 19))]
+  picture = on_the_square(places)
+  expect picture.words("tag") == ["Camp", "Mill"]
+  expect is_above(picture.tags()[0], outline(picture, places[0]))
+  expect is_below(picture.tags()[1], outline(picture, places[1]))
+}
