@@ -9,35 +9,30 @@ import ../label { notice }
 import ../place { Place }
 import ../refusal { Refusal, check_hour, check_places }
 import ../terrain { CellMeters, Side, Terrain }
-import ../wind { Wind }
 import ./colors
-import ./lettering { line_height, line_of }
+import ./foot
+import ./heading { Heading, wind_before }
+import ./legend { Entry, Legend, distinct_layouts }
+import ./lettering { line_height }
 import ./map
 import ./outlines
 import ./place_marks
-import ./sheet { Color, Sheet, hex, px }
+import ./sheet { Color, Sheet }
 import ./slot { Needs, Slot, slot_for }
-import ./words { Language, Phrase, hectares, wind_words }
+import ./words { Language, Phrase }
 
 // All that a picture shows, apart from its cells.
 data Scene {
   language: Language,
   subject: Phrase,
-  hour: Size,
+  heading: Heading,
   width: Side,
   height: Side,
   cell_meters: CellMeters,
   firebreak: Color,
-  winds: List<NamedWind>,
   places: List<Place>,
-  legend: List<Entry>,
+  legend: Legend,
 }
-
-// A story that's drawn alone has no name.
-data NamedWind { name: Text?, wind: Wind }
-
-// A line of the legend. A firebreak's has no area.
-data Entry { colors: List<Color>, words: Text, square_meters: Size? = none }
 
 pub fn draw_story(
   land: Terrain,
@@ -59,23 +54,22 @@ pub fn draw_story(
   scene = Scene {
     language,
     subject: :story_map,
-    hour,
+    heading: story_heading(story, hour),
     width: frame.width,
     height: frame.height,
     cell_meters: story.cell_meters,
     firebreak: colors.firebreak,
-    winds: wind_before(hour, story, none),
     places,
     legend: story_legend(frame.counts, cell_area, greens, language),
   }
 
   slot: Slot? = if height is some(given) {
-    legend = tallest_legend(
+    legends = distinct_layouts(
       story.timeline.counts,
       language,
       counts => story_legend(counts, cell_area, greens, language),
     )
-    needs = needs_of(story.hours, wind_before(story.hours, story, none), legend, language, places)
+    needs = needs_of(story_heading(story, story.hours), legends, language, places)
     slot_for(given, needs, frame.width, frame.height, places)
   } else {
     none
@@ -99,14 +93,13 @@ pub fn draw_story(
   )
 }
 
-fn story_legend(
-  counts: Counts,
-  cell_area: Size,
-  greens: [Color],
-  language: Language,
-) -> List<Entry> {
+fn story_heading(story: Illustration, hour: Size) -> Heading {
+  Heading { hour, winds: wind_before(hour, story, none) }
+}
+
+fn story_legend(counts: Counts, cell_area: Size, greens: [Color], language: Language) -> Legend {
   unburned: Phrase = if greens.size > 1 { :unburned_fuels } else { :unburned }
-  [
+  entries: List<Entry> = [
     Entry {
       colors: greens,
       words: unburned.said_in(language),
@@ -124,6 +117,8 @@ fn story_legend(
     },
     Entry { colors: [colors.firebreak], words: Phrase.firebreak.said_in(language) },
   ]
+
+  Legend { entries }
 }
 
 // A story doesn't keep its terrain's fuels, which would double its size. So this can't check those.
@@ -151,12 +146,11 @@ pub fn draw_comparison(compared: Comparison, hour: Int, language: Language, heig
   scene = Scene {
     language,
     subject: :comparison_map,
-    hour,
+    heading: comparison_heading(compared, hour),
     width: frame.width,
     height: frame.height,
     cell_meters: compared.first.cell_meters,
     firebreak: colors.color_of(:firebreak),
-    winds: winds_before(hour, compared),
     places: compared.places.map(report => report.place),
     legend: comparison_legend(frame.square_meters, compared, language),
   }
@@ -176,36 +170,33 @@ fn arrival_in_either(compared: Comparison, i: Size) -> u32? {
 }
 
 fn comparison_slot(compared: Comparison, language: Language, height: Int) -> Slot fails Refusal {
-  legend = tallest_legend(
+  legends = distinct_layouts(
     compared.areas_by_hour(),
     language,
     areas => comparison_legend(areas, compared, language),
   )
   places = compared.places.map(report => report.place)
-  needs = needs_of(compared.hours, winds_before(compared.hours, compared), legend, language, places)
+  needs = needs_of(comparison_heading(compared, compared.hours), legends, language, places)
   slot_for(height, needs, compared.first.arrivals.width, compared.first.arrivals.height, places)
 }
 
 // A name comes last in its line, so that one which changes the direction of text changes no more.
-fn comparison_legend(areas: Totals, compared: Comparison, language: Language) -> List<Entry> {
+fn comparison_legend(areas: Totals, compared: Comparison, language: Language) -> Legend {
   only = Phrase.only.said_in(language)
-  [
+  entries: List<Entry> = [
     entry_of(:neither, Phrase.neither.said_in(language), areas.neither),
     entry_of(:first_only, "{only}{compared.first_name}", areas.first_only),
     entry_of(:second_only, "{only}{compared.second_name}", areas.second_only),
     entry_of(:both, Phrase.both.said_in(language), areas.both),
     entry_of(:firebreak, Phrase.firebreak.said_in(language), none),
   ]
+
+  Legend { entries }
 }
 
-fn winds_before(hour: Size, compared: Comparison) -> List<NamedWind> {
-  wind_before(hour, compared.first, compared.first_name)
-    + wind_before(hour, compared.second, compared.second_name)
-}
-
-// The wind of the hour just ended, which hour 0 doesn't have.
-fn wind_before(hour: Size, story: Illustration, take name: Text?) -> List<NamedWind> {
-  if hour == 0 { [] } else { [NamedWind { name, wind: story.winds[hour - 1] }] }
+fn comparison_heading(compared: Comparison, hour: Size) -> Heading {
+  first = wind_before(hour, compared.first, compared.first_name)
+  Heading { hour, winds: first + wind_before(hour, compared.second, compared.second_name) }
 }
 
 fn entry_of(reached: Reached, words: Str, square_meters: Size?) -> Entry {
@@ -214,40 +205,16 @@ fn entry_of(reached: Reached, words: Str, square_meters: Size?) -> Entry {
 
 // Only a story's name can take more than a line above the map, so no hour needs more room there
 // than the last.
-fn needs_of(
-  last_hour: Size,
-  last_winds: [NamedWind],
-  legend_height: Size,
-  language: Language,
-  places: [Place],
-) -> Needs {
-  heading = sheet.height_of((edit page) => draw_heading(edit page, last_hour, last_winds, language))
+fn needs_of(last: Heading, legends: [Legend], language: Language, places: [Place]) -> Needs {
+  heading_height = sheet.height_of((edit page) => last.draw(edit page, language))
+  heights = legends.map(it => sheet.height_of((edit page) => it.draw(edit page, language)))
+  legend_height = heights.max() else panic("hour 0 has a legend")
   margin = sheet.whole_pixels(margin_for(places))
   Needs {
-    above_the_map: sheet.edge + heading + margin,
+    above_the_map: sheet.edge + heading_height + margin,
     scale_and_legend: sheet.whole_pixels(line_height) + legend_height,
-    rest_below_the_map: margin + foot_height(),
+    rest_below_the_map: margin + foot.height(),
   }
-}
-
-// An entry's words wrap at its area, so the legend's height can change from hour to hour. Of the
-// legends whose words have the same room, just one is laid out.
-fn tallest_legend<T: Owned + Equal>(
-  take amounts_by_hour: List<T>,
-  language: Language,
-  legend_for: fn(T) -> List<Entry>,
-) -> Size {
-  amounts_by_hour.dedup()
-  var seen = Set<List<u64>>(), tallest: Size = 0
-  for amounts in amounts_by_hour {
-    legend = legend_for(amounts)
-    if seen.add(legend.map(entry => line_of(entry.amount(language)).width.bits())) {
-      tallest =
-        max(tallest, sheet.height_of((edit page) => draw_legend(edit page, legend, language)))
-    }
-  }
-
-  tallest
 }
 
 // Above and below the map.
@@ -255,16 +222,14 @@ fn margin_for(places: [Place]) -> F64 {
   if places.is_empty() { 6.0 } else { place_marks.margin }
 }
 
-fn foot_height() -> Size { sheet.height_of(draw_foot) + sheet.edge }
-
 fn Scene.draw(
   self,
   slot: Slot?,
   arrival_at: fn(Size) -> u32?,
   color_at: fn(Size) -> Color,
 ) -> Text {
-  var page = Sheet(slot.map(given => given.height - foot_height()))
-  draw_heading(edit page, @hour, @winds, @language)
+  var page = Sheet(slot.map(given => given.height - foot.height()))
+  @heading.draw(edit page, @language)
 
   margin = margin_for(@places)
   area = if slot is some(given) {
@@ -281,89 +246,13 @@ fn Scene.draw(
     item.part("scale", (edit part) => map.draw_scale_bar(edit part, area, @cell_meters, @language))
   })
 
-  draw_legend(edit page, @legend, @language)
-  draw_foot(edit page)
-  title = "{hour_words(@hour, @language)}. {notice}"
+  @legend.draw(edit page, @language)
+  foot.draw(edit page)
+  title = "{@heading.hour_words(@language)}. {notice}"
   page.finish(@language.code, title, @description(), slot?.height)
 }
 
-fn hour_words(hour: Size, language: Language) -> Text { "{Phrase.hour.said_in(language)} {hour}" }
-
-fn draw_heading(edit page: Sheet, hour: Size, winds: [NamedWind], language: Language) {
-  page.part("hour", (edit part) => part.write(hour_words(hour, language)), " font-weight=\"bold\"")
-  for named in winds {
-    page.part("wind", (edit part) => named.draw(edit part, language))
-  }
-}
-
-fn draw_legend(edit page: Sheet, legend: [Entry], language: Language) {
-  page.skip(4.0)
-  for entry in legend {
-    page.item((edit item) => item.part("legend", (edit part) => entry.draw(edit part, language)))
-  }
-}
-
-// This isn't an item that can be left out, since every picture must carry the label.
-fn draw_foot(edit page: Sheet) {
-  page.y += 6.0
-  page.part("label", draw_label, " font-weight=\"bold\"")
-}
-
 fn Scene.description(self) -> Text {
-  areas =
-    @legend.filter_map(entry => "{entry.words}, {hectares(try entry.square_meters, @language)}.")
-  winds = @winds.map(named => {
-    said = wind_words(named.wind, @language)
-    if named.name is some(name) { "{name}. {said}." } else { "{said}." }
-  })
-
-  "{@subject.said_in(@language)} {(winds + areas).join(" ")}"
-}
-
-// Arrows and swatches have a column to the left of their words.
-const swatch_width = 30.0
-const indent = sheet.left + swatch_width + 8.0
-
-fn NamedWind.draw(self, edit page: Sheet, language: Language) {
-  page.y += 4.0
-  top = page.y
-  if @name is some(name) { page.write(name, indent) }
-  page.write(wind_words(@wind, language), indent)
-  if @wind.kmh == 0 { return }
-
-  // Before it's turned, the arrow points south, as a north wind blows.
-  center = "{px(sheet.left + swatch_width / 2.0)} {px((top + page.y) / 2.0)}"
-  page.add("<path d=\"M0 -10L0 10M-5 4L0 10L5 4\" fill=\"none\" stroke=\"{sheet.ink}\"")
-  page.add(" stroke-width=\"2\" stroke-linejoin=\"round\"")
-  page.add(" transform=\"translate({center}) rotate({22.5 * F64(Int(@wind.from))})\"/>")
-}
-
-fn Entry.amount(self, language: Language) -> Text {
-  if @square_meters is some(area) { hectares(area, language) } else { "" }
-}
-
-fn Entry.draw(self, edit page: Sheet, language: Language) {
-  top = px(page.y + 2.0)
-  for i, color in @colors {
-    start = swatch_width * F64(i) / F64(@colors.size)
-
-    // Each stripe runs on under the later ones, so that there are no seams.
-    page.add("<rect x=\"{px(sheet.left + start)}\" y=\"{top}\" height=\"13\"")
-    page.add(" width=\"{px(swatch_width - start)}\" fill=\"{hex(color)}\"/>")
-  }
-
-  page.add("<rect x=\"{px(sheet.left)}\" y=\"{top}\" height=\"13\" width=\"{px(swatch_width)}\"")
-  page.add(" fill=\"none\" stroke=\"#999\" stroke-width=\"0.5\"/>")
-
-  amount = @amount(language)
-  first_line = page.y
-  page.write(@words, indent, sheet.right - line_of(amount).width - 8.0)
-  if not amount.is_empty() { page.line_at(sheet.right, first_line, line_of(amount), :end) }
-}
-
-// It has a line for each language.
-fn draw_label(edit page: Sheet) {
-  (english, french) = notice.cut_text("/ ")
-  page.write("{english}/ ")
-  page.write(french else panic("the label is in two languages"))
+  sentences = @heading.sentences(@language) + @legend.sentences(@language)
+  "{@subject.said_in(@language)} {sentences.join(" ")}"
 }

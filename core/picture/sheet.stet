@@ -11,6 +11,10 @@ pub const width = 360.0
 pub const left = 10.0
 pub const right = width - left
 
+// Arrows and swatches have a column to the left of their words.
+pub const symbol_width = 30.0
+pub const indent = left + symbol_width + 8.0
+
 // Red, green and blue, as in 0xff8800.
 pub type Color = u32
 
