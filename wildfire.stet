@@ -9,7 +9,8 @@ import ./core/comparison_data
 import ./core/frame
 import ./core/illustration
 import ./core/page_data
-import ./core/picture/picture
+import ./core/picture/comparison_picture
+import ./core/picture/story_picture
 import ./core/picture/words
 import ./core/place
 import ./core/refusal
@@ -95,7 +96,7 @@ pub fn draw_story(
   places: [Place] = [],
   height: Int? = none,
 ) -> Text fails Refusal {
-  picture.draw_story(land, story, hour, language, places, height)
+  story_picture.draw(land, story, hour, language, places, height)
 }
 
 // A comparison's map after `hour` hours, with its places, as SVG. `height` is as for a story.
@@ -105,5 +106,5 @@ pub fn draw_comparison(
   language: Language,
   height: Int? = none,
 ) -> Text fails Refusal {
-  picture.draw_comparison(compared, hour, language, height)
+  comparison_picture.draw(compared, hour, language, height)
 }

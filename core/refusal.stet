@@ -1,8 +1,9 @@
 // Why a comparison, one of its hours or a picture is refused.
 
+import ./frame { Frame }
 import ./illustration { Problem }
 import ./place { Place }
-import ./terrain { Terrain }
+import ./terrain { CellMeters, Terrain }
 
 pub type Refusal =
   | different_lengths(Lengths)
@@ -46,6 +47,20 @@ pub fn check_hour(hour: Int, last: Size) fails Refusal {
   claim succeeds == (0 <= hour <= last)
 
   if not (0 <= hour <= last) { fail :no_such_hour(NoSuchHour { hour, last }) }
+}
+
+// Refuses a terrain whose size or firebreaks aren't those of a story's frame. A story doesn't keep
+// its terrain's fuels, which would double its size, so this can't check those.
+pub fn check_terrain(land: Terrain, frame: Frame, cell_meters: CellMeters) fails Refusal {
+  if (land.width, land.height, land.cell_meters) != (frame.width, frame.height, cell_meters) {
+    fail :not_the_storys_terrain
+  }
+
+  for i, ground in land.cells {
+    if (ground.cover is :firebreak) != (frame.cells[i] is :firebreak) {
+      fail :not_the_storys_terrain
+    }
+  }
 }
 
 pub fn check_places(land: Terrain, places: [Place]) fails Refusal {
