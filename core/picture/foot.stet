@@ -10,7 +10,7 @@ pub fn draw(edit page: Sheet) {
 }
 
 // In pixels, with the blank edge below it.
-pub fn height() -> Size { sheet.height_of(draw) + sheet.edge }
+pub const height = sheet.height_of(draw) + sheet.edge
 
 // It has a line for each language.
 fn draw_label(edit page: Sheet) {

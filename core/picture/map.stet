@@ -3,6 +3,7 @@
 import ../place { Place }
 import ../terrain { CellMeters, Side }
 import ./bounds { Bounds }
+import ./cell_paths { CellPath, CellPaths }
 import ./lettering { line_height }
 import ./sheet { Color, Sheet, hex, px }
 import ./words { Language }
@@ -74,15 +75,9 @@ pub fn Area.each_cell(self, block: Block, visit: fn(Size)) {
 
 // `color_at` is given each cell's index, row by row from the north.
 pub fn draw_cells(edit page: Sheet, area: Area, firebreak: Color, color_at: fn(Size) -> Color) {
-  // Each color is one path, with a rectangle for each run of cells in a row.
-  var outlines = Map<Color, Text>()
+  var paths = CellPaths()
   for y in 0..area.rows {
-    colors = List.filled_by(area.columns, x => color_at(y * area.columns + x))
-    var x = 0
-    for run in colors.chunks_by(color => color) {
-      add_run(edit outlines.get_or_insert(run[0], ""), x, y, run.size)
-      x += run.size
-    }
+    paths.add_row(y, area.columns, x => x, x => color_at(y * area.columns + x))
   }
 
   // The border is outside the cells, so that it hides none of a thin grid's.
@@ -90,52 +85,63 @@ pub fn draw_cells(edit page: Sheet, area: Area, firebreak: Color, color_at: fn(S
   page.add(" width=\"{px(area.cell * F64(area.columns) + 1.0)}\"")
   page.add(" height=\"{px(area.cell * F64(area.rows) + 1.0)}\" fill=\"none\" stroke=\"#999\"/>")
 
-  // Where smoothed cells share a pixel, the later ones thin the earlier. So firebreaks go last.
-  var shapes = outlines.map((color, outline) => Shape { color, outline })
-  if not area.is_crisp() { shapes.sort_by(shape => shape.color == firebreak) }
-  draw_shapes(edit page, "map", area, area.is_crisp(), shapes)
-
-  // A smoothed copy on top can't fall between pixels, and leaves the other cells crisp.
-  if area.is_crisp() and area.cell < least_sure_cell and outlines.get(firebreak) is some(outline) {
-    draw_shapes(edit page, "firebreaks", area, false, [Shape { color: firebreak, outline }])
-  }
+  draw_paths(edit page, "map", area, firebreak, paths.list())
 }
 
 // Puts the firebreak cells with these indexes back on top of whatever has been drawn over them.
-pub fn draw_firebreaks_again(edit page: Sheet, area: Area, color: Color, take cells: List<Size>) {
+pub fn draw_firebreaks_again(
+  edit page: Sheet,
+  area: Area,
+  firebreak: Color,
+  take cells: List<Size>,
+) {
   cells.sort()
   cells.dedup()
-  var outline = "", start = 0
-  for i, cell in cells {
-    if cells.get(i + 1) == cell + 1 and (cell + 1) % area.columns != 0 { continue }
-    add_run(edit outline, cells[start] % area.columns, cell / area.columns, i + 1 - start)
-    start = i + 1
+  var paths = CellPaths()
+  for row in cells.chunks_by(i => i / area.columns) {
+    y = row[0] / area.columns
+    paths.add_row(y, row.size, k => row[k] - y * area.columns, _ => firebreak)
   }
 
-  shapes = [Shape { color, outline }]
-  if area.is_crisp() { draw_shapes(edit page, "firebreaks", area, true, shapes) }
-  if area.cell < least_sure_cell { draw_shapes(edit page, "firebreaks", area, false, shapes) }
+  draw_paths(edit page, "firebreaks", area, firebreak, paths.list())
 }
 
-// Smoothing would leave seams between large cells, but small ones need it to show at all.
-fn Area.is_crisp(self) -> Bool { @cell >= 1.0 }
+// Draws cells in such a way that the firebreaks among them show, however small they are.
+fn draw_paths(
+  edit page: Sheet,
+  name: Str,
+  area: Area,
+  firebreak: Color,
+  take paths: List<CellPath>,
+) {
+  // Smoothing would leave seams between large cells, but small ones need it to show at all. Where
+  // smoothed cells share a pixel, the later ones thin the earlier, so firebreaks go last.
+  if area.cell < 1.0 {
+    paths.sort_by(path => path.color == firebreak)
+    return draw_group(edit page, name, area, :smoothed, paths)
+  }
 
-// Cells of one color. `outline` is a path, whose unit is a cell.
-data Shape { color: Color, outline: Text }
+  draw_group(edit page, name, area, :crisp, paths)
 
-inline fn add_run(edit outline: Text, x: Int, y: Int, length: Int) {
-  outline.add("M{x} {y}h{length}v1h-{length}z")
+  // A smoothed copy on top can't fall between pixels, and leaves the other cells crisp.
+  if area.cell < least_sure_cell and paths.find_where(path => path.color == firebreak) is some(i) {
+    draw_group(edit page, "firebreaks", area, :smoothed, paths[i..=i])
+  }
 }
 
-fn draw_shapes(edit page: Sheet, name: Str, area: Area, is_crisp: Bool, shapes: [Shape]) {
-  rendering = if is_crisp { "crispEdges" } else { "auto" }
+table Rendering | in_svg: Str {
+  crisp         | "crispEdges"
+  smoothed      | "auto"
+}
+
+fn draw_group(edit page: Sheet, name: Str, area: Area, rendering: Rendering, paths: [CellPath]) {
   placed = "translate({px(area.left)} {px(area.top)}) scale({area.cell})"
   page.part(
     name,
-    attributes: " transform=\"{placed}\" shape-rendering=\"{rendering}\"",
+    attributes: " transform=\"{placed}\" shape-rendering=\"{rendering.in_svg}\"",
     draw: (edit part) => {
-      for shape in shapes {
-        part.add("<path fill=\"{hex(shape.color)}\" d=\"{shape.outline}\"/>")
+      for path in paths {
+        part.add("<path fill=\"{hex(path.color)}\" d=\"{path.commands}\"/>")
       }
     },
   )

@@ -37,7 +37,7 @@ pub fn Scene.draw(
   arrival_at: fn(Size) -> u32?,
   color_at: fn(Size) -> Color,
 ) -> Text {
-  var page = Sheet(slot.map(given => given.height - foot.height()))
+  var page = Sheet(slot.map(given => given.height - foot.height))
   @draw_above_the_map(edit page, heading)
 
   area = if slot is some(given) {
@@ -78,7 +78,7 @@ fn Scene.needs(self, heading: Heading, legends: [Legend]) -> Needs {
   Needs {
     above_the_map: sheet.edge + above,
     scale_and_legend: heights.max() else panic("hour 0 has a legend"),
-    rest_below_the_map: sheet.whole_pixels(@map_margin()) + foot.height(),
+    rest_below_the_map: sheet.whole_pixels(@map_margin()) + foot.height,
   }
 }
 
