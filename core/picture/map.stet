@@ -38,7 +38,12 @@ pub fn full_height(columns: Side, rows: Side) -> Size {
 pub fn Area.x(self, column: Int) -> F64 { @left + @cell * F64(column) }
 pub fn Area.y(self, row: Int) -> F64 { @top + @cell * F64(row) }
 
-pub fn Area.bounds_of(self, place: Place) -> Bounds {
+// The same map at the top of the sheet. Choices about places are made on this one, so that rounding
+// can't settle a tie differently at an hour when the map is further down.
+pub fn Area.at_the_top(self) -> Area { Area { ..self, top: 0.0 } }
+
+// A place's rectangle, which runs along the edges of its cells. Its outline is drawn near that.
+pub fn Area.rectangle_of(self, place: Place) -> Bounds {
   (northwest, southeast) = (place.northwest(), place.southeast())
   Bounds {
     left: @x(northwest.x),

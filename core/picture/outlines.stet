@@ -28,12 +28,12 @@ pub fn draw(
   firebreak: Color,
   color_at: fn(Size) -> Color,
 ) {
-  edges = places.map(place => area.bounds_of(place))
+  rectangles = places.map(place => area.rectangle_of(place))
   nearby = places.map(place => cells_around(place, area, i => color_at(i) == firebreak))
   page.part("outlines", attributes: " fill=\"none\"", draw: (edit part) => {
     for (color, thickness) in strokes {
-      for i, edge in edges {
-        line = middle_of_stroke(edge, thickness, is_by_a_firebreak: not nearby[i].is_empty())
+      for i, rectangle in rectangles {
+        line = middle_of_stroke(rectangle, thickness, is_by_a_firebreak: not nearby[i].is_empty())
         part.add("<rect x=\"{px(line.left)}\" y=\"{px(line.top)}\"")
         part.add(" width=\"{px(line.width())}\" height=\"{px(line.height())}\"")
         part.add(" stroke=\"{color}\" stroke-width=\"{thickness}\"/>")
@@ -44,9 +44,9 @@ pub fn draw(
   // A small place's outline spills over its edge, so the firebreaks around it go on top. Those that
   // are under the line of a place that they're in don't, since they could hide all of that line.
   var on_top = List<Size>()
-  for i, edge in edges {
-    if nearby[i].is_empty() or not is_small(edge) { continue }
-    neighbors = edges.filter(other => other.meets(edge.grown(reach, reach)))
+  for i, rectangle in rectangles {
+    if nearby[i].is_empty() or not is_small(rectangle) { continue }
+    neighbors = rectangles.filter(other => other.meets(rectangle.grown(reach, reach)))
     on_top.extend(
       nearby[i].filter(cell => not is_under_a_line(area.bounds_of_cell(cell), neighbors))
     )
@@ -57,20 +57,24 @@ pub fn draw(
   }
 }
 
-fn is_under_a_line(cell: Bounds, edges: [Bounds]) -> Bool {
+fn is_under_a_line(cell: Bounds, rectangles: [Bounds]) -> Bool {
   depth = clearance + line_width
-  edges.any(edge => edge.holds(cell) and not edge.grown(-depth, -depth).holds(cell))
+  rectangles.any(
+    rectangle => rectangle.holds(cell) and not rectangle.grown(-depth, -depth).holds(cell)
+  )
 }
 
 // Whether a place has no room for an outline that's clear of its edge.
-fn is_small(edge: Bounds) -> Bool { min(edge.width(), edge.height()) < 2.0 * reach + least_side }
+fn is_small(rectangle: Bounds) -> Bool {
+  min(rectangle.width(), rectangle.height()) < 2.0 * reach + least_side
+}
 
 // An outline runs along its place's edge, or just inside that if there's a firebreak outside.
-fn middle_of_stroke(edge: Bounds, thickness: F64, is_by_a_firebreak: Bool) -> Bounds {
-  if is_by_a_firebreak { return moved_in(edge, clearance + thickness / 2.0) }
+fn middle_of_stroke(rectangle: Bounds, thickness: F64, is_by_a_firebreak: Bool) -> Bounds {
+  if is_by_a_firebreak { return moved_in(rectangle, clearance + thickness / 2.0) }
 
   // The white is on the inside, where it can't pass for a pale firebreak, if there's room.
-  if is_small(edge) { edge } else { moved_in(edge, (thickness - line_width) / 2.0) }
+  if is_small(rectangle) { rectangle } else { moved_in(rectangle, (thickness - line_width) / 2.0) }
 }
 
 fn moved_in(bounds: Bounds, inset: F64) -> Bounds {
@@ -81,9 +85,8 @@ fn moved_in(bounds: Bounds, inset: F64) -> Bounds {
 
 // The index of each wanted cell that's outside a place, and within reach of its edge.
 fn cells_around(place: Place, area: Area, is_wanted: fn(Size) -> Bool) -> List<Size> {
-  // It's measured from the top of the map, so that rounding is the same at every hour.
-  at_top = Area { ..area, top: 0.0 }
-  outer = at_top.cells_under(at_top.bounds_of(place).grown(reach, reach))
+  at_top = area.at_the_top()
+  outer = at_top.cells_under(at_top.rectangle_of(place).grown(reach, reach))
   (first, last) = (place.northwest(), place.southeast())
   own = Block { west: first.x, north: first.y, east: last.x + 1, south: last.y + 1 }
   var found = List<Size>()

@@ -86,8 +86,8 @@ fn numbered(
     if tag is none and not page.is_full {
       top = page.y - line_height
       tag = tag_at(left, top, numbers[i], :middle)
-      outline = area.bounds_of(places[i])
-      from = "{px((outline.left + outline.right) / 2.0)} {px(outline.bottom)}"
+      rectangle = area.rectangle_of(places[i])
+      from = "{px((rectangle.left + rectangle.right) / 2.0)} {px(rectangle.bottom)}"
       to = "{px(left + numbers[i].width / 2.0)} {px(top + gap)}"
       page.add("<path data-part=\"leader\" d=\"M{from}L{to}\"")
       page.add(" stroke=\"#777\" stroke-width=\"0.7\"/>")

@@ -1,4 +1,4 @@
-// Chooses a spot on the map for each place's name or number.
+// Chooses a spot on the map for each place's tag, which is its name or its number.
 
 import ../place { Place }
 import ./bounds { Bounds }
@@ -6,7 +6,7 @@ import ./lettering { Line, line_height }
 import ./map { Area, Block }
 import ./sheet { Anchor }
 
-// Between an outline and its tag.
+// Between a place's rectangle and its tag.
 pub const gap = 2.0
 
 // Between tags that are side by side, so that 1 and 2 aren't read as 12.
@@ -36,27 +36,28 @@ fn Tag.crowds(self, other: Tag) -> Bool {
   @bounds.grown(spacing / 2.0).meets(other.bounds.grown(spacing / 2.0))
 }
 
-// Above, below, right of and left of an outline, and then inside it if the words fit there.
-fn spots_at(outline: Bounds, line: Line) -> List<Tag> {
-  centered = (outline.left + outline.right - line.width) / 2.0
+// Above, below, right of and left of a place's rectangle, and then inside it if the words fit
+// there.
+fn spots_at(rectangle: Bounds, line: Line) -> List<Tag> {
+  centered = (rectangle.left + rectangle.right - line.width) / 2.0
   left = centered.clamp(sheet.left, sheet.right - line.width)
   anchor: Anchor = if left > centered { :start } else if left < centered { :end } else { :middle }
-  top = (outline.top + outline.bottom - line_height) / 2.0
+  top = (rectangle.top + rectangle.bottom - line_height) / 2.0
   var spots: List<Tag> = [
-    tag_at(left, outline.top - gap - line_height, line, anchor),
-    tag_at(left, outline.bottom + gap, line, anchor),
-    tag_at(outline.right + 2.0 * gap, top, line, :start),
-    tag_at(outline.left - 2.0 * gap - line.width, top, line, :end),
+    tag_at(left, rectangle.top - gap - line_height, line, anchor),
+    tag_at(left, rectangle.bottom + gap, line, anchor),
+    tag_at(rectangle.right + 2.0 * gap, top, line, :start),
+    tag_at(rectangle.left - 2.0 * gap - line.width, top, line, :end),
   ]
 
   inside = tag_at(centered, top, line, :middle)
-  if outline.holds(inside.cover()) { spots.push(inside) }
+  if rectangle.holds(inside.cover()) { spots.push(inside) }
   spots
 }
 
-// The spots that are on the sheet, and in no other outline but one that holds `own`. Those that
-// cross no outline come first, and of them those that are off the map, where they hide no cells.
-fn spots_for(own: Bounds, line: Line, area: Area, outlines: [Bounds]) -> List<Tag> {
+// The spots that are on the sheet, and in no other rectangle but one that holds `own`. Those that
+// cross no rectangle's edge come first, and then those off the map, where they hide no cells.
+fn spots_for(own: Bounds, line: Line, area: Area, rectangles: [Bounds]) -> List<Tag> {
   if line.width > widest_tag { return [] }
   cells = Bounds {
     left: area.left,
@@ -69,20 +70,19 @@ fn spots_for(own: Bounds, line: Line, area: Area, outlines: [Bounds]) -> List<Ta
     cover = spot.cover()
     gap <= spot.bounds.left
       and spot.bounds.right <= sheet.width - gap
-      and outlines.all(other => not other.meets(cover) or other.holds(own))
+      and rectangles.all(other => not other.meets(cover) or other.holds(own))
   })
 
   allowed.sorted_by(spot => {
-    is_across = outlines.any(other => other.meets(spot.bounds) and not other.holds(spot.bounds))
+    is_across = rectangles.any(other => other.meets(spot.bounds) and not other.holds(spot.bounds))
     (is_across, spot.bounds.meets(cells))
   })
 }
 
-// Where the places' tags would go if there were no fire. It's measured from the top of the map, so
-// that rounding can't settle a tie differently at an hour when the map is further down the sheet.
+// Where the places' tags would go if there were no fire, on the map as `at_the_top` has it.
 pub type Layout {
   area: Area,
-  outlines: List<Bounds>,
+  rectangles: List<Bounds>,
   // For each place that has been given its words, from the best to the worst.
   spots: List<List<Tag>> = [],
   // It's none for a place that has no free spot.
@@ -90,13 +90,13 @@ pub type Layout {
 }
 
 pub fn Layout.new(area: Area, places: [Place]) -> Layout {
-  at_top = Area { ..area, top: 0.0 }
-  Layout { area: at_top, outlines: places.map(place => at_top.bounds_of(place)) }
+  at_top = area.at_the_top()
+  Layout { area: at_top, rectangles: places.map(place => at_top.rectangle_of(place)) }
 }
 
 // Gives the next place its words, and returns whether they have a free spot.
 pub fn Layout.add(edit self, line: Line) -> Bool {
-  spots = spots_for(@outlines[@spots.size], line, @area, @outlines)
+  spots = spots_for(@rectangles[@spots.size], line, @area, @rectangles)
   tag = first_free(spots, @chosen)
   @spots.push(spots)
   @chosen.push(tag)
