@@ -59,9 +59,7 @@ pub fn draw(
 
 fn is_under_a_line(cell: Bounds, rectangles: [Bounds]) -> Bool {
   depth = clearance + line_width
-  rectangles.any(
-    rectangle => rectangle.holds(cell) and not rectangle.grown(-depth, -depth).holds(cell)
-  )
+  rectangles.any(it => it.holds(cell) and not it.grown(-depth, -depth).holds(cell))
 }
 
 // Whether a place has no room for an outline that's clear of its edge.

@@ -49,7 +49,7 @@ pub fn Scene.draw(
   map.draw_cells(edit page, area, @firebreak, color_at)
   outlines.draw(edit page, area, @places, @firebreak, color_at)
   page.y = area.y(@rows) + @map_margin()
-  place_marks.draw_names(edit page, area, @places, arrival_at)
+  place_marks.draw(edit page, area, @places, arrival_at)
 
   @draw_scale_and_legend(edit page, area, legend)
   foot.draw(edit page)

@@ -1,10 +1,10 @@
-// Chooses a spot on the map for each place's tag, which is its name or its number.
+// A tag is a place's name or number on the map. This chooses a spot for each.
 
 import ../place { Place }
 import ./bounds { Bounds }
 import ./lettering { Line, line_height }
 import ./map { Area, Block }
-import ./sheet { Anchor }
+import ./sheet { Anchor, Sheet, px }
 
 // Between a place's rectangle and its tag.
 pub const gap = 2.0
@@ -13,7 +13,10 @@ pub const gap = 2.0
 pub const spacing = 8.0
 
 // The stroke that gives letters a white edge.
-pub const halo_width = 3.0
+const halo_width = 3.0
+
+const halo = " stroke=\"#fff\" stroke-width=\"{px(halo_width)}\""
+  + ` stroke-linejoin="round" paint-order="stroke"`
 
 // A longer name would hide too much of the fire.
 const widest_tag = 170.0
@@ -27,6 +30,16 @@ pub fn tag_at(left: F64, top: F64, line: Line, anchor: Anchor) -> Tag {
     bounds: Bounds { left, top, right: left + line.width, bottom: top + line_height },
     anchor,
   }
+}
+
+pub fn Tag.draw(self, edit page: Sheet) {
+  x = match @anchor {
+    :start => @bounds.left
+    :middle => (@bounds.left + @bounds.right) / 2.0
+    :end => @bounds.right
+  }
+
+  page.part("tag", (edit part) => part.line_at(x, @bounds.top, @line, @anchor), halo)
 }
 
 // What its letters and their white edge may hide. A line's height already has room for that edge.
