@@ -5,15 +5,15 @@ pub module
 
 import ./core/compared_frame
 import ./core/comparison
-import ./core/comparison_data
+import ./core/comparison_json
 import ./core/frame
 import ./core/illustration
-import ./core/page_data
 import ./core/picture/comparison_picture
 import ./core/picture/story_picture
 import ./core/picture/words
 import ./core/place
 import ./core/refusal
+import ./core/story_json
 import ./core/terrain
 import ./core/wind
 
@@ -68,7 +68,7 @@ pub fn illustrate(land: Terrain, ignitions: [Spot], winds: [Wind]) -> Illustrati
 }
 
 // The frames, arrival times and burned areas, for a page's scripts. README.md shows the shape.
-pub fn to_json(story: Illustration) -> Text { page_data.to_json(story) }
+pub fn to_json(story: Illustration) -> Text { story_json.to_json(story) }
 
 // Tells the same fire's story twice, under two lists of winds of the same length, and says
 // when each story reaches each of `places`.
@@ -83,7 +83,7 @@ pub fn compare(
 }
 
 // All of a comparison, with both of its stories. README.md shows the shape.
-pub fn comparison_to_json(compared: Comparison) -> Text { comparison_data.to_json(compared) }
+pub fn comparison_to_json(compared: Comparison) -> Text { comparison_json.to_json(compared) }
 
 // A story's map after `hour` hours, as SVG that stands alone or goes in a page. `land` is the
 // terrain that it was told on, whose fuels are shaded. Given a `height`, in pixels when it's 360

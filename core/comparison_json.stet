@@ -1,18 +1,16 @@
-// Writes a comparison as JSON for a page's scripts. As in a story's, each part has its own label.
+// Writes a comparison as JSON for a page's scripts.
 
 import json
 import ./compared_frame { ComparedFrame, Totals }
 import ./comparison { Comparison }
 import ./illustration { Illustration }
-import ./page_data
 import ./place { PlaceReport }
+import ./shared_json { grid_members, labeled }
+import ./story_json
 import ./terrain { Spot }
 
 pub fn to_json(compared: Comparison) -> Text {
-  story = compared.first
-  var out = "{labeled(compared.label)},\"width\":{story.arrivals.width},"
-  out.add("\"height\":{story.arrivals.height},\"cell_meters\":{story.cell_meters},")
-  out.add("\"burnable\":{story.burnable},\"first\":")
+  var out = "{labeled(compared.label)},{grid_members(compared.first)},\"first\":"
   add_story(edit out, compared.first_name, compared.first)
   out.add(",\"second\":")
   add_story(edit out, compared.second_name, compared.second)
@@ -27,9 +25,6 @@ pub fn to_json(compared: Comparison) -> Text {
   out
 }
 
-// The start of an object, up to the end of its label.
-fn labeled(label: Str) -> Text { "\{\"label\":{json.quote(label)}" }
-
 // A name has no bare <, so that it can't close a script element that holds the JSON.
 fn name_json(name: Str) -> Text { json.quote(name).replace("<", "\\u003c") }
 
@@ -37,7 +32,7 @@ fn add_story(edit out: Text, name: Str, story: Illustration) {
   winds = story.winds.map(wind => "\{\"from\":\"{wind.from.name}\",\"kmh\":{wind.kmh}}")
   out.add("{labeled(story.label)},\"name\":{name_json(name)},\"winds\":[{winds.join(",")}],")
   out.add("\"story\":")
-  out.add(page_data.to_json(story))
+  out.add(story_json.to_json(story))
   out.add("}")
 }
 

@@ -1,14 +1,13 @@
-// Writes an illustration as JSON for a page's scripts. Each part has its own label, since a page
-// may pass one on without the rest.
+// Writes an illustration as JSON for a page's scripts.
 //
 // Nearly all of it is the frames' rows and the arrival times. So an outline of the rest is written
 // first, which gives every piece its place, and then all the cores write into the one text.
 
-import json
 import parallel
 import cpu/simd512
 import ./frame { State, mark_of }
 import ./illustration { Illustration }
+import ./shared_json { grid_members }
 import ./survey { cells_per_job }
 import ./timeline
 
@@ -46,10 +45,9 @@ pub fn to_json(story: Illustration) -> Text {
 
 fn layout_of(story: Illustration) -> Layout {
   (width, height) = (story.arrivals.width, story.arrivals.height)
-  labeled = "\{\"label\":{json.encode(story.label)}"
+  labeled = shared_json.labeled(story.label)
   var layout = Layout {}
-  layout.add("{labeled},\"width\":{width},\"height\":{height},\"cell_meters\":{story.cell_meters},")
-  layout.add("\"burnable\":{story.burnable},\"frames\":[")
+  layout.add("{labeled},{grid_members(story)},\"frames\":[")
   for hour, counts in story.timeline.counts {
     if hour > 0 { layout.add(",") }
     layout.add("{labeled},\"hour\":{hour},\"counts\":\{\"unburned\":{counts.unburned},")

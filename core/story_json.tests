@@ -1,3 +1,4 @@
+import json
 import sim
 import tasks
 
