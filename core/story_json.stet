@@ -147,6 +147,23 @@ const triples: List<[Ascii; 4]> = List.filled_by(1000, n => {
   [Ascii('0' + u8(n / 100)), Ascii('0' + u8(n / 10 % 10)), Ascii('0' + u8(n % 10)), Ascii(',')]
 })
 
+// The ten digits take four triples. Each triple but the last loses its comma to the next one's
+// first digit, so an arrival time is written in this many bytes, and ends where they do.
+//
+//     004,            the billions
+//        294,         the millions
+//           967,      the thousands
+//              295,   the ones
+//     004294967295,
+const room_size = 4 * 3 + 1
+
+// `position` is from 0 for the billions to 3 for the ones.
+inline fn put_triple(edit room: [Ascii], position: Size, n: u32) {
+  room[3 * position..3 * position + 4].copy_from(triples[n])
+}
+
+const null_and_comma: [Ascii; 5] = ['n', 'u', 'l', 'l', ',']
+
 // For each number of bits, how many digits the least number of that many has, and the least number
 // that has more.
 const digits_by_bits: List<(Size, Int)> = List.filled_by(33, bits => {
@@ -174,25 +191,26 @@ simd fn size_of_arrivals(seconds: [u32?]) -> Size {
 // Writes numbers and nulls, with commas between them. Each block of them is written backward, in
 // whole triples, so that one number's leading zeros are covered by the one before it.
 simd fn write_arrivals(seconds: [u32?], edit out: [Ascii]) {
-  var scratch = [Ascii(0); block_size * longest_arrival + 2], written = 0
+  // A block's first number has none before it to cover its leading zeros, so it needs a whole room.
+  var scratch = [Ascii(0); (block_size - 1) * longest_arrival + room_size], written = 0
   for first in 0..seconds.size by block_size {
     var at = scratch.size
     for i, second in reverse seconds[first..min(first + block_size, seconds.size)] {
       // The processor can't guess an order that goes backward and forward.
       seconds.prefetch(first + i + 2 * block_size)
-      edit room = scratch[at - 13..at]
+      edit room = scratch[at - room_size..at]
       if second is some(n) {
         if n >= 1_000_000 {
-          room[0..4].copy_from(triples[n / 1_000_000_000])
-          room[3..7].copy_from(triples[n / 1_000_000 % 1000])
+          put_triple(edit room, 0, n / 1_000_000_000)
+          put_triple(edit room, 1, n / 1_000_000 % 1000)
         }
 
-        room[6..10].copy_from(triples[n / 1000 % 1000])
-        room[9..13].copy_from(triples[n % 1000])
+        put_triple(edit room, 2, n / 1000 % 1000)
+        put_triple(edit room, 3, n % 1000)
         at -= digit_count(n) + 1
       } else {
-        room[8..13].copy_from(['n', 'u', 'l', 'l', ','])
-        at -= 5
+        room[room_size - null_and_comma.size..].copy_from(null_and_comma)
+        at -= null_and_comma.size
       }
     }
 
