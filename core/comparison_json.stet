@@ -5,12 +5,14 @@ import ./compared_frame { ComparedFrame, Totals }
 import ./comparison { Comparison }
 import ./illustration { Illustration }
 import ./place { PlaceReport }
-import ./shared_json { grid_members, labeled }
+import ./shared_json { add_grid, labeled }
 import ./story_json
 import ./terrain { Spot }
 
 pub fn to_json(compared: Comparison) -> Text {
-  var out = "{labeled(compared.label)},{grid_members(compared.first)},\"first\":"
+  var out = labeled(compared.label)
+  add_grid(edit out, compared.first)
+  out.add(",\"first\":")
   add_story(edit out, compared.first_name, compared.first)
   out.add(",\"second\":")
   add_story(edit out, compared.second_name, compared.second)

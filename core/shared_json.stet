@@ -7,8 +7,8 @@ import ./illustration { Illustration }
 // The start of an object, up to the end of its label.
 pub fn labeled(label: Str) -> Text { "\{\"label\":{json.quote(label)}" }
 
-// The members that describe a story's grid, with commas between them.
-pub fn grid_members(story: Illustration) -> Text {
-  "\"width\":{story.arrivals.width},\"height\":{story.arrivals.height},"
-    + "\"cell_meters\":{story.cell_meters},\"burnable\":{story.burnable}"
+// Adds the members that describe a story's grid, each after a comma.
+pub fn add_grid(edit out: Text, story: Illustration) {
+  out.add(",\"width\":{story.arrivals.width},\"height\":{story.arrivals.height}")
+  out.add(",\"cell_meters\":{story.cell_meters},\"burnable\":{story.burnable}")
 }

@@ -7,7 +7,7 @@ import parallel
 import cpu/simd512
 import ./frame { State, mark_of }
 import ./illustration { Illustration }
-import ./shared_json { grid_members }
+import ./shared_json { add_grid }
 import ./survey { cells_per_job }
 import ./timeline
 
@@ -47,7 +47,9 @@ fn layout_of(story: Illustration) -> Layout {
   (width, height) = (story.arrivals.width, story.arrivals.height)
   labeled = shared_json.labeled(story.label)
   var layout = Layout {}
-  layout.add("{labeled},{grid_members(story)},\"frames\":[")
+  layout.add(labeled)
+  add_grid(edit layout.outline, story)
+  layout.add(",\"frames\":[")
   for hour, counts in story.timeline.counts {
     if hour > 0 { layout.add(",") }
     layout.add("{labeled},\"hour\":{hour},\"counts\":\{\"unburned\":{counts.unburned},")
