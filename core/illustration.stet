@@ -4,9 +4,10 @@ import parallel
 import ./fire { Fire }
 import ./frame { BurnedArea, Frame, State, burned_area_of, frame_of }
 import ./heat { seconds_per_hour }
+import ./jobs { cells_per_job }
 import ./label { notice }
 import ./model { Life, Story }
-import ./survey { Survey, cells_per_job, survey_of }
+import ./survey { Survey, survey_of }
 import ./terrain { CellMeters, Side, Spot, Terrain, max_rate }
 import ./timeline { Timeline, record }
 import ./wind { Wind }

@@ -7,8 +7,8 @@ import parallel
 import cpu/simd512
 import ./frame { State, mark_of }
 import ./illustration { Illustration }
+import ./jobs { cells_per_job }
 import ./shared_json { add_grid }
-import ./survey { cells_per_job }
 import ./timeline
 
 // A piece is some of the outline, and then what goes in the gap after that.

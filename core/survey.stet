@@ -1,6 +1,7 @@
 // One pass over all of a terrain's cells, shared among the cores.
 
 import parallel
+import ./jobs { cells_per_job }
 import ./terrain { Ground, Terrain }
 
 // The two greatest numbers may be of different fuels.
@@ -13,9 +14,6 @@ pub spec fn Survey.bounds(self, cells: [Ground]) -> Bool {
     }
   }
 }
-
-// Fewer cells than this aren't worth handing to another core.
-pub const cells_per_job = 32_768
 
 pub fn survey_of(land: Terrain) -> Survey {
   claim result.bounds(land.cells)

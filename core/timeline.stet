@@ -7,9 +7,9 @@ import cpu/simd512
 import ./fire { Fire }
 import ./frame { Counts, State, mark_of, state_at }
 import ./heat { seconds_per_hour }
+import ./jobs { cells_per_job }
 import ./model { Life, are_counts_of, burn_time }
 import ./strip { Row, Times, index, not_yet, tile_height, tile_width }
-import ./survey { cells_per_job }
 import ./terrain { Ground, Terrain }
 
 // In a story of up to this many hours, an hour fits in a byte, with room for the two marks below.
