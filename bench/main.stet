@@ -3,10 +3,10 @@
 //     bench SIDE HOURS          times the package
 //     bench SIDE HOURS plain    also times the plain version, and compares their answers
 
-import wildfire { Compass, Fuel, Ground, Spot, Terrain, Wind, illustrate }
 import wildfire { Hour, Side, illustrate }
 import ../tests/hills
 import ../tests/plain
+import ./stopwatch { Stopwatch }
 
 fn main() -> u8 {
   args = Env.args()
@@ -16,20 +16,23 @@ fn main() -> u8 {
   starts = hills.ignitions(land)
   winds = hills.winds(hours)
 
-  began = Clock.monotonic()
+  var watch = Stopwatch { last: Clock.monotonic() }
   story = illustrate(land, starts, winds)
-  spread = Clock.monotonic()
+  watch.lap("spreading")
   frames = story.frames()
-  drawn = Clock.monotonic()
+  watch.lap("frames")
   reached = story.burnable - frames[hours].counts.unburned
   Console.print("{reached} of {story.burnable} cells ignited in {hours} hours")
-  Console.print("spreading: {(spread - began).ms()} ms, frames: {(drawn - spread).ms()} ms")
-  if args.size < 3 { return 0 }
 
-  expected = plain.run(land, starts, winds)
-  Console.print("plain version: {(Clock.monotonic() - drawn).ms()} ms")
-  is_same = expected.matches(story)
-  Console.print(if is_same { "the answers match" } else { "THE ANSWERS DIFFER" })
+  var is_same = true
+  if args.size >= 3 {
+    expected = plain.run(land, starts, winds)
+    watch.lap("plain version")
+    is_same = expected.matches(story)
+    Console.print(if is_same { "the answers match" } else { "THE ANSWERS DIFFER" })
+  }
+
+  watch.log(rounds: 1)
   if is_same { 0 } else { 1 }
 }
 
