@@ -4,9 +4,9 @@ import wildfire {
   Fuel, Ground, NamedWinds, Place, Spot, Terrain, Wind, compare, comparison_to_json,
   draw_comparison, draw_story,
 }
+import ../tests/pictures/svg
 import ../tests/plain_json
 import ../tests/prairie
-import ../tests/svg
 
 data Mismatch { what: Text }
 

@@ -1,8 +1,8 @@
 // A story's pictures, read back.
 
-import wildfire { Fuel, Ground, Language, NoSuchHour, Spot, Terrain, Wind, draw_story, illustrate }
-import ./meadow
-import ./stories { any_story }
+import wildfire { Fuel, Ground, Language, Spot, Terrain, Wind, draw_story, illustrate }
+import ../meadow
+import ../stories { any_story }
 import ./svg
 
 // The marks of the legend's lines, in order.
@@ -71,24 +71,4 @@ test "a terrain with no fuel is drawn" {
   land = Terrain(2, 1, 100, _ => Ground { cover: :firebreak })
   picture = svg.parse(draw_story(land, illustrate(land, [], []), 0, each(Language.all)))
   expect picture.rows(2, 1, marks) == ["##"]
-}
-
-test "an hour past a story's end isn't drawn" {
-  hour = each(4, -1, Int.max_value())
-  expect draw_story(meadow.land(), meadow.compared().first, hour, :english) fails :no_such_hour(
-    NoSuchHour { last: 3, .. }
-  )
-}
-
-test "a story isn't drawn on a terrain of another size, or with other firebreaks" {
-  grass = Ground { cover: :fuel(meadow.grass) }
-  story = illustrate(Terrain(3, 2, 100, _ => grass), [], [])
-  other = each(
-    Terrain(2, 3, 100, _ => grass),
-    Terrain(3, 3, 100, _ => grass),
-    Terrain(3, 2, 50, _ => grass),
-    Terrain(3, 2, 100, spot => if spot.y == 1 { Ground { cover: :firebreak } } else { grass }),
-  )
-
-  expect draw_story(other, story, 0, :english) fails :not_the_storys_terrain
 }

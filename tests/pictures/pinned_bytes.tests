@@ -2,7 +2,7 @@
 
 import crc
 import wildfire { Language, draw_comparison, draw_story }
-import ./stories { any_story }
+import ../stories { any_story }
 
 fn checksum_of_pictures(place_counts: [Size], height: Int? = none) -> u32 {
   var checksum: u32 = 0

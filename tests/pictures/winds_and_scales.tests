@@ -1,7 +1,7 @@
 // What a picture says of the wind, and of its scale.
 
 import wildfire { Compass, Ground, Language, NamedWinds, Terrain, Wind, compare, draw_comparison }
-import ./meadow { holds, ignitions, west }
+import ../meadow { holds, ignitions, west }
 import ./svg { Picture }
 
 fn wind_lines(picture: Picture) -> List<Text> {

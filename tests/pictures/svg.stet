@@ -247,6 +247,17 @@ pub fn Picture.cells_under(self, extent: Extent, width: Int, height: Int) -> Lis
   found
 }
 
+// The edges of each place's outline, in cells: west, north, east and south.
+pub fn Picture.outlines(self) -> List<List<F64>> {
+  (left, top, cell) = @map_position()
+  dark = @in_part("outlines", "rect").filter(rect => rect.get("stroke") != "#fff")
+  dark.map(rect => {
+    (x, y) = (rect.number("x") - left, rect.number("y") - top)
+    edges: List<F64> = [x, y, x + rect.number("width"), y + rect.number("height")]
+    edges.map(edge => (edge / cell).round_to(2))
+  })
+}
+
 // The names or numbers that mark places.
 pub fn Picture.tags(self) -> List<Extent> { @in_part("tag", "text").map(extent_of) }
 

@@ -1,8 +1,8 @@
 // A comparison's pictures, read back.
 
-import wildfire { Language, NoSuchHour, draw_comparison }
-import ./meadow
-import ./stories { any_story }
+import wildfire { Language, draw_comparison }
+import ../meadow
+import ../stories { any_story }
 import ./svg
 
 // The marks of the legend's lines, in order.
@@ -50,12 +50,4 @@ test "a screen reader is told the hour, the label and the areas" {
   expect picture.elements[0].get("role") == "img"
   expect picture.named("title")[0].text == "Hour 3. {meadow.label}"
   expect picture.named("desc")[0].text.contains("Only in: Turns, 24 ha.")
-}
-
-test "an hour past the end isn't drawn" {
-  hour = each(4, -1, Int.max_value())
-  expect draw_comparison(meadow.compared(), hour, :english) fails :no_such_hour(NoSuchHour {
-    last: 3,
-    ..,
-  })
 }

@@ -2,7 +2,7 @@
 
 import random
 import wildfire { Fuel, Ground, Place, Side, Spot, Terrain, compare, draw_comparison, draw_story }
-import ./meadow { grass, holds, place, turns }
+import ../meadow { grass, holds, place, turns }
 import ./screen { Screen }
 import ./svg { Extent, Picture }
 
