@@ -36,3 +36,9 @@ pub fn compared(places: [Place] = []) -> Comparison {
 pub fn place(name: Str, from: (Int, Int), to: (Int, Int)) -> Place {
   Place { name, from: Spot { x: from.0, y: from.1 }, to: Spot { x: to.0, y: to.1 } }
 }
+
+// Cuts a closed firebreak along the sides of the rectangle with these opposite corners.
+pub fn cut_ring(edit terrain: Terrain, from: (Int, Int), to: (Int, Int)) {
+  corners = [from, (to.0, from.1), to, (from.0, to.1)].map(((x, y)) => Spot { x, y })
+  for i, corner in corners { terrain.cut_firebreak(corner, corners[(i + 1) % 4]) }
+}

@@ -3,7 +3,7 @@
 import wildfire {
   Arrivals, Comparison, Ground, NamedWinds, Place, Refusal, Spot, Terrain, Wind, compare, to_json,
 }
-import ./meadow { holds, ignitions, place, turns }
+import ./meadow { cut_ring, holds, ignitions, place, turns }
 import ./square
 import ./stories { any_story }
 
@@ -61,8 +61,7 @@ test "two firebreak cells close a place's corner, and one doesn't" {
 
 test "a place that includes its ring is reached, though the ring holds" {
   var land = square.land()
-  corners = [(54, 48), (58, 48), (58, 52), (54, 52)].map(((x, y)) => Spot { x, y })
-  for i, corner in corners { land.cut_firebreak(corner, corners[(i + 1) % 4]) }
+  cut_ring(edit land, (54, 48), (58, 52))
   places = [place("With the ring", (54, 48), (58, 52)), place("Within it", (55, 49), (57, 51))]
   compared = compare(land, [Spot { x: 50, y: 50 }], holds, turns, places)
   expect times(compared) == [(3281s, 3281s, 0s), (none, none, none)]

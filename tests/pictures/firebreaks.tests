@@ -2,7 +2,7 @@
 
 import random
 import wildfire { Fuel, Ground, Place, Side, Spot, Terrain, compare, draw_comparison, draw_story }
-import ../meadow { grass, holds, place, turns }
+import ../meadow { cut_ring, grass, holds, place, turns }
 import ./screen { Screen }
 import ./svg { Extent, Picture }
 
@@ -44,8 +44,7 @@ fn is_outlined(shown: Screen, firebreak: Str, own: Extent) -> Bool {
 test "the ring that saves a town shows unbroken, beside the town's outline" {
   set_time_limit(120s)
   var land = grassland(300)
-  corners = [(140, 130), (170, 130), (170, 170), (140, 170)].map(((x, y)) => Spot { x, y })
-  for i, corner in corners { land.cut_firebreak(corner, corners[(i + 1) % 4]) }
+  cut_ring(edit land, (140, 130), (170, 170))
   town = [place("Town", (141, 131), (169, 169))]
   compared = compare(land, [Spot { x: 100, y: 150 }], holds, turns, town)
   picture = svg.parse(
@@ -166,12 +165,13 @@ fn any_guarded_places(edit rng: random.Rng, edit land: Terrain) -> List<Place> {
   })
 }
 
-fn check_outlines_and_firebreaks(seed: u32) {
-  var rng = random.new(seed)
-  columns = [56, 150, 300][rng.below(3)] + rng.below([50, 500][rng.below(2)])
-  var land = Terrain(columns, 36, 30, _ => Ground { cover: :fuel(grass) })
-  places = any_guarded_places(edit rng, edit land)
-  picture = any_picture(edit rng, land, places)
+// `coarse_width` is that of a screen whose pixels are about as large as the picture's.
+fn check_outlines_and_firebreaks(
+  picture: Picture,
+  land: Terrain,
+  places: [Place],
+  coarse_width: Int,
+) {
   color = firebreak_color(picture)
   owns = places.map(it => picture.extent_of_cells((it.from.x, it.from.y), (it.to.x, it.to.y)))
 
@@ -182,7 +182,7 @@ fn check_outlines_and_firebreaks(seed: u32) {
     .filter(cell => owns.all(own => not own.holds(cell) or own.grown(-5.0, -5.0).holds(cell)))
 
   // On a coarse screen, a firebreak may have to share a pixel with the outline beside it.
-  coarse = Screen(picture, 240 + rng.below(2) * rng.below(500))
+  coarse = Screen(picture, coarse_width)
   area = (picture.map_position().2 * coarse.scale).powi(2)
   expect cells.all(cell => coarse.shares(color, cell).sum() > 0.7 * min(area, 1.0))
 
@@ -199,9 +199,31 @@ fn check_outlines_and_firebreaks(seed: u32) {
 
 test "an outline hides no firebreak outside its place, and both show" (seed: u32) {
   set_time_limit(120s)
-  check_outlines_and_firebreaks(seed)
+  var rng = random.new(seed)
+  columns = [56, 150, 300][rng.below(3)] + rng.below([50, 500][rng.below(2)])
+  var land = Terrain(columns, 36, 30, _ => Ground { cover: :fuel(grass) })
+  places = any_guarded_places(edit rng, edit land)
+  picture = any_picture(edit rng, land, places)
+  check_outlines_and_firebreaks(picture, land, places, 240 + rng.below(2) * rng.below(500))
 }
 
 test "a small place's firebreak doesn't hide the outline of a larger place that it's in" {
-  check_outlines_and_firebreaks(3_897_556)
+  var land = Terrain(157, 36, 30, _ => Ground { cover: :fuel(grass) })
+  cut_ring(edit land, (20, 10), (22, 12))
+  cut_ring(edit land, (29, 9), (31, 11))
+  cut_ring(edit land, (27, 7), (32, 13))
+  places = [
+    place("Town", (21, 11), (21, 11)),
+    place("Town", (30, 10), (30, 10)),
+    place("Town", (28, 8), (31, 12)),
+  ]
+
+  lit = [(60, 0), (107, 1), (149, 3), (74, 12), (103, 13), (145, 15), (16, 23), (143, 31)]
+  compared = compare(land, lit.map(((x, y)) => Spot { x, y }), holds, turns, places)
+  check_outlines_and_firebreaks(
+    svg.parse(draw_comparison(compared, 3, :english)),
+    land,
+    places,
+    240,
+  )
 }
