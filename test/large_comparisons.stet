@@ -27,8 +27,8 @@ fn check_the_prairie() {
     }
 
     if hour == 40
-        and (svg.parse(both).rows(1000, 1000, ".12=#") != compared.frame(hour).rows()
-          or svg.parse(turned).rows(1000, 1000, ".*x#") != compared.second.frame(hour).rows()) {
+        and (svg.parse(both).rows(1000, 1000, :comparison) != compared.frame(hour).rows()
+          or svg.parse(turned).rows(1000, 1000, :story) != compared.second.frame(hour).rows()) {
       fail Mismatch { what: "the cells in the prairie's pictures" }
     }
   }
@@ -62,7 +62,7 @@ fn check_a_comparison_of_a_million_hours() {
   end = Place { name: "End", from: Spot { x: 419, y: 0 }, to: Spot { x: 419, y: 0 } }
   compared = compare(land, [Spot { x: 0, y: 0 }], calm, gust, [end])
   picture = svg.parse(draw_comparison(compared, 1_000_000, :french))
-  if picture.rows(420, 1, ".12=#") != ["=".repeat(415) + "22222"]
+  if picture.rows(420, 1, :comparison) != ["=".repeat(415) + "22222"]
       or picture.unreadable_line() is not none
       or compared.frame(999_999).counts.second_only != 0
       or compared.places[0].in_first is not none

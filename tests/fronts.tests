@@ -1,6 +1,7 @@
 // How fast a straight front moves in each direction, measured from its arrival times alone.
 
 import wildfire { Compass, Fuel, Grade, Ground, Spot, Terrain, Wind, illustrate }
+import ./stories { spots_of }
 
 const grass = Fuel { calm_rate: 100, wind_gain: 20 }
 const calm = Wind { from: :n, kmh: 0 }
@@ -47,7 +48,7 @@ fn front_rate(from: Compass, wind: Wind, grade: Int = 0, doubling_grade: Grade =
 }
 
 fn front_rate_on(land: Terrain, from: Compass, wind: Wind) -> F64 {
-  spots = List.filled_by(side * side, i => Spot { x: i % side, y: i / side })
+  spots = spots_of(land)
   behind = spots.filter(spot => progress(spot, from) < -1450.0)
   arrivals = illustrate(land, behind, List.filled(48, wind)).arrivals
 

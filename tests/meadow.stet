@@ -1,4 +1,5 @@
-// README.md's example, under a wind that holds and one that turns.
+// README.md's example, under a wind that holds and one that turns, and helpers for writing
+// other cases by hand.
 
 import wildfire { Comparison, Fuel, Ground, NamedWinds, Place, Spot, Terrain, Wind, compare }
 
@@ -23,8 +24,17 @@ pub const rows_at_hour_3: List<Text> = [
   ".2222222#...............",
 ]
 
+pub fn level_ground(
+  width: Int,
+  height: Int,
+  cell_meters: Int = 100,
+  fuel: Fuel = grass,
+) -> Terrain {
+  Terrain(width, height, cell_meters, _ => Ground { cover: :fuel(fuel) })
+}
+
 pub fn land(fuel: Fuel = grass) -> Terrain {
-  var meadow = Terrain(24, 9, 100, _ => Ground { cover: :fuel(fuel) })
+  var meadow = level_ground(24, 9, fuel: fuel)
   meadow.cut_firebreak(Spot { x: 16, y: 0 }, Spot { x: 8, y: 8 })
   meadow
 }

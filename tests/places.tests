@@ -63,8 +63,7 @@ test "a place that includes its ring is reached, though the ring holds" {
   var land = square.land()
   cut_ring(edit land, (54, 48), (58, 52))
   places = [place("With the ring", (54, 48), (58, 52)), place("Within it", (55, 49), (57, 51))]
-  compared = compare(land, [Spot { x: 50, y: 50 }], holds, turns, places)
-  expect times(compared) == [(3281s, 3281s, 0s), (none, none, none)]
+  expect times(square.compared_on(land, places)) == [(3281s, 3281s, 0s), (none, none, none)]
 }
 
 // Tries every neighbor of every cell of the place.

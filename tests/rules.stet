@@ -1,14 +1,14 @@
 // The rules in NOTES.md, checked on the results alone, with no model of heat.
 
 import wildfire { Arrivals, Fuel, Spot }
-import ./stories { Story }
+import ./stories { Story, spots_of }
 
 const around = [(-1, -1), (0, -1), (1, -1), (-1, 0), (1, 0), (-1, 1), (0, 1), (1, 1)]
 
 // The first spot whose arrival breaks a rule. Just the ignitions are alight at the start, only fuel
 // ignites, and it does so beside a burning cell that two firebreaks don't cut off.
 pub fn wrongly_lit(story: Story, arrivals: Arrivals) -> Spot? {
-  spots_of(story).first_where(spot => {
+  spots_of(story.land).first_where(spot => {
     if (arrivals.at(spot) == 0s) != story.ignitions.has(spot) { return true }
     ignited = arrivals.at(spot) else return false
     if fuel_at(story, spot) is none { return true }
@@ -21,11 +21,6 @@ pub fn wrongly_lit(story: Story, arrivals: Arrivals) -> Spot? {
         and flanks.any(flank => fuel_at(story, flank) is not none)
     })
   })
-}
-
-fn spots_of(story: Story) -> List<Spot> {
-  width = story.land.width
-  List.filled_by(story.land.cells.size, i => Spot { x: i % width, y: i / width })
 }
 
 fn fuel_at(story: Story, spot: Spot) -> Fuel? {

@@ -15,10 +15,10 @@ test "nor does it in a longer story, where four tiles meet" (seed: u32) {
 test "no cell goes back, and the counts total the burnable cells" (seed: u32) {
   story = any_story(seed)
   frames = story.run().frames()
-  burnable = spots_of(story).count(spot => fuel_at(story, spot) is not none)
+  burnable = spots_of(story.land).count(spot => fuel_at(story, spot) is not none)
   for hour, frame in frames {
     expect frame.counts.unburned + frame.counts.burning + frame.counts.burned == burnable
-    for spot in spots_of(story) {
+    for spot in spots_of(story.land) {
       expect (frame.at(spot) == :firebreak) == (fuel_at(story, spot) is none)
       before = frames[max(hour - 1, 0)].at(spot)
       if before == :burning { expect frame.at(spot) != :unburned }

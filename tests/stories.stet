@@ -47,6 +47,11 @@ pub fn Story.moved_to(self, corner: Spot) -> Story {
   Story { land, ignitions, winds: @winds }
 }
 
+// Row by row, from the north.
+pub fn spots_of(land: Terrain) -> List<Spot> {
+  List.filled_by(land.cells.size, i => Spot { x: i % land.width, y: i / land.width })
+}
+
 // A small story, whose rows end on either side of a vector's edge.
 pub fn any_story(seed: u32) -> Story {
   var rng = random.new(seed)

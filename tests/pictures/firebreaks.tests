@@ -1,12 +1,12 @@
 // What a screen shows of firebreaks.
 
 import random
-import wildfire { Fuel, Ground, Place, Side, Spot, Terrain, compare, draw_comparison, draw_story }
-import ../meadow { cut_ring, grass, holds, place, turns }
+import wildfire { Fuel, Ground, Place, Spot, Terrain, compare, draw_comparison, draw_story }
+import ../meadow { cut_ring, grass, holds, level_ground, place, turns }
+import ../square
+import ../stories { spots_of }
 import ./screen { Screen }
 import ./svg { Extent, Picture }
-
-fn grassland(side: Side) -> Terrain { Terrain(side, side, 30, _ => Ground { cover: :fuel(grass) }) }
 
 // A short picture may have no legend to tell it by.
 fn firebreak_color(picture: Picture) -> Text {
@@ -17,11 +17,12 @@ test "a firebreak shows in a narrow column, wherever it is" {
   set_time_limit(120s)
   (side, height, first_column) = each((200, 480, 110), (330, none, 180))
   x = first_column + each(0..30)
-  var land = grassland(side)
-  land.cut_firebreak(Spot { x, y: 0 }, Spot { x, y: side - 1 })
-  compared = compare(land, [Spot { x: side / 2, y: side / 2 }], holds, turns)
+  (north, south) = (Spot { x, y: 0 }, Spot { x, y: side - 1 })
+  var land = level_ground(side, side, 30)
+  land.cut_firebreak(north, south)
+  compared = square.compared_on(land)
   picture = svg.parse(draw_comparison(compared, 3, :english, height))
-  line = picture.extent_of_cells((x, 0), (x, side - 1))
+  line = picture.extent_of_cells(north, south)
   for width in [360, 343, 320, 288, 240] {
     shown = Screen(picture, width)
     length = (line.bottom - line.top) * shown.scale
@@ -43,7 +44,7 @@ fn is_outlined(shown: Screen, firebreak: Str, own: Extent) -> Bool {
 
 test "the ring that saves a town shows unbroken, beside the town's outline" {
   set_time_limit(120s)
-  var land = grassland(300)
+  var land = level_ground(300, 300, 30)
   cut_ring(edit land, (140, 130), (170, 170))
   town = [place("Town", (141, 131), (169, 169))]
   compared = compare(land, [Spot { x: 100, y: 150 }], holds, turns, town)
@@ -57,12 +58,12 @@ test "the ring that saves a town shows unbroken, beside the town's outline" {
   color = firebreak_color(picture)
   shown = Screen(picture, each(360, 1440))
   for spot in spots_of(land).filter(it => is_firebreak(land, it)) {
-    cell = picture.extent_of_cells((spot.x, spot.y), (spot.x, spot.y))
+    cell = picture.extent_of_cell(spot)
     expect shown.shares(color, cell).has(1.0) and not picture.tags()[0].grown(1.5, 0.0).meets(cell)
   }
 
   expect picture.words("tag") == ["Town"]
-  expect is_outlined(shown, color, picture.extent_of_cells((141, 131), (169, 169)))
+  expect is_outlined(shown, color, picture.extent_of_place(town[0]))
 }
 
 // A long, thin grid of two fuels and scattered firebreaks. Its cells may be drawn a small part of a
@@ -77,10 +78,6 @@ fn any_strip(edit rng: random.Rng) -> Terrain {
       else => :fuel(grass)
     },
   })
-}
-
-fn spots_of(land: Terrain) -> List<Spot> {
-  List.filled_by(land.width * land.height, i => Spot { x: i % land.width, y: i / land.width })
 }
 
 fn is_firebreak(land: Terrain, spot: Spot) -> Bool { land.get(spot)?.cover == :firebreak }
@@ -108,7 +105,7 @@ test "from 240 wide up, each firebreak cell has all of its area, or a whole pixe
     shown = Screen(picture, width)
     area = (picture.map_position().2 * shown.scale).powi(2)
     for spot in firebreaks {
-      cell = picture.extent_of_cells((spot.x, spot.y), (spot.x, spot.y))
+      cell = picture.extent_of_cell(spot)
       expect shown.shares(color, cell).sum() > 0.999 * min(area, 1.0)
     }
   }
@@ -123,7 +120,7 @@ test "cells of a pixel or more have no seams, and only a firebreak's edge is ble
 
   shown = Screen(picture, 240 + rng.below(300))
   pixel = 1.0 / shown.scale
-  map = picture.extent_of_cells((0, 0), (land.width - 1, land.height - 1)).grown(-pixel, -pixel)
+  map = picture.extent_of_map(land.width, land.height).grown(-pixel, -pixel)
   colors = Set.of(picture.cells(land.width, land.height)).keys()
   (by_color, of_firebreak) =
     (colors.map(it => shown.shares(it, map)), shown.shares(firebreak_color(picture), map))
@@ -173,12 +170,12 @@ fn check_outlines_and_firebreaks(
   coarse_width: Int,
 ) {
   color = firebreak_color(picture)
-  owns = places.map(it => picture.extent_of_cells((it.from.x, it.from.y), (it.to.x, it.to.y)))
+  owns = places.map(it => picture.extent_of_place(it))
 
   // An outline may hide a firebreak that's just within its own place's edge.
   cells = spots_of(land)
     .filter(spot => is_firebreak(land, spot))
-    .map(spot => picture.extent_of_cells((spot.x, spot.y), (spot.x, spot.y)))
+    .map(spot => picture.extent_of_cell(spot))
     .filter(cell => owns.all(own => not own.holds(cell) or own.grown(-5.0, -5.0).holds(cell)))
 
   // On a coarse screen, a firebreak may have to share a pixel with the outline beside it.
@@ -201,14 +198,14 @@ test "an outline hides no firebreak outside its place, and both show" (seed: u32
   set_time_limit(120s)
   var rng = random.new(seed)
   columns = [56, 150, 300][rng.below(3)] + rng.below([50, 500][rng.below(2)])
-  var land = Terrain(columns, 36, 30, _ => Ground { cover: :fuel(grass) })
+  var land = level_ground(columns, 36, 30)
   places = any_guarded_places(edit rng, edit land)
   picture = any_picture(edit rng, land, places)
   check_outlines_and_firebreaks(picture, land, places, 240 + rng.below(2) * rng.below(500))
 }
 
 test "a small place's firebreak doesn't hide the outline of a larger place that it's in" {
-  var land = Terrain(157, 36, 30, _ => Ground { cover: :fuel(grass) })
+  var land = level_ground(157, 36, 30)
   cut_ring(edit land, (20, 10), (22, 12))
   cut_ring(edit land, (29, 9), (31, 11))
   cut_ring(edit land, (27, 7), (32, 13))

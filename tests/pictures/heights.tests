@@ -2,10 +2,11 @@
 
 import random
 import wildfire {
-  CellMeters, Comparison, Compass, Ground, Language, NamedWinds, Place, Refusal, Spot, Terrain,
-  TooShort, Wind, compare, draw_comparison, draw_story, illustrate,
+  Comparison, Compass, Language, NamedWinds, Place, Refusal, Terrain, TooShort, Wind, compare,
+  draw_comparison, draw_story, illustrate,
 }
-import ../meadow { grass, holds, ignitions, place, turns }
+import ../meadow { holds, ignitions, level_ground, place, turns }
+import ../square
 import ../stories { any_story }
 import ./svg { Picture }
 
@@ -24,7 +25,7 @@ test "spare room is left white at the foot, and nothing else changes" {
   expect picture.size() == (360.0, F64(height))
   expect picture.named("rect")[0].get("height") == "{height}"
   expect picture.map_position() == (10.0, 112.0, 127.5 / 9.0)
-  expect picture.rows(24, 9, ".12=#") == meadow.rows_at_hour_3
+  expect picture.rows(24, 9, :comparison) == meadow.rows_at_hour_3
 }
 
 test "the map is as far down at hour 0, which still has no wind" {
@@ -90,16 +91,8 @@ test "listed names are left out next, and then rows of numbers with their leadin
   expect picture.unreadable_line() is none
 }
 
-fn square(cell_meters: CellMeters = 100) -> Terrain {
-  Terrain(100, 100, cell_meters, _ => Ground { cover: :fuel(grass) })
-}
-
-fn compared_on(land: Terrain, second: NamedWinds = turns, places: [Place] = []) -> Comparison {
-  compare(land, [Spot { x: land.width / 2, y: land.height / 2 }], holds, second, places)
-}
-
 test "the map shrinks and its scale bar follows, but the text doesn't" {
-  compared = compared_on(square())
+  compared = square.compared()
   today = svg.parse(draw_comparison(compared, 3, :english))
   expect today.size() == (360.0, 620.0) and today.map_position() == (10.0, 112.0, 3.4)
 
@@ -110,16 +103,16 @@ test "the map shrinks and its scale bar follows, but the text doesn't" {
   expect picture.named("text").all(line => line.number("font-size") == 13.0)
   expect picture.words("legend") == today.words("legend") and picture.unreadable_line() is none
 
-  cells = picture.rows(100, 100, ".12=#").join("")
+  cells = picture.rows(100, 100, :comparison).join("")
   expect [".", "=", "1", "2"].map(mark => cells.count(mark)) == [9844, 86, 29, 41]
 }
 
 test "a place follows a story's map" {
-  story = compared_on(square()).second
+  story = square.compared().second
   farm = [place("Ferme", (60, 70), (69, 79))]
-  expect svg.parse(draw_story(square(), story, 3, :french, farm)).size() == (360.0, 590.0)
+  expect svg.parse(draw_story(square.land(), story, 3, :french, farm)).size() == (360.0, 590.0)
 
-  picture = svg.parse(draw_story(square(), story, 3, :french, farm, 450))
+  picture = svg.parse(draw_story(square.land(), story, 3, :french, farm, 450))
   (left, top, cell) = picture.map_position()
   expect picture.size() == (360.0, 450.0) and cell == 2.0
   outline = picture.in_part("outlines", "rect")[1]
@@ -129,7 +122,8 @@ test "a place follows a story's map" {
 }
 
 test "every hour's map leaves room for the tallest legend" {
-  compared = compared_on(square(30), NamedWinds { ..turns, name: "The wind turns to the north" })
+  long = NamedWinds { ..turns, name: "The wind turns to the north" }
+  compared = square.compared_on(square.land(30), second: long)
   (hour, tall_today) = each((0, 540.0), (1, 620.0), (2, 620.0), (3, 638.0))
   today = svg.parse(draw_comparison(compared, hour, :english))
   expect today.size() == (360.0, tall_today)
@@ -141,13 +135,13 @@ test "every hour's map leaves room for the tallest legend" {
 
 test "a picture that's given the height that it has already doesn't change" {
   (width, height) = each((100, 100), (7, 7), (3, 400), (34, 11), (17, 3), (1, 1))
-  compared = compared_on(Terrain(width, height, 100, _ => Ground { cover: :fuel(grass) }))
+  compared = square.compared_on(level_ground(width, height))
   today = draw_comparison(compared, 3, :english)
   expect draw_comparison(compared, 3, :english, svg.parse(today).size().1.to_int()) == today
 }
 
 test "a map that's under 120 tall keeps its size" {
-  compared = compared_on(Terrain(34, 5, 100, _ => Ground { cover: :fuel(grass) }))
+  compared = square.compared_on(level_ground(34, 5))
   expect svg.parse(draw_comparison(compared, 3, :english, each(218, 329, 900))).map_position()
     == (10.0, 112.0, 10.0)
   expect draw_comparison(compared, 3, :english, 217) fails :too_short(TooShort { least: 218, .. })
@@ -155,7 +149,7 @@ test "a map that's under 120 tall keeps its size" {
 
 test "when a smaller map has no room for the names, it shrinks again for their list" {
   camps = List.filled_by(4, i => place("Camp {i}", (20 + 20 * i, 50), (20 + 20 * i, 50)))
-  compared = compared_on(square(), turns, camps + [place("Lake", (50, 60), (50, 60))])
+  compared = square.compared(camps + [place("Lake", (50, 60), (50, 60))])
   expect svg.parse(draw_comparison(compared, 3, :english)).words("key") == []
 
   picture = svg.parse(draw_comparison(compared, 3, :english, 530))

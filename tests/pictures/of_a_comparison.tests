@@ -5,12 +5,9 @@ import ../meadow
 import ../stories { any_story }
 import ./svg
 
-// The marks of the legend's lines, in order.
-const marks = ".12=#"
-
 test "the meadow's map reads back as its cells" {
   picture = svg.parse(draw_comparison(meadow.compared(), 3, each(Language.all)))
-  expect picture.rows(24, 9, marks) == meadow.rows_at_hour_3
+  expect picture.rows(24, 9, :comparison) == meadow.rows_at_hour_3
   expect picture.words("label") == [meadow.label]
 }
 
@@ -19,7 +16,7 @@ test "any hour of any comparison shows every cell, and the label" (seed: u32) {
   compared = story.compared_with(story.turned_after(0))
   for frame in compared.frames() {
     picture = svg.parse(draw_comparison(compared, frame.hour, :french))
-    expect picture.rows(frame.width, frame.height, marks) == frame.rows()
+    expect picture.rows(frame.width, frame.height, :comparison) == frame.rows()
     expect picture.words("label") == [meadow.label]
   }
 }

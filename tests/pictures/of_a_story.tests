@@ -5,15 +5,12 @@ import ../meadow
 import ../stories { any_story }
 import ./svg
 
-// The marks of the legend's lines, in order.
-const marks = ".*x#"
-
 test "any hour of any story shows every cell, and the label" (seed: u32) {
   story = any_story(seed)
   told = story.run()
   for frame in told.frames() {
     picture = svg.parse(draw_story(story.land, told, frame.hour, :english))
-    expect picture.rows(frame.width, frame.height, marks) == frame.rows()
+    expect picture.rows(frame.width, frame.height, :story) == frame.rows()
     expect picture.words("label") == [meadow.label]
   }
 }
@@ -64,11 +61,11 @@ test "fuels that differ in any way are shaded differently, until the 133 shades 
   colors = picture.cells(count, 2)
   expect Set.of(colors).size == min(count, 133) and colors[..count] == colors[count..]
   expect svg.lightness(colors[count - 1]) - svg.lightness(colors[0]) > 35.0
-  expect picture.rows(count, 2, marks) == List.filled(2, ".".repeat(count))
+  expect picture.rows(count, 2, :story) == List.filled(2, ".".repeat(count))
 }
 
 test "a terrain with no fuel is drawn" {
   land = Terrain(2, 1, 100, _ => Ground { cover: :firebreak })
   picture = svg.parse(draw_story(land, illustrate(land, [], []), 0, each(Language.all)))
-  expect picture.rows(2, 1, marks) == ["##"]
+  expect picture.rows(2, 1, :story) == ["##"]
 }

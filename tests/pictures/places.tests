@@ -1,12 +1,10 @@
 // How places are outlined, and where their names or numbers go.
 
 import random
-import wildfire {
-  Comparison, Fuel, Ground, Place, Spot, Terrain, compare, draw_comparison, draw_story,
-}
-import ../meadow { holds, place, turns }
+import wildfire { Comparison, Fuel, Place, Spot, Terrain, compare, draw_comparison, draw_story }
+import ../meadow { holds, level_ground, place, turns }
 import ../square
-import ./svg { Extent, Picture }
+import ./svg { Extent, Kind, Picture }
 
 test "a place is outlined and named exactly, on either kind of picture" {
   name = `Rang <3> & "L'Anse"`
@@ -40,7 +38,7 @@ test "when a name is too long for the map, the places are numbered and listed" {
   picture = svg.parse(draw_comparison(meadow.compared(places), 3, :english))
   expect picture.words("tag") == ["1", "2"] and picture.words("key") == ["1Camp", "2{long}"]
   expect picture.outlines() == [[20.0, 4.0, 23.0, 7.0], [0.0, 0.0, 1.0, 1.0]]
-  expect picture.rows(24, 9, ".12=#") == meadow.rows_at_hour_3
+  expect picture.rows(24, 9, :comparison) == meadow.rows_at_hour_3
 }
 
 test "a crowd of places on one spot all have their numbers, with lines that lead to them" {
@@ -55,15 +53,11 @@ fn on_the_square(places: [Place], height: Int? = none, hour: Int = 3) -> Picture
   svg.parse(draw_comparison(square.compared(places), hour, :english, height))
 }
 
-fn outline(picture: Picture, of: Place) -> Extent {
-  picture.extent_of_cells((of.from.x, of.from.y), (of.to.x, of.to.y))
-}
-
-// Whether any name, with its white edge, is over a cell that has one of the `marks` of fire.
-fn hides_fire(picture: Picture, legend: Str = ".12=#", marks: Str = "12=") -> Bool {
-  cells = picture.rows(100, 100, legend).join("")
+// Whether any name on the square, with its white edge, is over a cell that the fire has reached.
+fn hides_fire(picture: Picture, kind: Kind) -> Bool {
+  cells = picture.rows(100, 100, kind).join("")
   picture.tags().any(tag => {
-    picture.cells_under(tag.grown(1.5, 0.0), 100, 100).any(i => marks.bytes.has(cells[i]))
+    picture.cells_under(tag.grown(1.5, 0.0), 100, 100).any(i => cells[i] is not '.' | '#')
   })
 }
 
@@ -73,7 +67,7 @@ const farm = place("Farm", (51, 66), (55, 70))
 test "a farm's name isn't in the outline of the town beside it" {
   picture = on_the_square([town, farm])
   expect picture.words("tag") == ["Town", "Farm"]
-  expect not picture.tags()[1].meets(outline(picture, town))
+  expect not picture.tags()[1].meets(picture.extent_of_place(town))
 }
 
 test "each of nine touching blocks has its number in or beside its own box, and in no other" {
@@ -85,8 +79,8 @@ test "each of nine touching blocks has its number in or beside its own box, and 
   picture = on_the_square(blocks)
   expect picture.words("tag") == List.filled_by(9, i => "{i + 1}")
   for i, tag in picture.tags() {
-    expect blocks.all(block => block == blocks[i] or not tag.meets(outline(picture, block)))
-    expect tag.grown(5.0, 5.0).meets(outline(picture, blocks[i]))
+    expect blocks.all(block => block == blocks[i] or not tag.meets(picture.extent_of_place(block)))
+    expect tag.grown(5.0, 5.0).meets(picture.extent_of_place(blocks[i]))
   }
 }
 
@@ -94,7 +88,7 @@ test "a place that's within another is named within it" {
   county = place("County", (5, 5), (94, 94))
   picture = on_the_square([county, farm])
   expect picture.words("tag") == ["County", "Farm"]
-  expect outline(picture, county).holds(picture.tags()[1])
+  expect picture.extent_of_place(county).holds(picture.tags()[1])
 }
 
 test "houses 1 and 2 don't read as house 12" {
@@ -106,7 +100,7 @@ test "houses 1 and 2 don't read as house 12" {
 }
 
 test "neither the town's name nor the farm's is on the fire" {
-  expect not hides_fire(on_the_square([town, farm]))
+  expect not hides_fire(on_the_square([town, farm]), :comparison)
 }
 
 test "a town's name hides none of the fire, whether that's to its north or its south" {
@@ -114,11 +108,11 @@ test "a town's name hides none of the fire, whether that's to its north or its s
   fort = [place("Fort McMurray", (50, north), (59, north + 7))]
   height = each(none, 480, 428)
   compared = on_the_square(fort, height)
-  expect compared.words("tag") == ["Fort McMurray"] and not hides_fire(compared)
+  expect compared.words("tag") == ["Fort McMurray"] and not hides_fire(compared, :comparison)
 
-  story = square.compared([]).second
+  story = square.compared().second
   alone = svg.parse(draw_story(square.land(), story, 3, :french, fort, height))
-  expect alone.words("tag") == ["Fort McMurray"] and not hides_fire(alone, ".*x#", "*x")
+  expect alone.words("tag") == ["Fort McMurray"] and not hides_fire(alone, :story)
 }
 
 test "a name stays put from hour to hour, even with fire on every side" {
@@ -142,17 +136,17 @@ test "a story that's drawn alone moves a name for its own fire only" {
   first = svg.parse(draw_story(square.land(), compared.first, 3, :english, [camp]))
   second = svg.parse(draw_story(square.land(), compared.second, 3, :english, [camp]))
   expect [both, first, second].all(picture => picture.words("tag") == ["Camp"])
-  expect is_below(both.tags()[0], outline(both, camp))
-  expect is_below(second.tags()[0], outline(second, camp))
-  expect is_above(first.tags()[0], outline(first, camp))
+  expect is_below(both.tags()[0], both.extent_of_place(camp))
+  expect is_below(second.tags()[0], second.extent_of_place(camp))
+  expect is_above(first.tags()[0], first.extent_of_place(camp))
 }
 
 test "two places with one rectangle are both named, the first above it and the second below" {
   places = [place("Camp", (10, 10), (19, 19)), place("Mill", (10, 10), (19, 19))]
   picture = on_the_square(places)
   expect picture.words("tag") == ["Camp", "Mill"]
-  expect is_above(picture.tags()[0], outline(picture, places[0]))
-  expect is_below(picture.tags()[1], outline(picture, places[1]))
+  expect is_above(picture.tags()[0], picture.extent_of_place(places[0]))
+  expect is_below(picture.tags()[1], picture.extent_of_place(places[1]))
 }
 
 // The rest are for made-up fires and places.
@@ -189,7 +183,7 @@ fn any_series(seed: u32) -> Series {
   var rng = random.new(seed)
   (width, height) = [(24, 9), (40, 40), (61, 47), (12, 50)][rng.below(4)]
   fuel = Fuel { calm_rate: u16(100 + rng.below(700)), wind_gain: 20 }
-  land = Terrain(width, height, 100, _ => Ground { cover: :fuel(fuel) })
+  land = level_ground(width, height, fuel: fuel)
   ignitions = List.filled_by(2, _ => Spot { x: rng.below(width), y: rng.below(height) })
   Series {
     compared: compare(land, ignitions, holds, turns, any_places(edit rng, land)),
@@ -197,10 +191,6 @@ fn any_series(seed: u32) -> Series {
     is_story: rng.below(2) == 0,
     height: if rng.below(2) == 0 { none } else { 320 + rng.below(400) },
   }
-}
-
-fn outlines_on(picture: Picture, places: [Place]) -> List<Extent> {
-  places.map(it => picture.extent_of_cells((it.from.x, it.from.y), (it.to.x, it.to.y)))
 }
 
 // Which place each of the picture's tags is for. No place here has a number for its name.
@@ -219,7 +209,7 @@ test "no name or number is in another place's outline, unless its own place is w
   set_time_limit(120s)
   series = any_series(seed)
   picture = series.picture(3)
-  (tags, outlines) = (picture.tags(), outlines_on(picture, series.places()))
+  (tags, outlines) = (picture.tags(), series.places().map(it => picture.extent_of_place(it)))
   if series.height is none { expect tags.size == outlines.size }
   for i, owner in owners(picture) {
     expect not is_in_anothers_outline(tags[i], outlines[owner], outlines)
@@ -260,8 +250,8 @@ test "fire reaches a name or number no sooner than it reaches any of its free sp
   set_time_limit(120s)
   series = any_series(seed)
   picture = series.picture(3)
-  (tags, outlines) = (picture.tags(), outlines_on(picture, series.places()))
-  foot_of_map = picture.extent_of_cells((0, 0), (0, series.land.height - 1)).bottom
+  (tags, outlines) = (picture.tags(), series.places().map(it => picture.extent_of_place(it)))
+  foot_of_map = picture.extent_of_map(series.land.width, series.land.height).bottom
   for i, owner in owners(picture) {
     others = tags[..i] + tags[i + 1..]
     free = roomy_spots(outlines[owner], tags[i].right - tags[i].left).filter(spot => {

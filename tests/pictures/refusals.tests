@@ -66,7 +66,7 @@ test "a story's picture is refused a height too, but a bad hour is reported firs
 
 test "a story's picture checks its hour, its terrain, its places and then its height" {
   (land, story) = (meadow.land(), meadow.compared().first)
-  uncut = Terrain(24, 9, 100, _ => Ground { cover: :fuel(meadow.grass) })
+  uncut = meadow.level_ground(24, 9)
   camp = [place("Camp", (20, 4), (24, 6))]
   expect draw_story(uncut, story, 4, :english, camp, 100) fails :no_such_hour(_)
   expect draw_story(uncut, story, 3, :english, camp, 100) fails :not_the_storys_terrain

@@ -1,6 +1,8 @@
 // Reads a picture back, sharing nothing with the code that draws it. It fails on any XML that isn't
 // well formed, and on much that is.
 
+import wildfire { Place, Spot }
+
 pub data Malformed { at: Text }
 
 // `attributes` includes those of the elements that it's in. `group` is the same for all of the
@@ -8,6 +10,13 @@ pub data Malformed { at: Text }
 pub data Element { name: Text, attributes: Map<Text, Text>, text: Text, group: Int }
 
 pub data Picture { elements: List<Element> }
+
+// `marks` has what a frame's rows show for each line of the legend, in order. `firebreak` is the
+// color of one, since a short picture may have no legend to tell it by.
+pub table Kind | marks: Str | firebreak: Str {
+  story        | ".*x#"     | "#c4e4ff"
+  comparison   | ".12=#"    | "#08183c"
+}
 
 pub fn parse(svg: Str) -> Picture {
   if svg.chars.any(c => c < ' ' and c is not '\t' | '\n' or c is '\u{fffe}' | '\u{ffff}') {
@@ -130,8 +139,8 @@ pub fn Picture.swatches(self) -> List<List<Text>> {
   })
 }
 
-// The map as a reader would take it from the legend, whose lines have these marks.
-pub fn Picture.rows(self, width: Int, height: Int, marks: Str) -> List<Text> {
+// The map as a reader would take it from the legend.
+pub fn Picture.rows(self, width: Int, height: Int, kind: Kind) -> List<Text> {
   swatches = @swatches()
   @cells(width, height)
     .chunks(width)
@@ -139,7 +148,7 @@ pub fn Picture.rows(self, width: Int, height: Int, marks: Str) -> List<Text> {
       row => row
         .map(color => {
           line = swatches.find_where(colors => colors.has(color)) else fail Malformed { at: color }
-          marks.slice(line, line + 1)
+          kind.marks.slice(line, line + 1)
             else fail Malformed { at: "a line of the legend with no mark" }
         })
         .join("")
@@ -221,14 +230,25 @@ pub fn Extent.grown(self, across: F64, down: F64) -> Extent {
 }
 
 // Where the cells from one corner to the opposite one are on the map.
-pub fn Picture.extent_of_cells(self, from: (Int, Int), to: (Int, Int)) -> Extent {
+pub fn Picture.extent_of_cells(self, from: Spot, to: Spot) -> Extent {
   (left, top, cell) = @map_position()
   Extent {
-    left: left + cell * F64(min(from.0, to.0)),
-    top: top + cell * F64(min(from.1, to.1)),
-    right: left + cell * F64(max(from.0, to.0) + 1),
-    bottom: top + cell * F64(max(from.1, to.1) + 1),
+    left: left + cell * F64(min(from.x, to.x)),
+    top: top + cell * F64(min(from.y, to.y)),
+    right: left + cell * F64(max(from.x, to.x) + 1),
+    bottom: top + cell * F64(max(from.y, to.y) + 1),
   }
+}
+
+pub fn Picture.extent_of_cell(self, spot: Spot) -> Extent { @extent_of_cells(spot, spot) }
+
+// Where a place should be, going by its cells. `outlines` has what was drawn.
+pub fn Picture.extent_of_place(self, place: Place) -> Extent {
+  @extent_of_cells(place.from, place.to)
+}
+
+pub fn Picture.extent_of_map(self, width: Int, height: Int) -> Extent {
+  @extent_of_cells(Spot { x: 0, y: 0 }, Spot { x: width - 1, y: height - 1 })
 }
 
 // The index of each cell that `extent` is over, even in part.
@@ -259,9 +279,9 @@ pub fn Picture.outlines(self) -> List<List<F64>> {
 }
 
 // The names or numbers that mark places.
-pub fn Picture.tags(self) -> List<Extent> { @in_part("tag", "text").map(extent_of) }
+pub fn Picture.tags(self) -> List<Extent> { @in_part("tag", "text").map(extent_of_line) }
 
-fn extent_of(line: Element) -> Extent {
+fn extent_of_line(line: Element) -> Extent {
   size = line.number("font-size")
   var width = 0.0
   if line.attributes.has("textLength") {
@@ -290,7 +310,7 @@ fn extent_of(line: Element) -> Extent {
 pub fn Picture.unreadable_line(self) -> Text? {
   (width, height) = @size()
   lines = @named("text")
-  extents = lines.map(extent_of)
+  extents = lines.map(extent_of_line)
   for i, it in extents {
     is_small = lines[i].number("font-size") * 360.0 / width < 12.0
     is_inside = 0.0 <= it.left and it.right <= width and 0.0 <= it.top and it.bottom <= height

@@ -1,8 +1,6 @@
 // Any name stays plain, readable text, and a picture is safe to put in a page.
 
-import wildfire {
-  Ground, Language, NamedWinds, Place, Spot, Terrain, Wind, compare, draw_comparison, draw_story,
-}
+import wildfire { Language, NamedWinds, Place, Spot, Wind, compare, draw_comparison, draw_story }
 import ../meadow { holds, ignitions, place, turns }
 import ../stories { Story }
 import ./svg
@@ -32,7 +30,7 @@ test "text is inside the picture and readable, whatever the grid's shape and the
   (width, height) = each((1, 1), (400, 3), (3, 400), (30, 30))
   name = each("", "Œuf d’été", "W".repeat(90), "@ mm ".repeat(30), "ᐃᖃᓗᐃᑦ 山火事 🔥 ﷽".repeat(9))
   language = each(Language.all)
-  land = Terrain(width, height, 1000, _ => Ground { cover: :fuel(meadow.grass) })
+  land = meadow.level_ground(width, height, 1000)
   named = NamedWinds { name, winds: [Wind { from: :wnw, kmh: 255 }] }
   scattered = Story { land, ignitions: [], winds: [] }.any_places(1, each(0, 1, 12))
   places = scattered.map(scatter => Place { ..scatter, name })
