@@ -6,12 +6,8 @@ import ../meadow { cut_ring, grass, holds, level_ground, place, turns }
 import ../square
 import ../stories { spots_of }
 import ./screen { Screen }
-import ./svg { Extent, Picture }
-
-// A short picture may have no legend to tell it by.
-fn firebreak_color(picture: Picture) -> Text {
-  if picture.words("wind").size == 2 { "#08183c" } else { "#c4e4ff" }
-}
+import ./series { Series, any_series }
+import ./svg { Extent, Kind }
 
 test "a firebreak shows in a narrow column, wherever it is" {
   set_time_limit(120s)
@@ -26,7 +22,7 @@ test "a firebreak shows in a narrow column, wherever it is" {
   for width in [360, 343, 320, 288, 240] {
     shown = Screen(picture, width)
     length = (line.bottom - line.top) * shown.scale
-    expect shown.shares(firebreak_color(picture), line).sum() > 0.6 * length
+    expect shown.shares(Kind.comparison.firebreak, line).sum() > 0.6 * length
   }
 }
 
@@ -48,14 +44,13 @@ test "the ring that saves a town shows unbroken, beside the town's outline" {
   cut_ring(edit land, (140, 130), (170, 170))
   town = [place("Town", (141, 131), (169, 169))]
   compared = compare(land, [Spot { x: 100, y: 150 }], holds, turns, town)
-  picture = svg.parse(
-    each(
-      draw_comparison(compared, 3, :english),
-      draw_story(land, compared.first, 3, :english, town),
-    )
-  )
+  kind = each(Kind.all)
+  picture = svg.parse(match kind {
+    :comparison => draw_comparison(compared, 3, :english)
+    :story => draw_story(land, compared.first, 3, :english, town)
+  })
 
-  color = firebreak_color(picture)
+  color = kind.firebreak
   shown = Screen(picture, each(360, 1440))
   for spot in spots_of(land).filter(it => is_firebreak(land, it)) {
     cell = picture.extent_of_cell(spot)
@@ -82,25 +77,19 @@ fn any_strip(edit rng: random.Rng) -> Terrain {
 
 fn is_firebreak(land: Terrain, spot: Spot) -> Bool { land.get(spot)?.cover == :firebreak }
 
-// Of a comparison or a story, with a height or without.
-fn any_picture(edit rng: random.Rng, land: Terrain, places: [Place] = []) -> Picture {
+// Its fire starts in about one cell of every 500.
+fn any_series_on(edit rng: random.Rng, land: Terrain, places: [Place] = []) -> Series {
   lit = spots_of(land).filter(spot => not is_firebreak(land, spot) and rng.below(500) == 0)
-  compared = compare(land, lit, holds, turns, places)
-  height: Int? = if rng.below(2) == 0 { none } else { 400 + rng.below(400) }
-  if rng.below(2) == 0 {
-    return svg.parse(draw_comparison(compared, 3, :english, height))
-  }
-
-  svg.parse(draw_story(land, compared.second, 3, :english, places, height))
+  any_series(edit rng, land, compare(land, lit, holds, turns, places), lowest: 400)
 }
 
 test "from 240 wide up, each firebreak cell has all of its area, or a whole pixel" (seed: u32) {
   set_time_limit(120s)
   var rng = random.new(seed)
   land = any_strip(edit rng)
-  picture = any_picture(edit rng, land)
-  (color, firebreaks) =
-    (firebreak_color(picture), spots_of(land).filter(it => is_firebreak(land, it)))
+  series = any_series_on(edit rng, land)
+  (picture, color) = (series.picture(3), series.kind.firebreak)
+  firebreaks = spots_of(land).filter(it => is_firebreak(land, it))
   for width in [240, 241 + rng.below(119), 360 + rng.below(400)] {
     shown = Screen(picture, width)
     area = (picture.map_position().2 * shown.scale).powi(2)
@@ -115,15 +104,15 @@ test "cells of a pixel or more have no seams, and only a firebreak's edge is ble
   set_time_limit(120s)
   var rng = random.new(seed)
   land = any_strip(edit rng)
-  picture = any_picture(edit rng, land)
+  series = any_series_on(edit rng, land)
+  (picture, color) = (series.picture(3), series.kind.firebreak)
   if picture.map_position().2 < 1.0 { return }
 
   shown = Screen(picture, 240 + rng.below(300))
   pixel = 1.0 / shown.scale
   map = picture.extent_of_map(land.width, land.height).grown(-pixel, -pixel)
   colors = Set.of(picture.cells(land.width, land.height)).keys()
-  (by_color, of_firebreak) =
-    (colors.map(it => shown.shares(it, map)), shown.shares(firebreak_color(picture), map))
+  (by_color, of_firebreak) = (colors.map(it => shown.shares(it, map)), shown.shares(color, map))
   for i, tint in of_firebreak {
     expect by_color.sum(shares => shares[i]) > 0.999
     expect tint > 0.0 or by_color.any(shares => shares[i] == 1.0)
@@ -131,7 +120,7 @@ test "cells of a pixel or more have no seams, and only a firebreak's edge is ble
 
   // Nothing but a firebreak's own cells is drawn in its color.
   cells = picture.cells(land.width, land.height)
-  for layer in shown.layers.filter(layer => layer.color == firebreak_color(picture)) {
+  for layer in shown.layers.filter(layer => layer.color == color) {
     for box in layer.boxes {
       under = picture.cells_under(box.grown(-0.001, -0.001), land.width, land.height)
       expect under.all(i => cells[i] == layer.color)
@@ -163,14 +152,9 @@ fn any_guarded_places(edit rng: random.Rng, edit land: Terrain) -> List<Place> {
 }
 
 // `coarse_width` is that of a screen whose pixels are about as large as the picture's.
-fn check_outlines_and_firebreaks(
-  picture: Picture,
-  land: Terrain,
-  places: [Place],
-  coarse_width: Int,
-) {
-  color = firebreak_color(picture)
-  owns = places.map(it => picture.extent_of_place(it))
+fn check_outlines_and_firebreaks(series: Series, coarse_width: Int) {
+  (picture, color, land) = (series.picture(3), series.kind.firebreak, series.land)
+  owns = series.places().map(it => picture.extent_of_place(it))
 
   // An outline may hide a firebreak that's just within its own place's edge.
   cells = spots_of(land)
@@ -200,8 +184,8 @@ test "an outline hides no firebreak outside its place, and both show" (seed: u32
   columns = [56, 150, 300][rng.below(3)] + rng.below([50, 500][rng.below(2)])
   var land = level_ground(columns, 36, 30)
   places = any_guarded_places(edit rng, edit land)
-  picture = any_picture(edit rng, land, places)
-  check_outlines_and_firebreaks(picture, land, places, 240 + rng.below(2) * rng.below(500))
+  series = any_series_on(edit rng, land, places)
+  check_outlines_and_firebreaks(series, 240 + rng.below(2) * rng.below(500))
 }
 
 test "a small place's firebreak doesn't hide the outline of a larger place that it's in" {
@@ -217,10 +201,5 @@ test "a small place's firebreak doesn't hide the outline of a larger place that 
 
   lit = [(60, 0), (107, 1), (149, 3), (74, 12), (103, 13), (145, 15), (16, 23), (143, 31)]
   compared = compare(land, lit.map(((x, y)) => Spot { x, y }), holds, turns, places)
-  check_outlines_and_firebreaks(
-    svg.parse(draw_comparison(compared, 3, :english)),
-    land,
-    places,
-    240,
-  )
+  check_outlines_and_firebreaks(Series { land, compared, kind: :comparison }, 240)
 }

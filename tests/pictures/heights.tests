@@ -2,12 +2,13 @@
 
 import random
 import wildfire {
-  Comparison, Compass, Language, NamedWinds, Place, Refusal, Terrain, TooShort, Wind, compare,
-  draw_comparison, draw_story, illustrate,
+  Compass, Language, NamedWinds, Place, Refusal, Terrain, TooShort, Wind, compare, draw_comparison,
+  draw_story, illustrate,
 }
 import ../meadow { holds, ignitions, level_ground, place, turns }
 import ../square
 import ../stories { any_story }
+import ./series { Series, any_series }
 import ./svg { Picture }
 
 fn meadow_at(hour: Int, height: Int?) -> Picture {
@@ -15,11 +16,11 @@ fn meadow_at(hour: Int, height: Int?) -> Picture {
 }
 
 test "spare room is left white at the foot, and nothing else changes" {
-  today = draw_comparison(meadow.compared(), 3, :english)
-  expect svg.parse(today).size() == (360.0, 407.5)
+  no_height = draw_comparison(meadow.compared(), 3, :english)
+  expect svg.parse(no_height).size() == (360.0, 407.5)
   height = each(408, 500, Int.max_value())
   expect draw_comparison(meadow.compared(), 3, :english, height)
-    == today.replace("407.5", "{height}")
+    == no_height.replace("407.5", "{height}")
 
   picture = meadow_at(3, height)
   expect picture.size() == (360.0, F64(height))
@@ -93,15 +94,15 @@ test "listed names are left out next, and then rows of numbers with their leadin
 
 test "the map shrinks and its scale bar follows, but the text doesn't" {
   compared = square.compared()
-  today = svg.parse(draw_comparison(compared, 3, :english))
-  expect today.size() == (360.0, 620.0) and today.map_position() == (10.0, 112.0, 3.4)
+  no_height = svg.parse(draw_comparison(compared, 3, :english))
+  expect no_height.size() == (360.0, 620.0) and no_height.map_position() == (10.0, 112.0, 3.4)
 
   picture = svg.parse(draw_comparison(compared, 3, :english, 480))
   expect picture.size() == (360.0, 480.0) and picture.map_position() == (80.0, 112.0, 2.0)
   expect picture.words("scale") == ["5 km"]
   expect picture.in_part("scale", "rect")[0].number("width") == 100.0
   expect picture.named("text").all(line => line.number("font-size") == 13.0)
-  expect picture.words("legend") == today.words("legend") and picture.unreadable_line() is none
+  expect picture.words("legend") == no_height.words("legend") and picture.unreadable_line() is none
 
   cells = picture.rows(100, 100, :comparison).join("")
   expect [".", "=", "1", "2"].map(mark => cells.count(mark)) == [9844, 86, 29, 41]
@@ -124,20 +125,20 @@ test "a place follows a story's map" {
 test "every hour's map leaves room for the tallest legend" {
   long = NamedWinds { ..turns, name: "The wind turns to the north" }
   compared = square.compared_on(square.land(30), second: long)
-  (hour, tall_today) = each((0, 540.0), (1, 620.0), (2, 620.0), (3, 638.0))
-  today = svg.parse(draw_comparison(compared, hour, :english))
-  expect today.size() == (360.0, tall_today)
+  (hour, own_height) = each((0, 540.0), (1, 620.0), (2, 620.0), (3, 638.0))
+  no_height = svg.parse(draw_comparison(compared, hour, :english))
+  expect no_height.size() == (360.0, own_height)
 
   picture = svg.parse(draw_comparison(compared, hour, :english, 500))
   expect picture.size() == (360.0, 500.0) and picture.map_position() == (79.0, 112.0, 2.02)
-  expect picture.words("legend") == today.words("legend") and picture.unreadable_line() is none
+  expect picture.words("legend") == no_height.words("legend") and picture.unreadable_line() is none
 }
 
 test "a picture that's given the height that it has already doesn't change" {
   (width, height) = each((100, 100), (7, 7), (3, 400), (34, 11), (17, 3), (1, 1))
   compared = square.compared_on(level_ground(width, height))
-  today = draw_comparison(compared, 3, :english)
-  expect draw_comparison(compared, 3, :english, svg.parse(today).size().1.to_int()) == today
+  no_height = draw_comparison(compared, 3, :english)
+  expect draw_comparison(compared, 3, :english, svg.parse(no_height).size().1.to_int()) == no_height
 }
 
 test "a map that's under 120 tall keeps its size" {
@@ -160,21 +161,8 @@ test "when a smaller map has no room for the names, it shrinks again for their l
 // The rest are for made-up stories, names and places. Each picture is judged by reading it back,
 // beside the one that's given no height.
 
-// The pictures of a comparison, or of its second story.
-data Series { land: Terrain, compared: Comparison, is_story: Bool, language: Language }
-
-fn Series.draw(self, hour: Int, height: Int?) -> Text {
-  if not @is_story { return draw_comparison(@compared, hour, @language, height) }
-  places = @compared.places.map(report => report.place)
-  draw_story(@land, @compared.second, hour, @language, places, height)
-}
-
-fn Series.pictures(self, height: Int?) -> List<Picture> {
-  List.filled_by(@compared.hours + 1, hour => svg.parse(@draw(hour, height)))
-}
-
-fn Series.least_height(self) -> Int {
-  _ = @draw(0, 0) catch Refusal(refusal) {
+fn least_height(series: Series) -> Int {
+  _ = series.with_height(0).draw(0) catch Refusal(refusal) {
     if refusal is :too_short(short) { return short.least }
   }
 
@@ -189,7 +177,8 @@ fn any_name(edit rng: random.Rng, most_words: Int) -> Text {
   words.join(" ")
 }
 
-fn any_series(edit rng: random.Rng) -> Series {
+// Its names may take several lines, which moves the map down and makes the legend taller.
+fn any_wordy_series(edit rng: random.Rng) -> Series {
   seed = u32(rng.below(1 << 32))
   story = if rng.below(2) == 0 {
     any_story(seed)
@@ -202,12 +191,7 @@ fn any_series(edit rng: random.Rng) -> Series {
   spots = story.any_places(seed, [0, 1, 3, 6, 14][rng.below(5)])
   most_words = [1, 2, 9][rng.below(3)]
   places = spots.map(place => Place { ..place, name: any_name(edit rng, most_words) })
-  Series {
-    land: story.land,
-    compared: compare(story.land, story.ignitions, first, second, places),
-    is_story: rng.below(2) == 0,
-    language: Language.all[rng.below(2)],
-  }
+  any_series(edit rng, story.land, compare(story.land, story.ignitions, first, second, places))
 }
 
 fn map_height(picture: Picture, land: Terrain) -> F64 {
@@ -240,12 +224,12 @@ test "a picture is exactly as tall as it's told, nothing is cut off, and its map
 ) {
   set_time_limit(120s)
   var rng = random.new(seed)
-  series = any_series(edit rng)
-  (land, least) = (series.land, series.least_height())
+  series = any_wordy_series(edit rng)
+  (land, least) = (series.land, least_height(series))
   height = least + rng.below([1, 150, 700][rng.below(3)])
-  pictures = series.pictures(height)
-  for hour, today in series.pictures(none) {
-    expect series.draw(hour, least - 1) fails :too_short(short) and short.least == least
+  pictures = series.with_height(height).pictures()
+  for hour, no_height in series.with_height(none).pictures() {
+    expect series.with_height(least - 1).draw(hour) fails :too_short(short) and short.least == least
 
     picture = pictures[hour]
     expect picture.size() == (360.0, F64(height))
@@ -253,11 +237,11 @@ test "a picture is exactly as tall as it's told, nothing is cut off, and its map
     expect lowest_shape(picture) <= picture.in_part("label", "text")[0].number("y") - 13.0
     expect picture.map_position() == pictures[0].map_position()
 
-    expect picture.cells(land.width, land.height) == today.cells(land.width, land.height)
+    expect picture.cells(land.width, land.height) == no_height.cells(land.width, land.height)
     expect picture.words("label") == [meadow.label]
-    for part in ["hour", "wind"] { expect picture.words(part) == today.words(part) }
+    for part in ["hour", "wind"] { expect picture.words(part) == no_height.words(part) }
     for name in ["title", "desc"] {
-      expect picture.named(name)[0].text == today.named(name)[0].text
+      expect picture.named(name)[0].text == no_height.named(name)[0].text
     }
   }
 }
@@ -267,15 +251,17 @@ test "a map shrinks only as far as it must, and items go only then, from the bot
 ) {
   set_time_limit(120s)
   var rng = random.new(seed)
-  series = any_series(edit rng)
-  height = series.least_height() + rng.below(500)
-  (pictures, todays) = (series.pictures(height), series.pictures(none))
-  (fitted, full) = (map_height(pictures[0], series.land), map_height(todays[0], series.land))
+  series = any_wordy_series(edit rng)
+  height = least_height(series) + rng.below(500)
+  pictures = series.with_height(height).pictures()
+  with_no_height = series.with_height(none).pictures()
+  fitted = map_height(pictures[0], series.land)
+  full = map_height(with_no_height[0], series.land)
   expect min(full, 120.0) <= fitted <= full
 
   // Given a height, hour 0 keeps room for the winds too.
-  lowest_top = todays[todays.size - 1].map_position().1
-  if todays.all(today => today.size().1 - today.map_position().1 + lowest_top <= F64(height)) {
+  lowest_top = with_no_height[with_no_height.size - 1].map_position().1
+  if with_no_height.all(it => it.size().1 - it.map_position().1 + lowest_top <= F64(height)) {
     expect fitted == full
   }
 
@@ -285,10 +271,10 @@ test "a map shrinks only as far as it must, and items go only then, from the bot
   }
 
   for hour, picture in pictures {
-    names = series.compared.places.map(report => report.place.name)
+    names = series.places().map(it => it.name)
     is_named = picture.words("tag") == names
     keys = List.filled_by(if is_named { 0 } else { names.size }, i => "{i + 1}{names[i]}")
     kept = items_below_the_map(picture)
-    expect kept == (keys + ["scale"] + todays[hour].words("legend")).first_items(kept.size)
+    expect kept == (keys + ["scale"] + with_no_height[hour].words("legend")).first_items(kept.size)
   }
 }

@@ -1,9 +1,10 @@
 // How places are outlined, and where their names or numbers go.
 
 import random
-import wildfire { Comparison, Fuel, Place, Spot, Terrain, compare, draw_comparison, draw_story }
+import wildfire { Fuel, Place, Spot, Terrain, compare, draw_comparison, draw_story }
 import ../meadow { holds, level_ground, place, turns }
 import ../square
+import ./series { Series, any_series }
 import ./svg { Extent, Kind, Picture }
 
 test "a place is outlined and named exactly, on either kind of picture" {
@@ -154,19 +155,6 @@ test "two places with one rectangle are both named, the first above it and the s
 // A picture gives its positions to a thousandth of a pixel.
 const rounding = 0.002
 
-// The pictures of a comparison, or of its second story.
-data Series { land: Terrain, compared: Comparison, is_story: Bool, height: Int? }
-
-fn Series.places(self) -> List<Place> { @compared.places.map(report => report.place) }
-
-fn Series.picture(self, hour: Int) -> Picture {
-  if not @is_story {
-    return svg.parse(draw_comparison(@compared, hour, :english, @height))
-  }
-
-  svg.parse(draw_story(@land, @compared.second, hour, :english, @places(), @height))
-}
-
 // They're close together, so that many touch, overlap or lie within others. Their names have only
 // letters whose widths the package and the tests' reader agree on.
 fn any_places(edit rng: random.Rng, land: Terrain) -> List<Place> {
@@ -179,18 +167,14 @@ fn any_places(edit rng: random.Rng, land: Terrain) -> List<Place> {
   })
 }
 
-fn any_series(seed: u32) -> Series {
+fn any_crowded_series(seed: u32) -> Series {
   var rng = random.new(seed)
   (width, height) = [(24, 9), (40, 40), (61, 47), (12, 50)][rng.below(4)]
   fuel = Fuel { calm_rate: u16(100 + rng.below(700)), wind_gain: 20 }
   land = level_ground(width, height, fuel: fuel)
   ignitions = List.filled_by(2, _ => Spot { x: rng.below(width), y: rng.below(height) })
-  Series {
-    compared: compare(land, ignitions, holds, turns, any_places(edit rng, land)),
-    land,
-    is_story: rng.below(2) == 0,
-    height: if rng.below(2) == 0 { none } else { 320 + rng.below(400) },
-  }
+  compared = compare(land, ignitions, holds, turns, any_places(edit rng, land))
+  any_series(edit rng, land, compared)
 }
 
 // Which place each of the picture's tags is for. No place here has a number for its name.
@@ -207,7 +191,7 @@ test "no name or number is in another place's outline, unless its own place is w
   seed: u32,
 ) {
   set_time_limit(120s)
-  series = any_series(seed)
+  series = any_crowded_series(seed)
   picture = series.picture(3)
   (tags, outlines) = (picture.tags(), series.places().map(it => picture.extent_of_place(it)))
   if series.height is none { expect tags.size == outlines.size }
@@ -218,18 +202,19 @@ test "no name or number is in another place's outline, unless its own place is w
 
 test "names or numbers that are side by side have 8 pixels between them" (seed: u32) {
   set_time_limit(120s)
-  tags = any_series(seed).picture(3).tags()
+  tags = any_crowded_series(seed).picture(3).tags()
   for i, tag in tags {
     expect tags[..i].all(other => not tag.grown(8.0 - rounding, 0.0).meets(other))
   }
 }
 
 // The first second at which a fire that's in the pictures reaches any cell under `extent`.
-fn Series.first_fire(self, picture: Picture, extent: Extent) -> Int {
-  under = picture.cells_under(extent, @land.width, @land.height)
-  in_first = if @is_story { [] } else { under.filter_map(i => @compared.first.arrivals.seconds[i]) }
-  in_second = under.filter_map(i => @compared.second.arrivals.seconds[i])
-  (in_first + in_second).map(second => Int(second)).min() else Int.max_value()
+fn first_fire(series: Series, picture: Picture, extent: Extent) -> Int {
+  under = picture.cells_under(extent, series.land.width, series.land.height)
+  (first, second) = (series.compared.first.arrivals, series.compared.second.arrivals)
+  in_first = if series.kind is :story { [] } else { under.filter_map(i => first.seconds[i]) }
+  in_second = under.filter_map(i => second.seconds[i])
+  (in_first + in_second).map(time => Int(time)).min() else Int.max_value()
 }
 
 // The five spots, each with a little room to spare for words that are `width` wide.
@@ -248,7 +233,7 @@ fn roomy_spots(own: Extent, width: F64) -> List<Extent> {
 
 test "fire reaches a name or number no sooner than it reaches any of its free spots" (seed: u32) {
   set_time_limit(120s)
-  series = any_series(seed)
+  series = any_crowded_series(seed)
   picture = series.picture(3)
   (tags, outlines) = (picture.tags(), series.places().map(it => picture.extent_of_place(it)))
   foot_of_map = picture.extent_of_map(series.land.width, series.land.height).bottom
@@ -262,8 +247,8 @@ test "fire reaches a name or number no sooner than it reaches any of its free sp
     })
 
     // The letters have a white edge.
-    reached = series.first_fire(picture, tags[i].grown(1.5 - rounding, -rounding))
-    expect free.all(spot => series.first_fire(picture, spot) <= reached)
+    reached = first_fire(series, picture, tags[i].grown(1.5 - rounding, -rounding))
+    expect free.all(spot => first_fire(series, picture, spot) <= reached)
 
     // Only a number with no free spot goes in the rows below the map.
     if tags[i].top > foot_of_map + 18.0 { expect free.is_empty() }
@@ -272,7 +257,7 @@ test "fire reaches a name or number no sooner than it reaches any of its free sp
 
 test "a name or number has the same spot at every hour" (seed: u32) {
   set_time_limit(120s)
-  series = any_series(seed)
+  series = any_crowded_series(seed)
   (first, last) = (series.picture(0), series.picture(3))
   expect first.words("tag") == last.words("tag")
 
@@ -285,7 +270,7 @@ test "a name or number has the same spot at every hour" (seed: u32) {
 
 test "the fire doesn't decide whether places are numbered, or how much room they take" (seed: u32) {
   set_time_limit(120s)
-  series = any_series(seed)
+  series = any_crowded_series(seed)
   unlit = Series { ..series, compared: compare(series.land, [], holds, turns, series.places()) }
   (with_fire, without) = (series.picture(3), unlit.picture(3))
   expect with_fire.words("key") == without.words("key")
