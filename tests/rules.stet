@@ -1,4 +1,4 @@
-// The rules in NOTES.md, checked on the results alone, with no model of heat.
+// The rules on igniting, checked on the arrival times alone, with no model of heat.
 
 import wildfire { Arrivals, Fuel, Spot }
 import ./stories { Story, spots_of }

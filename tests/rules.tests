@@ -1,3 +1,5 @@
+// The rules on how a fire spreads, judged by its results alone.
+
 import wildfire { Compass, Ground, State, Terrain, Wind, illustrate }
 import ./stories { any_long_story, any_story }
 
