@@ -24,7 +24,7 @@ None.
 ### The fire
 - Heat comes at the burning cell's rate, so a change of fuel is felt one cell late.
 - A cell keeps the heat that it has gathered, and never cools.
-- Wind never slows a front. One that's backing within 22.5 degrees of straight into it moves as it would in calm air. At 45 degrees, that's still so of a front that faces a side or a corner of the cells, but one that faces between them gets about 1.5% of the wind's gain.
+- Wind never slows a front. One that's backing within 22.5 degrees of straight into it moves as it would in calm air. At 45 degrees, that's still so of a front that faces a side or a corner of the cells, but one that faces between them gets up to 1.5% of the wind's gain.
 - However steep the ground is, crossing a cell takes at least a second.
 - A cell that ignites or burns out exactly on the hour has already done so in that hour's frame.
 - The edge of the grid acts as a firebreak.
@@ -45,8 +45,7 @@ None.
 - Places take their spots in the order given, as if there were no fire, and that decides whether they're numbered. Each then moves away from the fire as far as the others' spots let it.
 - Fire reaches a spot when any cell under its words, or under their white edge, ignites at any hour of the story. A story that's drawn alone goes by its own fire only.
 - Of spots that the fire treats alike, one that crosses no outline is best, and then one that's off the map. After that the order is above, below, right, left and inside. A name that's inside is centered.
-- A name or number avoids the fire, but not firebreaks, and may cover part of one.
-- A place that's under about 5 pixels across has no room for an outline within its edge, so the firebreaks around it are drawn over the outline. If it's under a pixel of the screen, a ring may hide all of it.
+- A place that's under about 5 pixels across has no room for an outline within its edge, so the firebreaks around it are drawn over the outline.
 
 ### Pictures that are given a height
 - The map is sized for the hour whose legend is tallest, so other hours may have room to spare. A map that shrinks is the tallest whole number of pixels at which everything fits.

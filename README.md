@@ -4,7 +4,7 @@ This Stet package spreads fire across made-up terrain, for pages that explain ho
 
 **Its results are illustrations, and never forecasts.** Each has a `label` that says so in English and French. The pictures carry that label, and you should show it beside whatever you draw yourself.
 
-The rules by which fire spreads, and the counts, arrival times and comparisons, are proved. How fast a front moves, what's in a picture and most of the JSON are only tested. [What's proved, and what's tested](#whats-proved-and-whats-tested) has the details, and the package has some [limits](#limits).
+It's proved that a cell ignites only beside a burning one and never twice, that fire never slips between two touching firebreak cells, and that the frames, counts and arrival times match a plain integer version. How fast a front moves, what's in a picture and most of the JSON are only tested. [What's proved, and what's tested](#whats-proved-and-whats-tested) has the details, and the package has some [limits](#limits).
 
 ## Spreading a fire
 Make a program, and add this package to it:
@@ -154,9 +154,9 @@ The claims on spreading are in proved.stet, and those on the results are in core
 The proofs stop short in three ways:
 - **They're about calls that return.** It's only tested that a story, a comparison or a picture which is accepted finishes, and doesn't panic. Indexes, sums and limits that aren't proved safe are checked at run time.
 - **They take a parallel loop to give what a plain one would,** as Stet promises. test/cores.sh tests that the built package gives the same answers on 1, 2, 3, 4 and 16 cores.
-- **They don't say that the model is a good one.** It's only tested that a front moves at the rate that was given, that a wind blows from the point that it's named for, and that wind and slope speed a front as described above. A fire's flanks and back are tested only in a west wind.
+- **They don't say that the model is a good one.** It's only tested that a front moves at the rate that was given, that a wind blows from the point that it's named for, and that wind and slope speed a front as described above. Those tests time fronts that face the 16 compass points, in one fuel.
 
-These are only tested too:
+The rest of the package is tested, and not proved:
 - **What's in a picture is only tested.** The tests read the SVG back, and check every cell's color, the label, the winds, the scale bar, the outlines and the names. They check that text is inside the picture by the widths of DejaVu Sans. No test uses a browser.
 - **Where names and numbers go is only tested,** on made-up fires and places. The tests check that they're out of other outlines, apart from each other, off the fire, and in one spot at every hour.
 - **It's only tested that firebreaks show,** from 240 pixels wide and beside outlines. That's judged by a model of a screen's pixels, tests/pictures/screen.stet.
@@ -164,14 +164,25 @@ These are only tested too:
 - A comparison's JSON and the rest of a story's, with their labels and numbers, are tested against the standard encoder.
 - Other tests cover what `draw_story` refuses, which of several faults is reported, `sooner_by()`, making a terrain, and that a firebreak's line is straight. They also cover the words of a `Problem` or a `Refusal`, `hectares()`, and reading a frame by `at` or `rows`, or as text.
 
+## Limits
+- There are no flying embers, no moisture and no suppression.
+- The times under [Speed](#speed) are for native code. A story of 1,000 by 1,000 cells for 48 hours took about 8 s as JavaScript, and under a second as WebAssembly.
+- A fast fire on a steep hill can run at half its rate, since crossing a cell takes a whole number of seconds. It isn't refused.
+- A place that includes its firebreak is reached, though the firebreak holds. To show that a town is spared, put its place just inside the ring.
+- A list of places can crowd the legend out of a short picture.
+- A name may cover part of a firebreak, and a ring of firebreak may hide a place that's under a pixel wide.
+- A map whose cells are under a pixel is paler where fuels mix.
+- A picture of over 10 MB may not open. One can be that large if its terrain has a million cells, and its fuel changes at every one.
+- The description for screen readers has no places.
+
 ## How the fire moves
 Each second, a cell gathers heat from those of its eight neighbors that are burning. It ignites when it has enough, and burns until its fuel is used up.
-- **Rates.** A straight front on level ground moves at `calm_rate`, plus `wind_gain` for each km/h of wind behind it. A wind that blows along a front adds a sixth as much, so a fire's flanks speed up too. A small fire or a narrow head is slower, since fewer neighbors heat each cell.
-- **The grid shows in the rates.** A calm front is up to 8% fast if it faces between a side and a corner. Each crossing is rounded up to a whole second, so a fast fire on small cells is slow: by about 1% if a cell takes 100 seconds, and by up to 17% near the limit of 5 seconds, or more uphill.
-- **Slope.** Uphill, the rate doubles at `doubling_grade` percent, triples at twice that, and stops at eight times. Downhill it falls, to no less than half.
-- **Burning out.** A `burn_minutes` that's too short lets the fire die, first at its back and sides. In calm air a lone cell needs about 2.5 times as long as a front takes to cross it. Leave it out, and a cell always burns long enough to light those at its four sides.
-
-There are no flying embers, no moisture and no suppression.
+- **A fuel's rates are those of a straight front on level ground.** One that faces a side or a corner of the cells, such as north or northeast, moves at `calm_rate`, plus `wind_gain` for each km/h of wind straight behind it. A wind that blows along such a front adds a sixth as much, so a fire's flanks speed up too. A small fire or a narrow head is slower, since fewer neighbors heat each cell.
+- **A front that faces between a side and a corner is faster.** It's up to 8% fast in calm air, and a wind that blows along it adds up to nearly a quarter of its gain. Take a fuel of 100 m/h, plus 20 for each km/h. A front from the ENE moves at 108 m/h in calm air, and at 227 with 25 km/h from the NNW. With that wind from the WNW, which is 45 degrees off straight into it, it still speeds up, to 116.
+- **A fast fire on small cells is slow,** since each crossing is rounded up to a whole second. On level ground it's slow by about 1% if a cell takes 100 seconds, and by up to 17% near the limit of 5 seconds.
+- **A slope scales the heat that each neighbor passes.** For a front that goes straight uphill, the rate about doubles at `doubling_grade` percent, about triples at twice that, and stops at eight times. Straight downhill it falls, to no less than half.
+- **A front that crosses a steep hillside is faster than on level ground,** since it gains more heat from the cells below it than it loses from those above. That can outweigh going a little downhill. In calm air and the same fuel, a front from the west moves at 144 m/h across a hillside that rises 40% to the south, and at 126 if the ground also falls 5% to the east.
+- **A `burn_minutes` that's too short lets the fire die,** first at its back and sides. In calm air a lone cell needs about 2.5 times as long as a front takes to cross it. Leave it out, and a cell always burns long enough to light those at its four sides.
 
 ## What's in a picture
 A picture has the map, any places, the hour, the wind of the hour just ended, a scale bar, a legend with areas, the label and a description for screen readers. It fills the width that it's given, and its text is 13 pixels high when that's 360. A firebreak that shows at 360 wide still shows at 240, if fainter. A story's map has up to 133 shades for its fuels, and flames that fade with age.
@@ -208,7 +219,7 @@ A comparison's JSON holds one of those for each story:
 ## Speed
 Rows are updated by SIMD, in vectors of 16 cells, and a vector is passed over while nothing in it can change. An hour is worked out as a whole, and gives exactly what stepping through its seconds would. Large grids are shared among all the cores, with the same answers on any number. Set `STET_CORES` to use fewer. If any fuel could cross more than 80 cells in an hour, the hour is worked out in parts, so one very fast cell can make a slow fire take several times as long.
 
-These times are for an EPYC with AVX-512. Without that, spreading takes about 40% longer.
+These times are for native code, on an EPYC with AVX-512. Without that, spreading takes about 40% longer.
 
 | Work | Four cores | One core | Memory |
 |-|-|-|-|
